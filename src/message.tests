@@ -1,0 +1,70 @@
+import ./samples { Sample, sample_text }
+
+fn placeholders_of(text: Str) -> Text {
+  parse(text).placeholders.map(placeholder => "{placeholder}").sorted().join(" ")
+}
+
+fn mistake_in(text: Str) -> Text {
+  _ = parse(text) catch e { return e.reason }
+  "none"
+}
+
+test "placeholders are found in every branch, however they're spaced" {
+  expect placeholders_of("") == ""
+  expect placeholders_of(`{ b } and {a}, {b}`) == `{a} {b}`
+  expect placeholders_of(`{p,number , percent } {d, date}`) == `{d, date} {p, number, percent}`
+  expect placeholders_of(`{g, select, other {{a}} male {{n, plural, other {{b}}}}}`)
+    == `{a} {b} {g, select, male other} {n, plural}`
+}
+
+test "a plural's count is one placeholder, however it's shown" {
+  shown = each("#", `{n}`, `{n, number}`)
+  expect placeholders_of(`{n, plural, other {` + shown + "}}") == `{n, plural} {n}`
+}
+
+test "# is a count only directly inside a plural, and an offset changes it" {
+  expect placeholders_of("#1") == ""
+  expect placeholders_of(`{n, plural, other {{g, select, other {#}}}}`)
+    == `{g, select, other} {n, plural}`
+  expect placeholders_of(`{n, plural, offset:1 other {#}}`) == `{n, #} {n, plural, offset:1}`
+}
+
+test "apostrophes quote only syntax" {
+  expect placeholders_of(`it's {a}'s`) == `{a}`
+  expect placeholders_of(`l''{a}`) == `{a}`
+  expect placeholders_of(`'{a} it''s {b}' {c}`) == `{c}`
+  expect placeholders_of(`{n, plural, other {'#'}}`) == `{n, plural}`
+  expect placeholders_of(`'#{a}`) == `{a}`
+}
+
+test "each plural lists its branches" {
+  message = parse(`{n, plural, =0 {} one {{r, selectordinal, two {} other {}}} other {}}`)
+  expect message.plurals == [
+    Plural { name: "r", counting: :ordinal, forms: [:two, :other], exact: [] },
+    Plural { name: "n", counting: :cardinal, forms: [:one, :other], exact: [0] },
+  ]
+}
+
+test "a mistake is explained, with its place" {
+  expect mistake_in(`é {a`) == "expected }, at character 5"
+  expect mistake_in("a}") == "this } has nothing to close, at character 2"
+  expect mistake_in(`{}`) == "expected a placeholder's name, at character 2"
+  expect mistake_in(`{a, nombre}`).starts_with("expected number, date, time, plural")
+  expect mistake_in(`{a, date, }`) == "expected a style, at character 11"
+  expect mistake_in(`l'{a}`).starts_with("the apostrophe before this starts a quotation")
+  expect mistake_in(`{n, plural, un {}}`) == "un isn't a plural form, at character 15"
+  expect mistake_in(`{n, plural, one {} one {}}`).starts_with("the branch one appears twice")
+  expect mistake_in(`{n, plural, =1 {} =01 {}}`).starts_with("the branch =1 appears twice")
+  expect mistake_in(`{n, plural, =99999999999999999999 {}}`).starts_with("expected a whole")
+  expect mistake_in(`{g, select, a {} a {}}`).starts_with("the branch a appears twice")
+  expect mistake_in(`{g, select, a {}}`).starts_with("a select needs the branch other")
+  expect mistake_in(`{g, select, other {`.repeat(5000)).starts_with("choices are nested too")
+}
+
+test "the pieces add up to the text" (samples: List<Sample>) {
+  text = sample_text(samples)
+  message = parse(text) catch _ { return }
+  expect message.pieces.map(piece => piece.written()).join("") == text
+}
+
+test "any text is read or refused" (text: Text) { _ = mistake_in(text) }
