@@ -2,7 +2,7 @@
 //
 //     few: v = 0 and i % 10 = 2..4 and i % 100 != 12..14
 import scan
-import ./message { Form }
+import ./message { Counting, Form }
 
 // The rules for one way of counting. A number takes the first form whose condition it meets.
 pub type Rules { rules: List<Rule> }
@@ -158,4 +158,14 @@ pub fn Rules.examples(self, form: Form) -> List<Text> {
   }
 
   found.first_items(example_count).map(number => "{number}")
+}
+
+// One language's rules for both ways of counting.
+pub data Grammar { cardinal: Rules, ordinal: Rules }
+
+pub fn Grammar.rules(self, counting: Counting) -> read Rules {
+  match counting {
+    :cardinal => @cardinal
+    :ordinal => @ordinal
+  }
 }

@@ -1,4 +1,5 @@
-// Generated message texts, for the tests of several modules.
+// Languages and generated message texts, for the tests of several modules.
+import ./plural_rules { Grammar, Rules }
 
 // Put side by side at random, these make both good messages and most kinds of bad one.
 pub table Fragment | text: Str {
@@ -29,3 +30,19 @@ pub fn sample_text(samples: [Sample]) -> Text {
     })
     .join("")
 }
+
+fn rules_of(conditions: [(Text, Text)]) -> Rules {
+  plural_rules.parse(Map.of_pairs(conditions)) catch e { panic("{e.reason}") }
+}
+
+pub fn french() -> Grammar {
+  Grammar { cardinal: rules_of([("one", "i = 0,1")]), ordinal: rules_of([("one", "n = 1")]) }
+}
+
+pub fn czech() -> Grammar {
+  cardinal =
+    rules_of([("one", "i = 1 and v = 0"), ("few", "i = 2..4 and v = 0"), ("many", "v != 0")])
+  Grammar { cardinal, ordinal: rules_of([]) }
+}
+
+pub fn japanese() -> Grammar { Grammar { cardinal: rules_of([]), ordinal: rules_of([]) } }
