@@ -1,0 +1,61 @@
+// The source messages, and each locale's translations of them.
+import ./fit { Fault }
+import ./message { Message }
+import ./plural_rules { Grammar }
+
+pub data Source { message: Message }
+
+// What to do with a translation that still fits, though its source has been reworded.
+pub type OutOfDate = ship | pass_over
+
+pub data Catalog { tag: Text, grammar: Grammar, sources: Map<Text, Source>, out_of_date: OutOfDate }
+
+pub type Wording = parsed(Message) | malformed(text: Text, reason: Text)
+
+// `made_from` is the source's text as the translator saw it.
+pub data Translation { wording: Wording, made_from: Text? }
+
+pub fn Translation.new(text: Str, take made_from: Text?) -> Translation {
+  parsed = message.parse(text) catch e {
+    return Translation { wording: :malformed(text, e.reason), made_from }
+  }
+
+  Translation { wording: :parsed(parsed), made_from }
+}
+
+pub fn Translation.written(self) -> Str {
+  match @wording {
+    :parsed(parsed) => parsed.text
+    :malformed(text, _) => text
+  }
+}
+
+pub fn Translation.is_out_of_date(self, source: Source) -> Bool {
+  @made_from != source.message.text
+}
+
+pub fn Translation.faults(self, source: Source, grammar: Grammar) -> List<Fault> {
+  match @wording {
+    :parsed(parsed) => fit.faults(parsed, source.message, grammar)
+    :malformed(_, reason) => [:malformed(reason)]
+  }
+}
+
+pub data Locale { tag: Text, grammar: Grammar, translations: Map<Text, Translation> }
+
+// Whether the locale has a translation of this message that's good enough to ship.
+pub spec fn is_usable(catalog: Catalog, locale: Locale, key: Str, source: Source) -> Bool {
+  locale.translations.get(key) is some(translation)
+    and translation.wording is :parsed(parsed)
+    and fit.fits(parsed, source.message, locale.grammar)
+    and (catalog.out_of_date == :ship or translation.made_from == source.message.text)
+}
+
+pub fn Catalog.can_use(self, locale: Locale, key: Str, source: Source) -> Bool {
+  claim result == is_usable(self, locale, key, source)
+
+  translation = locale.translations.get(key) else return false
+  if @out_of_date == :pass_over and translation.is_out_of_date(source) { return false }
+
+  translation.faults(source, locale.grammar).is_empty()
+}
