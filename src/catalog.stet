@@ -3,7 +3,8 @@ import ./fit { Fault }
 import ./message { Message }
 import ./plural_rules { Grammar }
 
-pub data Source { message: Message }
+// Messages that have the same `group` always come from the same locale.
+pub data Source { message: Message, group: Text? = none }
 
 // What to do with a translation that still fits, though its source has been reworded.
 pub type OutOfDate = ship | pass_over

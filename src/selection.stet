@@ -5,6 +5,15 @@ import ./catalog { Catalog, Locale, Source, is_usable }
 // `locale` is the one that the text is written in, whose plural rules it has to be formatted with.
 pub data Entry is Json { text: Text, locale: Text }
 
+spec fn are_grouped(a: Source, b: Source) -> Bool { a.group is not none and a.group == b.group }
+
+// A locale can supply a message only along with all the others in its group.
+spec fn can_supply(catalog: Catalog, locale: Locale, key: Str, source: Source) -> Bool {
+  is_usable(catalog, locale, key, source) and every other_key, other in catalog.sources {
+    if are_grouped(source, other) { is_usable(catalog, locale, other_key, other) }
+  }
+}
+
 // Whether the entry is from the first locale of the chain that can supply it, or else the source.
 spec fn is_first_choice(
   entry: Entry,
@@ -13,13 +22,53 @@ spec fn is_first_choice(
   key: Str,
   source: Source,
 ) -> Bool {
-  match chain.find_where(locale => is_usable(catalog, locale, key, source)) {
+  match chain.find_where(locale => can_supply(catalog, locale, key, source)) {
     some(at) => entry.locale == chain[at].tag
       and chain[at].translations.get(key) is some(translation)
       and translation.wording is :parsed(parsed)
       and entry.text == parsed.text
     none => entry.locale == catalog.tag and entry.text == source.message.text
   }
+}
+
+// The groups in which the locale has a message that's missing or unusable.
+pub fn unfinished_groups(catalog: Catalog, locale: Locale) -> Set<Text> {
+  claim every group: Text {
+    result.has(group) == any key, source in catalog.sources {
+      source.group == group and not is_usable(catalog, locale, key, source)
+    }
+  }
+
+  var groups = Set<Text>()
+  for key, source in catalog.sources {
+    invariant every group in groups {
+      any other_key, other in catalog.sources {
+        other.group == group and not is_usable(catalog, locale, other_key, other)
+      }
+    }
+
+    if source.group is some(group) and not catalog.can_use(locale, key, source) {
+      groups.add(group)
+    }
+  }
+
+  groups
+}
+
+// The keys of the messages that the locale can supply.
+fn supply_of(catalog: Catalog, locale: Locale) -> Set<Text> {
+  claim every key, source in catalog.sources {
+    result.has(key) == can_supply(catalog, locale, key, source)
+  }
+
+  unfinished = unfinished_groups(catalog, locale)
+  var keys = Set<Text>()
+  for key, source in catalog.sources {
+    if source.group is some(group) and unfinished.has(group) { continue }
+    if catalog.can_use(locale, key, source) { keys.add(key) }
+  }
+
+  keys
 }
 
 // `chain` is the locale itself and then its fallbacks, without the source's locale.
@@ -29,19 +78,39 @@ pub fn select(catalog: Catalog, chain: [Frozen<Locale>]) -> Map<Text, Entry> {
     result.get(key) is some(entry) and is_first_choice(entry, catalog, chain, key, source)
   }
 
-  var entries = Map<Text, Entry>()
-  for key, source in catalog.sources { entries[key] = select_one(catalog, chain, key, source) }
-  entries
-}
-
-fn select_one(catalog: Catalog, chain: [Frozen<Locale>], key: Str, source: Source) -> Entry {
-  claim is_first_choice(result, catalog, chain, key, source)
-
-  for locale in chain {
-    if catalog.can_use(locale, key, source) {
-      return Entry { text: locale.translations[key].written(), locale: locale.tag }
+  // No group is a mixture of languages.
+  claim every key, source in catalog.sources {
+    every other_key, other in catalog.sources {
+      if are_grouped(source, other) { result[key].locale == result[other_key].locale }
     }
   }
 
-  Entry { text: source.message.text, locale: catalog.tag }
+  supplies = chain.map(locale => supply_of(catalog, locale))
+  var entries = Map<Text, Entry>()
+  for key, source in catalog.sources {
+    entries[key] = select_one(catalog, chain, supplies, key, source)
+  }
+
+  entries
+}
+
+// `supplies` has the keys that each locale of the chain can supply.
+fn select_one(
+  catalog: Catalog,
+  chain: [Frozen<Locale>],
+  supplies: [Set<Text>],
+  key: Str,
+  source: Source,
+) -> Entry {
+  proved require supplies.size == chain.size
+  proved require every at in 0..chain.size {
+    supplies[at].has(key) == can_supply(catalog, chain[at], key, source)
+  }
+
+  claim is_first_choice(result, catalog, chain, key, source)
+
+  match supplies.find_where(supply => supply.has(key)) {
+    some(at) => Entry { text: chain[at].translations[key].written(), locale: chain[at].tag }
+    none => Entry { text: source.message.text, locale: catalog.tag }
+  }
 }

@@ -43,3 +43,23 @@ test "the project decides whether an out-of-date translation ships" {
 test "the source's own bundle keeps its order" {
   expect origins(catalog_of(["b", "a"]), []) == "b:en a:en"
 }
+
+fn with_group(take catalog: Catalog, group: Str, keys: [Text]) -> Catalog {
+  for key in keys { catalog.sources[key].group = group }
+  catalog
+}
+
+test "a group comes whole from the first locale that has all of it" {
+  text = `Salut, {name}`
+  canadian = locale_of("fr-CA", [("yes", text), ("no", "broken"), ("alone", text)])
+  standard = locale_of("fr", [("yes", text), ("no", text)])
+  dialog = with_group(catalog_of(["yes", "alone", "no"]), "dialog", ["yes", "no"])
+  expect origins(dialog, [canadian, standard]) == "yes:fr alone:fr-CA no:fr"
+}
+
+test "two locales can't make up a group between them" {
+  text = `Salut, {name}`
+  chain = [locale_of("fr-CA", [("yes", text)]), locale_of("fr", [("no", text), ("ok", text)])]
+  dialog = with_group(catalog_of(["yes", "no", "ok"]), "dialog", ["yes", "no"])
+  expect origins(with_group(dialog, "alert", ["ok"]), chain) == "yes:en no:en ok:fr"
+}
