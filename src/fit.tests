@@ -32,7 +32,6 @@ test "the forms that are needed are those of the translation's language" {
   expect verdict(files, files, japanese()) == ""
   expect verdict(files, `{n, plural, one {#} many {#} other {#}}`, czech())
     == `lacks the plural form "few" for {n}, as for 2, 3, 4`
-  expect verdict(files, `{n, plural, one {#}}`).starts_with(`lacks the plural form "other"`)
   expect verdict(files, `{n, plural, =1 {#} other {#}}`)
     == `lacks the plural form "one" for {n}, as for 0, 1`
 }

@@ -181,6 +181,8 @@ fn Parser.read_plural(edit self, name: Str, counting: Counting, edit start: Size
     @read_branch(count, edit start)
   }
 
+  if not plural.forms.has(:other) { fail @error("a plural needs the branch other") }
+
   @message.plurals.push(plural)
   if offset == 0 { counting.keyword } else { "{counting.keyword}, offset:{offset}" }
 }

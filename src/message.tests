@@ -56,6 +56,8 @@ test "a mistake is explained, with its place" {
   expect mistake_in(`{n, plural, one {} one {}}`).starts_with("the branch one appears twice")
   expect mistake_in(`{n, plural, =1 {} =01 {}}`).starts_with("the branch =1 appears twice")
   expect mistake_in(`{n, plural, =99999999999999999999 {}}`).starts_with("expected a whole")
+  expect mistake_in(each(`{n, plural, one {#}}`, `{n, plural, one {'} other {'}}`))
+    .starts_with("a plural needs the branch other")
   expect mistake_in(`{g, select, a {} a {}}`).starts_with("the branch a appears twice")
   expect mistake_in(`{g, select, a {}}`).starts_with("a select needs the branch other")
   expect mistake_in(`{g, select, other {`.repeat(5000)).starts_with("choices are nested too")
