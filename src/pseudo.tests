@@ -1,0 +1,49 @@
+import messages
+import ./samples { Sample, sample_text }
+
+fn stretched(text: Str) -> Text { stretch(message.parse(text)) }
+
+test "words are accented, padded and bracketed" {
+  expect stretched("Save") == "[Šáṽé ~~~]"
+  expect stretched("") == "[]"
+  expect stretched(`Hello, {name}!`) == `[Ĥéļļó, {name}! ~~~~~ ~]`
+  expect stretched("日本") == "[日本 ~]"
+}
+
+test "each branch is padded for its own words" {
+  expect stretched(`Got {n, plural, offset:1 =0 {no} other {# files, {d, date, short}}}`)
+    == `[Ĝóţ {n, plural, offset:1 =0 {ñó ~} other {# ƒíļéš, {d, date, short} ~~~~~ ~}} ~~~]`
+}
+
+test "every letter has an accented one of its own" {
+  letters = "abcdefghijklmnopqrstuvwxyzABCDEFGHIJKLMNOPQRSTUVWXYZ"
+  expect Set.of(accent(letters).char_list().filter(c => Int(c) > 127)).size == 52
+}
+
+test "short text doubles, and long text grows by 40%" {
+  for length in 0..300 {
+    growth = stretched("a".repeat(length)).char_count() - "[]".size - length
+    expect growth * 100 >= length * 40
+    expect if length <= 10 { growth >= length } else { growth <= max(11, length * 40 / 100 + 2) }
+  }
+}
+
+fn written_syntax(parsed: Message) -> List<Piece> {
+  parsed.pieces.filter(piece => piece is not :words(_))
+}
+
+test "the result reads back with the same placeholders and branches" (samples: List<Sample>) {
+  original = message.parse(sample_text(samples)) catch _ { return }
+  expect written_syntax(message.parse(stretch(original))) == written_syntax(original)
+}
+
+// The placeholders and branches that the standard library's ICU parser finds, which are in braces.
+fn library_steps(text: Str) -> List<Text> {
+  messages.Wording.parse(text).code.split('{').list()[1..].map(step => "{step.cut('}').0}")
+}
+
+test "another parser finds the same placeholders and branches too" (samples: List<Sample>) {
+  text = sample_text(samples)
+  original = message.parse(text) catch _ { return }
+  expect library_steps(stretch(original)) == library_steps(text)
+}
