@@ -23,6 +23,8 @@ type Operand =
   | c  // the exponent in a compact number, such as 1.2M
   | e  // an older name for c
 
+pub fn Rules.only_other() -> Rules { Rules { rules: [] } }
+
 pub data BadRule { reason: Text }
 
 // Takes each form's name and condition. `other` has no condition, and needn't be listed.
