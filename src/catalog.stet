@@ -3,8 +3,12 @@ import ./fit { Fault }
 import ./message { Message }
 import ./plural_rules { Grammar }
 
-// Messages that have the same `group` always come from the same locale.
-pub data Source { message: Message, group: Text? = none }
+// Messages that have the same `group` always come from the same locale. `note` is for translators.
+pub data Source { message: Message, group: Text? = none, note: Text? = none }
+
+pub fn uses_ordinals(sources: Map<Text, Source>) -> Bool {
+  sources.any((_, source) => source.message.plurals.any(plural => plural.counting == :ordinal))
+}
 
 // What to do with a translation that still fits, though its source has been reworded.
 pub type OutOfDate = ship | pass_over

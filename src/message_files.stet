@@ -1,0 +1,85 @@
+// Reads messages.json and the files of translations. Each is an object with a member for each key,
+// whose value is a text, or an object that has `text` and says more about it.
+import json { Json }
+import unicode
+import ./catalog { Source, Translation }
+import ./fit
+import ./message
+import ./plural_rules { Grammar }
+
+data WrittenSource is Json { text: Text, group: Text? = none, note: Text? = none }
+data WrittenTranslation is Json { text: Text? = none, source: Text? = none }
+
+pub data BadFile { reason: Text }
+
+fn bad_message(key: Str, reason: Str) -> BadFile {
+  BadFile { reason: "{json.quote(key)} {reason}" }
+}
+
+// A source message is the last fallback, so one that can't be read is a mistake in the project.
+pub fn parse_sources(contents: [u8]) -> Map<Text, Source> {
+  var sources = Map<Text, Source>()
+  for_each_member(contents, (key, value) => {
+    written = match value.as_text() {
+      some(text) => WrittenSource { text }
+      none => value.decode_strict<WrittenSource>()
+    }
+
+    parsed = message.parse(written.text) catch e {
+      fail bad_message(key, "can't be read: {e.reason}")
+    }
+
+    sources[key] = Source { message: parsed, group: written.group, note: written.note }
+  })
+
+  sources
+}
+
+// Fails unless the source messages have all of their own language's plural forms.
+pub fn check_forms(sources: Map<Text, Source>, grammar: Grammar) {
+  claim succeeds == every _, source in sources { fit.has_all_forms(source.message, grammar) }
+
+  for key, source in sources {
+    faults = fit.form_faults(source.message, grammar)
+    if faults.first() is some(fault) { fail bad_message(key, fault.explain(grammar)) }
+  }
+}
+
+// Leaves out the entries that haven't been filled in yet.
+pub fn parse_translations(contents: [u8], sources: Map<Text, Source>) -> Map<Text, Translation> {
+  var translations = Map<Text, Translation>()
+  for_each_member(contents, (key, value) => {
+    written = match value.value() {
+      :text(text) => WrittenTranslation { text }
+      :null => WrittenTranslation {}
+      else => value.decode_strict<WrittenTranslation>()
+    }
+
+    text = written.text else return
+    is_source_blank = sources.get(key) is some(source) and is_blank(source.message.text)
+    if is_source_blank or not is_blank(text) {
+      translations[key] = Translation(text, made_from: written.source)
+    }
+  })
+
+  translations
+}
+
+fn is_blank(text: Str) -> Bool { unicode.trim(text).is_empty() }
+
+fn for_each_member(contents: [u8], visit: fn(Str, json.Node) fails json.Error | BadFile) {
+  // The parser would put U+FFFD in its place, which could change a key.
+  if json.has_lone_surrogate(contents) { fail BadFile { reason: "it has half a surrogate pair" } }
+
+  {
+    // The parser could refuse a repeated key too, but it wouldn't say which.
+    document = json.parse_with(contents, json.Options { allow_duplicates: true })
+    var seen = Set<Str>()
+    for member in document.root().entries() {
+      if not seen.add(member.name) { fail bad_message(member.name, "appears twice") }
+      visit(member.name, member.value)
+    }
+  } catch json.Error(e) {
+    fail BadFile { reason: e.public_message() }
+  }
+}

@@ -1,0 +1,64 @@
+import ./samples { czech, french }
+
+fn mistake_in_sources(contents: Str) -> Text {
+  _ = parse_sources(contents) catch e { return e.reason }
+  "none"
+}
+
+fn mistake_in_translations(contents: Str) -> Text {
+  _ = parse_translations(contents, Map()) catch e { return e.reason }
+  "none"
+}
+
+test "a source message is a text, or has a group or a note too" {
+  sources = parse_sources(`{"b": "B", "a": {"text": "A", "group": "g", "note": "A letter"}}`)
+  expect sources.keys() == ["b", "a"]
+  expect sources["b"] == Source { message: message.parse("B") }
+  expect sources["a"] == Source { message: message.parse("A"), group: "g", note: "A letter" }
+}
+
+test "a source message has to be readable and have its plural forms" {
+  expect mistake_in_sources(`{"a": "{name"}`) == `"a" can't be read: expected }, at character 6`
+
+  sources = parse_sources(`{"a": "{n, plural, one {#} other {#}}"}`)
+  check_forms(sources, french())
+  expect check_forms(sources, czech()) fails BadFile {
+    reason: `"a" lacks the plural form "few" for {n}, as for 2, 3, 4`,
+  }
+}
+
+test "ordinals are noticed" {
+  expect catalog.uses_ordinals(parse_sources(`{"a": "", "b": "{n, selectordinal, other {#}}"}`))
+  expect not catalog.uses_ordinals(parse_sources(`{"a": "{n, plural, other {#}}"}`))
+}
+
+test "a translation may say what it was made from, and needn't be readable" {
+  translations = parse_translations(`{"a": {"source": "A", "text": "À"}, "b": "{"}`, Map())
+  expect translations["a"] == Translation("À", made_from: "A")
+  expect translations["b"].made_from is none and translations["b"].wording is :malformed(_, _)
+}
+
+test "a blank isn't a translation, unless its source is blank too" {
+  sources = parse_sources(`{"a": "A", "gap": " "}`)
+  blank = each(`""`, `" \u00a0"`, "null", `{"source": "A"}`, `{"source": "A", "text": ""}`)
+  expect parse_translations(`{"gap": "", "a": ` + blank + "}", sources).keys() == ["gap"]
+}
+
+test "a damaged file is refused" {
+  contents = each(
+    "",
+    "[]",
+    `{"a": "x",`,
+    `{"a": "x", "a": "y"}`,
+    `{"a": {"text": "x", "text": "y"}}`,
+    `{"a": 1}`,
+    `{"a": {"text": "x", "gruop": "g"}}`,
+    `{"\ud83d": "x"}`,
+  )
+  expect mistake_in_sources(contents) != "none"
+  expect mistake_in_translations(contents) != "none"
+}
+
+test "a repeated key is named" {
+  expect mistake_in_translations(`{"a": "x", "b": "y", "a": "z"}`) == `"a" appears twice`
+}
