@@ -1,0 +1,67 @@
+// Loads a project's folder:
+//
+//     locales.json           the locales, their fallbacks and their plural rules
+//     messages.json          the source messages
+//     translations/fr.json   one locale's translations, if it has any yet
+import io
+import ./catalog { Catalog, Locale, Source, Translation }
+import ./config
+import ./message_files
+
+// `chains` has one chain for each locale but the source: that locale, and then its fallbacks.
+pub data Project { catalog: Catalog, test_tag: Text, chains: List<List<Frozen<Locale>>> }
+
+// `file` is relative to the project's folder.
+pub data Mistake { file: Text, reason: Text }
+
+const config_file = "locales.json"
+const sources_file = "messages.json"
+
+pub fn translations_folder(folder: Path) -> Path { "{folder}/translations" }
+
+pub fn load(folder: Path) -> Project {
+  config_contents = io.read("{folder}/{config_file}")
+  sources_contents = io.read("{folder}/{sources_file}")
+  sources = message_files.parse_sources(sources_contents) catch e {
+    fail Mistake { file: sources_file, reason: e.reason }
+  }
+
+  settings = config.parse(config_contents, needs_ordinals: catalog.uses_ordinals(sources)) catch e {
+    fail Mistake { file: config_file, reason: e.reason }
+  }
+
+  message_files.check_forms(sources, settings.source_grammar) catch e {
+    fail Mistake { file: sources_file, reason: e.reason }
+  }
+
+  var locales = Map<Text, Frozen<Locale>>()
+  for target in settings.targets {
+    translations = load_translations(folder, target.tag, sources)
+    locales[target.tag] =
+      Frozen.of(Locale { tag: target.tag, grammar: target.grammar, translations })
+  }
+
+  Project {
+    catalog: Catalog {
+      tag: settings.source_tag,
+      grammar: settings.source_grammar,
+      sources,
+      out_of_date: settings.out_of_date,
+    },
+    test_tag: settings.test_tag,
+    chains: settings.targets.map(target => target.chain.map(tag => locales[tag])),
+  }
+}
+
+// A damaged file stops the build. Skipping it would ship a whole locale in the wrong language.
+fn load_translations(folder: Path, tag: Str, sources: Map<Text, Source>) -> Map<Text, Translation> {
+  contents = io.read(
+    "{translations_folder(folder)}/{tag}.json"
+  ) catch io.Error { reason: :missing, .. } {
+    return Map()
+  }
+
+  message_files.parse_translations(contents, sources) catch e {
+    fail Mistake { file: "translations/{tag}.json", reason: e.reason }
+  }
+}
