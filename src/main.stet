@@ -2,9 +2,9 @@
 import cli
 import io
 import system
-import ./bundle { Bundle }
+import ./build { Build }
 import ./output
-import ./project { Project }
+import ./project
 
 // Builds a complete message bundle for each locale from partial translations.
 data Options {
@@ -24,13 +24,6 @@ fn report(failure: Failure, message: Str) -> u8 {
   io.report(failure.exit_code, "bundles: {system.unquoted_line(message)}")
 }
 
-fn build_bundles(loaded: Project) -> List<Bundle> {
-  var bundles: List<Bundle> = [bundle.for_locale(loaded.catalog, [])]
-  for chain in loaded.chains { bundles.push(bundle.for_locale(loaded.catalog, chain)) }
-  bundles.push(bundle.for_test_language(loaded.catalog, loaded.test_tag))
-  bundles
-}
-
 fn main() -> u8 {
   options = cli.read<Options>("bundles") catch e { return cli.report(e) }
   loaded = project.load(options.project.path()) catch e {
@@ -40,9 +33,11 @@ fn main() -> u8 {
     }
   }
 
-  output.write(options.out.path(), build_bundles(loaded)) catch e {
-    return report(:unwritable, "{e}")
-  }
+  build = Build(loaded)
+  output.write(options.out.path(), build) catch e { return report(:unwritable, "{e}") }
+
+  for section in build.sections { Console.print(section.summary) }
+  Console.print("Wrote {build.bundles.size} bundles and a work list.")
 
   0
 }

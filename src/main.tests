@@ -1,6 +1,7 @@
 // These tests run the real main on a simulated machine, which has the example project in app/.
 import json
 import server/scenarios { CommandResult, read_file, remove_file, run_command, write_file }
+import ./bundle { Bundle }
 
 const example = embed "../example/"
 
@@ -11,7 +12,7 @@ fn with_example(scene: fn()) {
   })
 }
 
-fn build() { expect run_command("app out").exit_code == 0 }
+fn run_build() { expect run_command("app out").exit_code == 0 }
 
 fn bundle_of(tag: Str) -> Bundle {
   json.decode_strict<Bundle>(read_file("out/{tag}.json") else panic("there's no bundle"))
@@ -23,7 +24,7 @@ fn origins(tag: Str) -> Text {
 
 test "each locale of the example gets a whole bundle" with scenarios {
   with_example(() => {
-    build()
+    run_build()
     expect origins("en") == "en en en en en"
     expect origins("fr") == "fr fr fr fr fr"
     expect origins("fr-CA") == "fr fr-CA fr fr fr"
@@ -41,7 +42,7 @@ test "a bundle has the plural rules that its messages need" with scenarios {
       "app/locales.json",
       `{"source": "en", "plurals": {"en": {}}, "ordinals": {"en": {"one": "n = 1"}}}`,
     )
-    build()
+    run_build()
     expect json.normalize(read_file("out/en.json") else "") == json.normalize(
       `{"locale": "en", "plurals": {"en": {}}, "ordinals": {"en": {"one": "n = 1"}}, "messages": {`
         + `"place": {"text": "{n, selectordinal, one {#st} other {#th}}", "locale": "en"}}}`
@@ -52,7 +53,7 @@ test "a bundle has the plural rules that its messages need" with scenarios {
 test "a locale with no file yet gets its fallback's messages" with scenarios {
   with_example(() => {
     remove_file("app/translations/fr-CA.json")
-    build()
+    run_build()
     expect origins("fr-CA") == "fr fr fr fr fr"
   })
 }
@@ -78,5 +79,33 @@ test "the other exit codes" with scenarios {
 
     write_file("out", "a file")
     expect run_command("app out").exit_code == 3
+  })
+}
+
+const example_worklist: [u8] = embed "../test/example_worklist.txt"
+
+test "the example's work list, and its summary" with scenarios {
+  with_example(() => {
+    expect run_command("app out") == CommandResult {
+      stdout: """
+        fr: 5 of 5 from its own translations, 1 out of date
+        fr-CA: 1 of 5 from its own translations, 1 missing, 1 inherited, 1 broken, 1 held back by its group
+        pl: 1 of 5 from its own translations, 3 missing, 1 broken
+        Wrote 5 bundles and a work list.
+
+        """,
+    }
+
+    expect read_file("out/worklist.txt") == example_worklist.utf8_lossy()
+  })
+}
+
+test "a translation that doesn't record its source is listed as out of date" with scenarios {
+  with_example(() => {
+    write_file("app/translations/fr.json", `{"inbox.send": "Envoyer"}`)
+    run_build()
+    listed = read_file("out/worklist.txt") else ""
+    expect listed.contains(`"inbox.send": out of date (still shown)`)
+    expect listed.contains("was:     not recorded")
   })
 }

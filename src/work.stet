@@ -1,0 +1,75 @@
+// Finds what a locale's translators have left to do.
+import ./catalog { Catalog, Locale, Source }
+import ./config { language_of }
+import ./fit
+import ./selection { Entry }
+
+pub table Need | label: Str {
+  missing      | "missing"
+  inherited    | "inherited"  // missing, but taken from a locale of the same language
+  broken       | "broken"
+  out_of_date  | "out of date"
+  held_back    | "held back by its group"
+}
+
+// Whether the translation fits, and was made from the source as it's worded now.
+spec fn is_finished(locale: Locale, key: Str, source: Source) -> Bool {
+  locale.translations.get(key) is some(translation)
+    and translation.wording is :parsed(parsed)
+    and fit.fits(parsed, source.message, locale.grammar)
+    and translation.made_from == source.message.text
+}
+
+// `shipped` is the messages of the locale's bundle.
+pub fn needs(catalog: Catalog, locale: Locale, shipped: Map<Text, Entry>) -> Map<Text, Need> {
+  // A message is left off the list only if its translation is finished and in use.
+  claim every key, source in catalog.sources {
+    result.has(key) == not (is_finished(locale, key, source) and shipped[key].locale == locale.tag)
+  }
+
+  started = started_groups(catalog, locale)
+  var found = Map<Text, Need>()
+  for key, source in catalog.sources {
+    if need_of(locale, key, source, shipped[key].locale, started) is some(need) {
+      found[key] = need
+    }
+  }
+
+  found
+}
+
+fn started_groups(catalog: Catalog, locale: Locale) -> Set<Text> {
+  var groups = Set<Text>()
+  for key, source in catalog.sources {
+    if source.group is some(group) and locale.translations.has(key) { groups.add(group) }
+  }
+
+  groups
+}
+
+fn need_of(
+  locale: Locale,
+  key: Str,
+  source: Source,
+  shipped_from: Str,
+  started: Set<Text>,
+) -> Need? {
+  claim (result is none) == (is_finished(locale, key, source) and shipped_from == locale.tag)
+
+  translation = locale.translations.get(key) else {
+    // A regional locale often changes only a few messages, but it has to finish a group it starts.
+    holds_others_back = source.group is some(group) and started.has(group)
+    is_same_language = language_of(shipped_from) == language_of(locale.tag)
+    return if is_same_language and not holds_others_back { :inherited } else { :missing }
+  }
+
+  if not translation.faults(source, locale.grammar).is_empty() { return :broken }
+  if translation.is_out_of_date(source) { return :out_of_date }
+
+  if shipped_from == locale.tag { none } else { :held_back }
+}
+
+// The keys that the locale translates and the source no longer has.
+pub fn obsolete_keys(catalog: Catalog, locale: Locale) -> List<Text> {
+  locale.translations.keys().filter(key => not catalog.sources.has(key))
+}
