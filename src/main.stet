@@ -24,20 +24,41 @@ fn report(failure: Failure, message: Str) -> u8 {
   io.report(failure.exit_code, "bundles: {system.unquoted_line(message)}")
 }
 
-fn main() -> u8 {
-  options = cli.read<Options>("bundles") catch e { return cli.report(e) }
-  loaded = project.load(options.project.path()) catch e {
+fn run(project_folder: Path, out_folder: Path) -> u8 {
+  loaded = project.load(project_folder) catch e {
     return match e {
       project.Mistake(mistake) => report(:mistake, "{mistake.file}: {mistake.reason}")
       io.Error(error) => report(:unreadable, "{error}")
     }
   }
 
+  is_among_inputs = io.is_within(out_folder, project.translations_folder(project_folder)) catch e {
+    return report(:unwritable, "{e}")
+  }
+
+  if is_among_inputs {
+    return report(:unwritable, "OUT can't be in the folder of translations")
+  }
+
   build = Build(loaded)
-  output.write(options.out.path(), build) catch e { return report(:unwritable, "{e}") }
+  removed = output.write(out_folder, build) catch e {
+    return match e {
+      output.InTheWay(file) =>
+        report(:unwritable, "OUT has a {file.name} that no build wrote, so move or delete it")
+      io.Error(error) => report(:unwritable, "{error}")
+    }
+  }
 
   for section in build.sections { Console.print(section.summary) }
-  Console.print("Wrote {build.bundles.size} bundles and a work list.")
+  for tag in removed {
+    Console.print("Removed the bundle for {tag}, which is no longer a locale.")
+  }
 
+  Console.print("Wrote {build.bundles.size} bundles and a work list.")
   0
+}
+
+fn main() -> u8 {
+  options = cli.read<Options>("bundles") catch e { return cli.report(e) }
+  run(options.project.path(), options.out.path())
 }

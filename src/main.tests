@@ -1,6 +1,8 @@
 // These tests run the real main on a simulated machine, which has the example project in app/.
 import json
-import server/scenarios { CommandResult, read_file, remove_file, run_command, write_file }
+import server/scenarios {
+  CommandResult, check_concurrent, read_file, remove_file, run_command, write_file,
+}
 import ./bundle { Bundle }
 
 const example = embed "../example/"
@@ -107,5 +109,64 @@ test "a translation that doesn't record its source is listed as out of date" wit
     listed = read_file("out/worklist.txt") else ""
     expect listed.contains(`"inbox.send": out of date (still shown)`)
     expect listed.contains("was:     not recorded")
+  })
+}
+
+const only_english = `{"source": "en", "plurals": {"en": {"one": "n = 1"}}}`
+
+test "a dropped locale's bundle is removed, and other files are left" with scenarios {
+  with_example(() => {
+    run_build()
+    others = [("de.json", read_file("out/fr.json") else ""), ("it.json", `{}`), ("notes.txt", "Hi")]
+    for (name, text) in others { write_file("out/{name}", text) }
+    write_file("app/locales.json", only_english)
+    expect run_command("app out").stdout.contains("Removed the bundle for fr-CA,")
+    for tag in ["fr", "fr-CA", "pl"] { expect read_file("out/{tag}.json") is none }
+    for (name, text) in others { expect read_file("out/{name}") == text }
+    expect origins("en-XA") == "en en en en en"
+  })
+}
+
+test "a file that no build wrote is never replaced" with scenarios {
+  name = each("pl.json", "en-XA.json", "worklist.txt")
+  with_example(() => {
+    write_file("out/{name}", `{"greeting": "by hand"}`)
+    expect run_command("app out") == CommandResult {
+      exit_code: 3,
+      stderr: "bundles: OUT has a {name} that no build wrote, so move or delete it\n",
+    }
+
+    expect read_file("out/{name}") == `{"greeting": "by hand"}`
+    expect read_file("out/en.json") is none
+  })
+}
+
+test "bundles are never put among the translations" with scenarios {
+  with_example(() => {
+    for tag in ["fr", "fr-CA", "pl"] { remove_file("app/translations/{tag}.json") }
+    expect run_command("app app/translations") == CommandResult {
+      exit_code: 3,
+      stderr: "bundles: OUT can't be in the folder of translations\n",
+    }
+  })
+}
+
+test "two builds into one folder act as if one ran after the other" with scenarios {
+  with_example(() => {
+    write_file("other/locales.json", only_english)
+    write_file("other/messages.json", `{"only": "One"}`)
+    check_concurrent("app out", "other out")
+  })
+}
+
+test "whatever fails, each bundle is whole, and the next build finishes the work" with scenarios {
+  with_example(() => {
+    run_build()
+    write_file("app/messages.json", `{"only": "One"}`)
+    simulate(() => _ = run_command("app out"))
+    tags = ["en", "fr", "fr-CA", "pl", "en-XA"]
+    for tag in tags { expect bundle_of(tag).messages.size is 1 | 5 }
+    run_build()
+    for tag in tags { expect bundle_of(tag).messages.keys() == ["only"] }
   })
 }

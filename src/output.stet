@@ -1,12 +1,66 @@
 // Writes the output folder. No other module changes a file.
 import io
+import json
 import ./build { Build }
+import ./bundle { Bundle }
+import ./config
 import ./worklist
 
 const worklist_file = "worklist.txt"
 
-pub fn write(folder: Path, build: Build) {
+// The output folder has a file with this name that no build wrote.
+pub data InTheWay { name: Text }
+
+// Each file is replaced in one step. Returns the tags of the old bundles that it removed.
+pub fn write(folder: Path, build: Build) -> List<Text> {
   io.make_folders(folder)
+  _lock = io.lock("{folder}/")
+
+  // Every name is checked first, so that a refusal changes nothing.
+  for each in build.bundles {
+    if owner_of_bundle(folder, each.locale) == :someone_else {
+      fail InTheWay { name: "{each.locale}.json" }
+    }
+  }
+
+  if owner_of_worklist(folder) == :someone_else { fail InTheWay { name: worklist_file } }
+
   for each in build.bundles { io.save("{folder}/{each.locale}.json", each.file_text()) }
   io.save("{folder}/{worklist_file}", worklist.file_text(build.sections))
+  remove_old_bundles(folder, build.bundles)
+}
+
+// The bundle of a locale that has been dropped would go on shipping, with keys that are out of
+// date.
+fn remove_old_bundles(folder: Path, current: [Bundle]) -> List<Text> {
+  var removed = List<Text>()
+  for entry in io.list(folder) {
+    tag = entry.name.strip_suffix(".json") else continue
+    if entry.stat.kind != :file or not config.is_tag(tag) { continue }
+    if current.any(each => each.locale == tag) { continue }
+    if owner_of_bundle(folder, tag) == :a_build {
+      io.remove("{folder}/{entry.name}")
+      removed.push(tag)
+    }
+  }
+
+  removed
+}
+
+type Owner = nobody | a_build | someone_else
+
+fn owner_of_bundle(folder: Path, tag: Str) -> Owner {
+  owner_of("{folder}/{tag}.json", contents => {
+    found = json.decode_strict<Bundle>(contents) catch _ { return false }
+    found.locale == tag
+  })
+}
+
+fn owner_of_worklist(folder: Path) -> Owner {
+  owner_of("{folder}/{worklist_file}", contents => contents.starts_with(worklist.heading))
+}
+
+fn owner_of(file: Path, is_ours: fn([u8]) -> Bool) -> Owner {
+  contents = io.read(file) catch io.Error { reason: :missing, .. } { return :nobody }
+  if is_ours(contents) { :a_build } else { :someone_else }
 }
