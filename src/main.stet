@@ -32,6 +32,10 @@ fn run(project_folder: Path, out_folder: Path) -> u8 {
     }
   }
 
+  for name in loaded.unread_files {
+    Log.line("bundles: translations/{name} wasn't read, as it isn't for a locale in fallbacks")
+  }
+
   is_among_inputs = io.is_within(out_folder, project.translations_folder(project_folder)) catch e {
     return report(:unwritable, "{e}")
   }

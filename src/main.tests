@@ -170,3 +170,13 @@ test "whatever fails, each bundle is whole, and the next build finishes the work
     for tag in tags { expect bundle_of(tag).messages.keys() == ["only"] }
   })
 }
+
+test "a file of translations that no locale claims gets a warning" with scenarios {
+  with_example(() => {
+    write_file("app/translations/fr_CA.json", `{}`)
+    result = run_command("app out")
+    expect result.exit_code == 0
+    expect result.stderr
+      == "bundles: translations/fr_CA.json wasn't read, as it isn't for a locale in fallbacks\n"
+  })
+}

@@ -9,7 +9,13 @@ import ./config
 import ./message_files
 
 // `chains` has one chain for each locale but the source: that locale, and then its fallbacks.
-pub data Project { catalog: Catalog, test_tag: Text, chains: List<List<Frozen<Locale>>> }
+// `unread_files` are the JSON files in translations/ that no locale claims.
+pub data Project {
+  catalog: Catalog,
+  test_tag: Text,
+  chains: List<List<Frozen<Locale>>>,
+  unread_files: List<Text>,
+}
 
 // `file` is relative to the project's folder.
 pub data Mistake { file: Text, reason: Text }
@@ -50,7 +56,17 @@ pub fn load(folder: Path) -> Project {
     },
     test_tag: settings.test_tag,
     chains: settings.targets.map(target => target.chain.map(tag => locales[tag])),
+    unread_files: find_unread_files(folder, locales.keys()),
   }
+}
+
+// A misnamed file, such as fr_CA.json, would otherwise look like a locale that nobody has started.
+fn find_unread_files(folder: Path, tags: [Text]) -> List<Text> {
+  names = io.list_names(translations_folder(folder)) catch io.Error { reason: :missing, .. } {
+    return []
+  }
+
+  names.filter(name => name.strip_suffix(".json") is some(tag) and not tags.has(tag))
 }
 
 // A damaged file stops the build. Skipping it would ship a whole locale in the wrong language.
