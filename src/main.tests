@@ -180,3 +180,24 @@ test "a file of translations that no locale claims gets a warning" with scenario
       == "bundles: translations/fr_CA.json wasn't read, as it isn't for a locale in fallbacks\n"
   })
 }
+
+// Changes one byte of one of the example's files, or cuts the file off there.
+test "damaged input is refused, or else makes whole bundles" (
+  file: u8,
+  position: u16,
+  new_byte: u8?,
+) with scenarios {
+  (name, contents) = example[Int(file) % example.size]
+  var damaged = copy contents
+  at = Int(position) % damaged.size
+  if new_byte is some(byte) { damaged[at] = byte } else { damaged.truncate(at) }
+  with_example(() => {
+    write_file("app/{name}", damaged)
+    result = run_command("app out")
+    if result.exit_code == 0 {
+      expect bundle_of("fr").messages.keys() == bundle_of("en").messages.keys()
+    } else {
+      expect result.exit_code == 1 and read_file("out/en.json") is none
+    }
+  })
+}
