@@ -8,6 +8,8 @@
   never mixes their wording. To change one message of a group, fr-CA has to give all of them.
 - **Can `=1` stand in for the plural form `one`?** It can't, even in English, since in many
   languages `one` is also for 0 or 21.
+- **Does every branch need every placeholder?** No, they're compared over the whole message, since
+  "one file" rightly leaves out the count. So a name that's dropped from just one branch isn't caught.
 
 ## Rules that must always hold
 1. Every bundle has exactly the source's keys.
@@ -17,3 +19,26 @@
 5. The test language leaves placeholders untouched.
 6. Whatever is missing, broken or out of date is on the work list.
 7. A run never destroys a file that it didn't write, and a mistake in the project changes nothing.
+
+## Other rules that a user would notice
+- A placeholder's type, style and offset are part of it, and so are a select's labels. So a
+  translation can't turn `{n}` into a plural. A plural's count may be `#`, `{n}` or `{n, number}`.
+- A translation may have plural forms that its language doesn't use, and `=N` branches of its own.
+- Names and labels are ASCII letters, digits and underscores. Choices nest up to 100 levels.
+- As in ICU, `#` is the count only directly inside a plural, and an apostrophe before a brace starts
+  a quotation. One that never ends, as in `l'{name}`, makes the message unreadable.
+- Markup such as `<b>` and printf's `%s` are ordinary words, which the test language accents.
+- A blank or null translation is missing, unless it's blank and so is its source.
+- A translation with no `source`, which may be a bare string, is out of date.
+- A source message that can't be read or lacks a plural form stops the build. So does any file with
+  bad JSON, a repeated key or an unknown field.
+- A locale needn't have a file yet. A JSON file in translations/ for no locale gets a warning.
+- A tag has to be spelled the usual way, as in fr-CA or zh-Hant-TW.
+- A message that's taken from another locale of the same language is "inherited", and the work list
+  gives just its key. It's "missing" if the locale has translated others in its group.
+- A translation of a key that the source no longer has is left out, and is on the work list.
+- The test language doubles text of up to 10 characters, and adds 10 or 40% to the rest, whichever is
+  more. Each branch is padded for its own words. Its messages have the source's `locale`.
+- A file in the output folder is replaced or removed only if it reads as that locale's bundle, or
+  starts as a work list does. The folder can't be in translations/.
+- Each file is replaced whole. A run that's cut short may leave some old, until the next run.
