@@ -75,9 +75,10 @@ These are proved for all messages, translations and chains, once they've been re
 - The test language changes only words, and keeps placeholders and branch labels as they're written.
 - A message is found to need work unless its translation fits, is up to date and is the one shipped.
 
-The rest is only tested: reading the files, telling a message's words from its placeholders, finding
-a locale's chain and plural forms, the work list's labels and wording, and writing the output. Whole
-runs are compared with a plain model, and tried with damaged input, disk faults and two builds at
-once. The test language is read back by this program's parser and by a second one.
+The rest is only tested: reading the files, splitting a message into words and placeholders and
+joining it again, finding a locale's chain and plural forms, the work list's labels and wording, and
+writing what was selected to the output. Whole runs are compared with a plain model, and tried with
+damaged input, disk faults and two builds at once. The test language is read back by this program's
+parser and by a second one.
 
 10,000 messages in 30 locales take about a second and 460 MB.
