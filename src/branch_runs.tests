@@ -1,0 +1,88 @@
+// Whole runs on translations whose branches are finished, or all but finished.
+import json
+import server/scenarios { CommandResult, read_file, run_command, write_file }
+import ./main
+
+const plurals = `{"en": {"one": "i = 1 and v = 0"}, "fr": {"one": "i = 0,1"}, "ja": {}, "pl": {`
+  + `"one": "i = 1 and v = 0", "few": "v = 0 and i % 10 = 2..4 and i % 100 != 12..14", "many": `
+  + `"v = 0 and i != 1 and i % 10 = 0..1 or v = 0 and i % 10 = 5..9 or v = 0 and i % 100 = 12..14"}}`
+
+const files = `{n, plural, one {# file} other {# files}}`
+
+// The messages get the keys m0, m1 and so on.
+fn with_project(fallbacks: Str, sources: [Text], scene: fn(), group: Text? = none) {
+  scenarios.run(main.main, autostart: false, () => {
+    write_file(
+      "app/locales.json",
+      `{"source": "en", "fallbacks": ` + fallbacks + `, "plurals": ` + plurals + "}",
+    )
+
+    var messages = json.object()
+    for at, text in sources {
+      var source = Map.of_pairs([("text", text)])
+      if group is some(name) { source["group"] = name }
+      messages = messages.put("m{at}", source)
+    }
+
+    write_file("app/messages.json", messages.finish())
+    scene()
+  })
+}
+
+fn translate(tag: Str, sources: [Text], texts: [Text]) {
+  var translations = json.object()
+  for at, text in texts {
+    translations =
+      translations.put("m{at}", Map.of_pairs([("source", sources[at]), ("text", text)]))
+  }
+
+  write_file("app/translations/{tag}.json", translations.finish())
+}
+
+fn expect_summary(lines: [Text]) {
+  expect run_command("app out") == CommandResult {
+    stdout: "{lines.join("\n")}\nWrote {lines.size + 2} bundles and a work list.\n",
+  }
+}
+
+fn output(name: Str) -> Text { read_file("out/{name}") else panic("it wasn't written") }
+
+fn origin(tag: Str, key: Str) -> Text {
+  json.parse(output("{tag}.json")).at("messages").at(key).at("locale").text()
+}
+
+fn problems() -> List<Text> {
+  output("worklist.txt")
+    .lines()
+    .filter_map(line => line.strip_prefix("  problem: "))
+    .map(p => "{p}")
+}
+
+test "a blank plural form is passed over and listed" with scenarios {
+  with_project(`{"pl": "en"}`, [files], () => {
+    translate("pl", [files], [`{n, plural, one {# plik} few {} many { } other {# pliku}}`])
+    expect_summary(["pl: 0 of 1 from its own translations, 1 broken"])
+    expect origin("pl", "m0") == "en"
+    expect problems() == [`has a blank branch "few" for {n}`, `has a blank branch "many" for {n}`]
+  })
+}
+
+test "a blank branch holds its group back" with scenarios {
+  sources: List<Text> = [`{g, select, female {Invite her?} other {Invite them?}}`, "Send email"]
+  with_project(`{"fr": "en", "fr-CA": "fr"}`, sources, group: "invite", scene: () => {
+    translate("fr", sources, [
+      `{g, select, female {Inviter cette amie ?} other {Inviter cet ami ?}}`,
+      "Envoyer un e-mail",
+    ])
+    translate("fr-CA", sources, [
+      `{g, select, female {} other {Inviter cet ami?}}`,
+      "Envoyer un courriel",
+    ])
+    expect_summary([
+      "fr: 2 of 2 from its own translations",
+      "fr-CA: 0 of 2 from its own translations, 1 broken, 1 held back by its group",
+    ])
+    expect origin("fr-CA", "m0") == "fr" and origin("fr-CA", "m1") == "fr"
+    expect problems() == [`has a blank branch "female" for {g}`]
+  })
+}
