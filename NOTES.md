@@ -13,11 +13,12 @@
 
 ## Rules that must always hold
 1. Every bundle has exactly the source's keys.
-2. Nobody is shown a translation that has different placeholders or lacks a plural form.
+2. Nobody is shown a translation that has different placeholders or lacks a plural form. Whichever
+   branches are taken, nobody is shown one with a blank branch, as README.md describes it.
 3. Each message comes from the first locale of the fallback chain that can supply it.
 4. The messages of one group always come from the same language.
 5. The test language leaves placeholders untouched.
-6. Whatever is missing, broken or out of date is on the work list.
+6. Whatever is missing, broken or out of date is on the work list, a broken one with its reasons.
 7. A run never destroys a file that it didn't write, and a mistake in the project changes nothing.
 
 ## Other rules that a user would notice
@@ -29,6 +30,8 @@
   a quotation. One that never ends, as in `l'{name}`, makes the message unreadable.
 - Markup such as `<b>` and printf's `%s` are ordinary words, which the test language accents.
 - A blank or null translation is missing, unless it's blank and so is its source.
+- White space is Unicode's, so a no-break space is blank and a zero-width space isn't.
+- A blank branch is listed once for each name and label.
 - A translation with no `source`, which may be a bare string, is out of date.
 - A source message that can't be read or lacks a plural form stops the build. So does any file with
   bad JSON, a repeated key or an unknown field.

@@ -55,6 +55,16 @@ and the translation is out of date once that differs from messages.json.
 A translation is passed over for the next fallback if it can't be read, has different placeholders,
 or lacks one of its language's plural forms or one of the source's `=N` branches.
 
+It's also passed over if one of its branches is unfinished:
+- **A branch is empty, or only white space.** That's allowed if the source has a blank branch too, in
+  a choice of the same name and type, as in `file{n, plural, one {} other {s}}`.
+
+These checks skip a branch for a plural form that its language doesn't use, and all that's in it, in
+both the source and the translation.
+
+They can't know what a translator meant. A deliberate blank is refused where the source has none, so
+write `{n, plural, one {fichier} other {fichiers}}` and not `fichier{n, plural, one {} other {s}}`.
+
 ## What it writes
 - **fr-CA.json** and so on, one for each locale and one for the source. Under `messages`, each key
   has a `text` and the `locale` that it came from. Format the text by that locale's plural rules, or

@@ -39,9 +39,14 @@ pub fn Translation.is_out_of_date(self, source: Source) -> Bool {
   @made_from != source.message.text
 }
 
-pub fn Translation.faults(self, source: Source, grammar: Grammar) -> List<Fault> {
+pub fn Translation.faults(
+  self,
+  source: Source,
+  grammar: Grammar,
+  source_grammar: Grammar,
+) -> List<Fault> {
   match @wording {
-    :parsed(parsed) => fit.faults(parsed, source.message, grammar)
+    :parsed(parsed) => fit.faults(parsed, source.message, grammar, source_grammar)
     :malformed(_, reason) => [:malformed(reason)]
   }
 }
@@ -52,7 +57,7 @@ pub data Locale { tag: Text, grammar: Grammar, translations: Map<Text, Translati
 pub spec fn is_usable(catalog: Catalog, locale: Locale, key: Str, source: Source) -> Bool {
   locale.translations.get(key) is some(translation)
     and translation.wording is :parsed(parsed)
-    and fit.fits(parsed, source.message, locale.grammar)
+    and fit.fits(parsed, source.message, locale.grammar, catalog.grammar)
     and (catalog.out_of_date == :ship or translation.made_from == source.message.text)
 }
 
@@ -62,5 +67,5 @@ pub fn Catalog.can_use(self, locale: Locale, key: Str, source: Source) -> Bool {
   translation = locale.translations.get(key) else return false
   if @out_of_date == :pass_over and translation.is_out_of_date(source) { return false }
 
-  translation.faults(source, locale.grammar).is_empty()
+  translation.faults(source, locale.grammar, @grammar).is_empty()
 }

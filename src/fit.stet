@@ -1,6 +1,7 @@
 // Decides whether a translation can stand in for its source message.
-import ./message { Counting, Form, Message, Placeholder }
+import ./message { Branch, Choice, Counting, Form, Message, Placeholder }
 import ./plural_rules { Grammar }
+import ./shown
 
 pub type Fault =
   | malformed(reason: Text)
@@ -8,6 +9,7 @@ pub type Fault =
   | adds_placeholder(Placeholder)
   | lacks_form(name: Text, counting: Counting, form: Form)
   | lacks_exact_branch(name: Text, number: Int)
+  | has_blank_branch(name: Text, label: Text)
 
 // Whether each of the message's plurals has every form that the language uses.
 pub spec fn has_all_forms(message: Message, grammar: Grammar) -> Bool {
@@ -25,19 +27,61 @@ spec fn has_exact_branches(translation: Message, source: Message) -> Bool {
   }
 }
 
-pub spec fn fits(translation: Message, source: Message, grammar: Grammar) -> Bool {
+// Whether two choices have the same name and type.
+fn are_alike(a: Choice, b: Choice) -> Bool { a.name == b.name and a.counting == b.counting }
+
+fn shows_blank(branch: Branch, grammar: Grammar) -> Bool {
+  branch.content.is_blank and shown.can_take(branch, grammar)
+}
+
+// Whether a reader can meet a blank branch only where the source has one in a choice that's alike.
+spec fn has_only_source_blanks(
+  choices: [read Choice],
+  source_choices: [read Choice],
+  grammar: Grammar,
+  source_grammar: Grammar,
+) -> Bool {
+  every choice in choices {
+    every branch in choice.branches {
+      if shows_blank(branch, grammar) {
+        any other in source_choices {
+          are_alike(choice, other)
+            and any each in other.branches { shows_blank(each, source_grammar) }
+        }
+      }
+    }
+  }
+}
+
+pub spec fn fits(
+  translation: Message,
+  source: Message,
+  grammar: Grammar,
+  source_grammar: Grammar,
+) -> Bool {
+  choices = shown.choices(translation.content, grammar)
+  source_choices = shown.choices(source.content, source_grammar)
   translation.placeholders == source.placeholders
     and has_all_forms(translation, grammar)
     and has_exact_branches(translation, source)
+    and has_only_source_blanks(choices, source_choices, grammar, source_grammar)
 }
 
 // All that's wrong with a translation, so that its translator can mend it in one go.
-pub fn faults(translation: Message, source: Message, grammar: Grammar) -> List<Fault> {
-  claim result.is_empty() == fits(translation, source, grammar)
+pub fn faults(
+  translation: Message,
+  source: Message,
+  grammar: Grammar,
+  source_grammar: Grammar,
+) -> List<Fault> {
+  claim result.is_empty() == fits(translation, source, grammar, source_grammar)
 
+  choices = shown.choices(translation.content, grammar)
+  source_choices = shown.choices(source.content, source_grammar)
   placeholder_faults(translation, source)
     + form_faults(translation, grammar)
     + exact_branch_faults(translation, source)
+    + blank_faults(choices, source_choices, grammar, source_grammar)
 }
 
 fn placeholder_faults(translation: Message, source: Message) -> List<Fault> {
@@ -83,6 +127,31 @@ fn exact_branch_faults(translation: Message, source: Message) -> List<Fault> {
   found
 }
 
+fn blank_faults(
+  choices: [read Choice],
+  source_choices: [read Choice],
+  grammar: Grammar,
+  source_grammar: Grammar,
+) -> List<Fault> {
+  claim result.is_empty()
+    == has_only_source_blanks(choices, source_choices, grammar, source_grammar)
+
+  var found = List<Fault>()
+  for choice in choices {
+    for branch in choice.branches {
+      if shows_blank(branch, grammar)
+          and not source_choices.any(
+            other => are_alike(choice, other)
+              and other.branches.any(each => shows_blank(each, source_grammar))
+          ) {
+        found.push_unique(:has_blank_branch(choice.name, branch.label.written()))
+      }
+    }
+  }
+
+  found
+}
+
 // Words the fault for whoever has to mend it.
 pub fn Fault.explain(self, grammar: Grammar) -> Text {
   match self {
@@ -90,6 +159,7 @@ pub fn Fault.explain(self, grammar: Grammar) -> Text {
     :lacks_placeholder(placeholder) => "lacks the placeholder {placeholder}"
     :adds_placeholder(placeholder) => "has the placeholder {placeholder}, which the source doesn't"
     :lacks_exact_branch(name, number) => "lacks the branch ={number} for \{{name}}"
+    :has_blank_branch(name, label) => "has a blank branch \"{label}\" for \{{name}}"
     :lacks_form(name, counting, form) => {
       examples = grammar.rules(counting).examples(form)
       hint = if examples.is_empty() { "" } else { ", as for {examples.join(", ")}" }

@@ -1,7 +1,8 @@
 import ./samples { czech, french, japanese }
 
 fn verdict(source: Str, translation: Str, grammar: Grammar = french()) -> Text {
-  found = faults(message.parse(translation), message.parse(source), grammar)
+  found =
+    faults(message.parse(translation), message.parse(source), grammar, source_grammar: french())
   found.map(fault => fault.explain(grammar)).join("; ")
 }
 
@@ -57,4 +58,40 @@ test "an exact branch may be added, but not lost" {
   with_zero = `{n, plural, =0 {none} one {#} other {#}}`
   expect verdict(files, with_zero) == ""
   expect verdict(with_zero, files) == `lacks the branch =0 for {n}`
+}
+
+test "a branch is blank if it has nothing but white space" {
+  blank = each("", " ", "\n\t", "\u{a0}\u{3000}")
+  expect verdict(files, `{n, plural, =00 {` + blank + `} one {#} other {#}}`)
+    == `has a blank branch "=0" for {n}`
+
+  filled = each(".", " # ", `{n}`, "''", "'#'", `{n, plural, one {#} other {#}}`)
+  expect verdict(files, `{n, plural, one {` + filled + `} other {#}}`) == ""
+}
+
+test "a blank is allowed if the source has one in a choice of that name and type" {
+  suffix = `file{n, plural, one {} other {s}}`
+  expect verdict(suffix, `{n, plural, =0 {} one {a} other {}}`) == ""
+  expect verdict(
+    suffix + `{m, plural, one {a} other {b}}{n, selectordinal, one {a} other {b}}`,
+    suffix + `{m, plural, one {} other {b}}{n, selectordinal, one {a} other {}}`,
+  ) == `has a blank branch "one" for {m}; has a blank branch "other" for {n}`
+}
+
+test "a blank is reported once for each name and label" {
+  expect verdict(
+    files + `{n, selectordinal, one {#} other {#}}`,
+    `{n, plural, one {} other {#}}`.repeat(2) + `{n, selectordinal, one {} other {#}}`,
+  ) == `has a blank branch "one" for {n}`
+}
+
+test "a blank that its language never shows is neither a fault nor an excuse" {
+  blank_one = `{n, plural, one {} other {#}}`
+  expect verdict(files, blank_one, japanese()) == ""
+  expect verdict(files, `{n, plural, one {#} few {` + blank_one + `} other {#}}`) == ""
+  expect verdict(
+    `{n, plural, one {#} few {} other {#}}`,
+    `{n, plural, one {#} few {} many {#} other {#}}`,
+    czech(),
+  ) == `has a blank branch "few" for {n}`
 }

@@ -2,6 +2,7 @@
 //
 //     {name} has {count, plural, =0 {no files} one {# file} other {# files}}
 import scan
+import unicode
 
 // The part of a number's grammar that a choice depends on: "1 file", or "1st file".
 pub table Counting | keyword: Str {
@@ -25,6 +26,26 @@ pub Placeholder is Shown {
 // One choice by number, with the branches that it has. `exact` holds the N of each `=N`.
 pub data Plural { name: Text, counting: Counting, forms: List<Form>, exact: List<Int> }
 
+// What a whole message or one branch holds. It's blank if that's nothing but white space.
+pub data Content { is_blank: Bool = true, choices: List<Choice> = [] }
+
+// A plural, a selectordinal or a select, which has no `counting`.
+pub data Choice { name: Text, counting: Counting?, branches: List<Branch> = [] }
+
+pub data Branch { label: Label, content: Content }
+
+pub type Label = form(Counting, Form) | exact(Int) | selected(Text)
+
+pub fn Label.written(self) -> Text {
+  match self {
+    :form(_, form) => form.name
+    :exact(number) => "={number}"
+    :selected(word) => word
+  }
+}
+
+pub fn is_blank(text: Str) -> Bool { unicode.trim(text).is_empty() }
+
 // A stretch of a message, exactly as it's written.
 pub type Piece =
   | words(Text)   // what the reader sees, with any quoting apostrophes
@@ -40,25 +61,28 @@ pub fn Piece.written(self) -> Str {
   }
 }
 
-// `placeholders` and `plurals` cover all of the branches, at any depth.
+// `placeholders` and `plurals` cover all of the branches, at any depth. `content` says what's in
+// which.
 pub type Message {
   pub readonly text: Text,
   pub readonly pieces: List<Piece> = [],
   pub readonly placeholders: Set<Placeholder> = Set(),
   pub readonly plurals: List<Plural> = [],
+  pub readonly content: Content = Content {},
 }
 
 pub data Malformed { reason: Text }
 
 pub fn parse(text: Str) -> Message {
   var parser = Parser { input: scan.new(text), message: Message { text } }
-  parser.read_wording(count: none) catch TooDeep(_) {
+  content = parser.read_wording(count: none) catch TooDeep(_) {
     fail parser.error("choices are nested too deeply")
   }
 
   if not parser.input.is_at_end() { fail parser.error("this } has nothing to close") }
 
   var message = take parser.message
+  message.content = content
   message.merge_counts()
   message
 }
@@ -84,19 +108,22 @@ fn Parser.error(self, reason: Str) -> Malformed {
 }
 
 // Reads a whole message or one branch. `count` is what `#` shows, if this is a plural's branch.
-fn Parser.read_wording(edit self, count: Placeholder?) {
+fn Parser.read_wording(edit self, count: Placeholder?) -> Content {
   max_depth 100  // This only protects the stack. Real messages nest two or three deep.
 
+  var content = Content {}
   loop {
-    @read_words(is_in_plural: count is not none)
+    @read_words(edit content, is_in_plural: count is not none)
     if @input.peek_byte() == '{' {
-      @read_argument()
+      @read_argument(edit content)
     } else if count is some(placeholder) and @input.eat("#") {
       @message.pieces.push(:syntax("#"))
       @message.placeholders.add(placeholder)
     } else {
-      return
+      return content
     }
+
+    content.is_blank = false
   }
 }
 
@@ -105,14 +132,16 @@ fn is_syntax(byte: u8?, is_in_plural: Bool) -> Bool {
 }
 
 // Two apostrophes show as one. A single one starts a quotation only if syntax follows it.
-fn Parser.read_words(edit self, is_in_plural: Bool) {
+fn Parser.read_words(edit self, edit content: Content, is_in_plural: Bool) {
   start = @input.offset()
   while not @input.is_at_end() and not is_syntax(@input.peek_byte(), is_in_plural) {
     if @input.eat("''") { continue }
     if @input.next() == '\'' and is_syntax(@input.peek_byte(), is_in_plural) { @read_quotation() }
   }
 
-  if @input.offset() > start { @message.pieces.push(:words(@input.text_since(start))) }
+  words = @input.text_since(start)
+  if not is_blank(words) { content.is_blank = false }
+  if not words.is_empty() { @message.pieces.push(:words(words)) }
 }
 
 fn Parser.read_quotation(edit self) {
@@ -129,11 +158,11 @@ fn Parser.read_quotation(edit self) {
   @input = rest
 }
 
-fn Parser.read_argument(edit self) {
+fn Parser.read_argument(edit self, edit content: Content) {
   var start = @input.offset()
   @expect_token("\{")
   name = @read_name("a placeholder's name")
-  format = if @input.eat_token(",") { @read_format(name, edit start) } else { "" }
+  format = if @input.eat_token(",") { @read_format(name, edit content, edit start) } else { "" }
   @expect_token("}")
   @message.pieces.push(:syntax(@input.text_since(start)))
   @message.placeholders.add(Placeholder { name, format })
@@ -141,13 +170,13 @@ fn Parser.read_argument(edit self) {
 
 // Reads what follows a placeholder's name. `start` is where the syntax that isn't yet a piece
 // begins.
-fn Parser.read_format(edit self, name: Str, edit start: Size) -> Text {
+fn Parser.read_format(edit self, name: Str, edit content: Content, edit start: Size) -> Text {
   keyword = @read_name("a placeholder's type")
   if Counting.all.first_where(counting => counting.keyword == keyword) is some(counting) {
-    return @read_plural(name, counting, edit start)
+    return @read_plural(name, counting, edit content, edit start)
   }
 
-  if keyword == "select" { return @read_select(edit start) }
+  if keyword == "select" { return @read_select(name, edit content, edit start) }
   if keyword is not "number" | "date" | "time" {
     fail @error("expected number, date, time, plural, selectordinal or select before this")
   }
@@ -159,46 +188,57 @@ fn Parser.read_format(edit self, name: Str, edit start: Size) -> Text {
   "{keyword}, {style}"
 }
 
-fn Parser.read_plural(edit self, name: Str, counting: Counting, edit start: Size) -> Text {
+fn Parser.read_plural(
+  edit self,
+  name: Str,
+  counting: Counting,
+  edit content: Content,
+  edit start: Size,
+) -> Text {
   @expect_token(",")
   offset = if @input.eat_token("offset:") { @read_number() } else { 0 }
 
   // With an offset, `#` shows a different number from `{name}`.
   count = Placeholder { name, format: if offset == 0 { "" } else { "#" } }
   var plural = Plural { name, counting, forms: [], exact: [] }
+  var choice = Choice { name, counting }
   while @has_another_branch() {
-    if @input.eat("=") {
+    label: Label = if @input.eat("=") {
       number = @read_number()
       if plural.exact.has(number) { fail @error("the branch ={number} appears twice") }
       plural.exact.push(number)
+      :exact(number)
     } else {
-      label = @read_name("a plural form")
-      form = Form.from_name(label) else fail @error("{label} isn't a plural form")
-      if plural.forms.has(form) { fail @error("the branch {label} appears twice") }
+      word = @read_name("a plural form")
+      form = Form.from_name(word) else fail @error("{word} isn't a plural form")
+      if plural.forms.has(form) { fail @error("the branch {word} appears twice") }
       plural.forms.push(form)
+      :form(counting, form)
     }
 
-    @read_branch(count, edit start)
+    choice.branches.push(@read_branch(label, count, edit start))
   }
 
   if not plural.forms.has(:other) { fail @error("a plural needs the branch other") }
 
   @message.plurals.push(plural)
+  content.choices.push(choice)
   if offset == 0 { counting.keyword } else { "{counting.keyword}, offset:{offset}" }
 }
 
-fn Parser.read_select(edit self, edit start: Size) -> Text {
+fn Parser.read_select(edit self, name: Str, edit content: Content, edit start: Size) -> Text {
   @expect_token(",")
-  var labels = Set<Text>()
+  var labels = Set<Text>(), choice = Choice { name, counting: none }
   while @has_another_branch() {
     label = @read_name("a branch's label")
     if labels.has(label) { fail @error("the branch {label} appears twice") }
     labels.add(label)
-    @read_branch(count: none, edit start)
+    choice.branches.push(@read_branch(:selected(label), count: none, edit start))
   }
 
   if not labels.has("other") { fail @error("a select needs the branch other") }
 
+  content.choices.push(choice)
   "select, {labels.keys().sorted().join(" ")}"
 }
 
@@ -206,15 +246,21 @@ fn Parser.has_another_branch(edit self) -> Bool {
   @input.skip_to_token() is some(byte) and byte != '}'
 }
 
-fn Parser.read_branch(edit self, count: Placeholder?, edit start: Size) {
+fn Parser.read_branch(
+  edit self,
+  take label: Label,
+  count: Placeholder?,
+  edit start: Size,
+) -> Branch {
   _ = @input.skip_to_token()
   @message.pieces.push(:syntax(@input.text_since(start)))
   @expect_token("\{")
   @message.pieces.push(:branch_start)
-  @read_wording(count)
+  content = @read_wording(count)
   @expect_token("}")
   @message.pieces.push(:branch_end)
   start = @input.offset()
+  Branch { label, content }
 }
 
 fn Parser.read_name(edit self, what: Str) -> Text {

@@ -1,10 +1,9 @@
 // Reads messages.json and the files of translations. Each is an object with a member for each key,
 // whose value is a text, or an object that has `text` and says more about it.
 import json { Json }
-import unicode
 import ./catalog { Source, Translation }
 import ./fit
-import ./message
+import ./message { is_blank }
 import ./plural_rules { Grammar }
 
 data WrittenSource is Json { text: Text, group: Text? = none, note: Text? = none }
@@ -64,8 +63,6 @@ pub fn parse_translations(contents: [u8], sources: Map<Text, Source>) -> Map<Tex
 
   translations
 }
-
-fn is_blank(text: Str) -> Bool { unicode.trim(text).is_empty() }
 
 fn for_each_member(contents: [u8], visit: fn(Str, json.Node) fails json.Error | BadFile) {
   // The parser would put U+FFFD in its place, which could change a key.

@@ -104,6 +104,10 @@ pub fn Rules.forms(self) -> List<Form> {
   forms
 }
 
+pub fn Rules.has_form(self, form: Form) -> Bool {
+  form == :other or @rules.any(rule => rule.form == form)
+}
+
 // Each form's name and condition, as `parse` takes them.
 pub fn Rules.conditions(self) -> Map<Text, Text> {
   Map.of(@rules, rule => (rule.form.name, rule.written))

@@ -13,10 +13,10 @@ pub table Need | label: Str {
 }
 
 // Whether the translation fits, and was made from the source as it's worded now.
-spec fn is_finished(locale: Locale, key: Str, source: Source) -> Bool {
+spec fn is_finished(catalog: Catalog, locale: Locale, key: Str, source: Source) -> Bool {
   locale.translations.get(key) is some(translation)
     and translation.wording is :parsed(parsed)
-    and fit.fits(parsed, source.message, locale.grammar)
+    and fit.fits(parsed, source.message, locale.grammar, catalog.grammar)
     and translation.made_from == source.message.text
 }
 
@@ -24,13 +24,14 @@ spec fn is_finished(locale: Locale, key: Str, source: Source) -> Bool {
 pub fn needs(catalog: Catalog, locale: Locale, shipped: Map<Text, Entry>) -> Map<Text, Need> {
   // A message is left off the list only if its translation is finished and in use.
   claim every key, source in catalog.sources {
-    result.has(key) == not (is_finished(locale, key, source) and shipped[key].locale == locale.tag)
+    result.has(key)
+      == not (is_finished(catalog, locale, key, source) and shipped[key].locale == locale.tag)
   }
 
   started = started_groups(catalog, locale)
   var found = Map<Text, Need>()
   for key, source in catalog.sources {
-    if need_of(locale, key, source, shipped[key].locale, started) is some(need) {
+    if need_of(catalog, locale, key, source, shipped[key].locale, started) is some(need) {
       found[key] = need
     }
   }
@@ -48,13 +49,15 @@ fn started_groups(catalog: Catalog, locale: Locale) -> Set<Text> {
 }
 
 fn need_of(
+  catalog: Catalog,
   locale: Locale,
   key: Str,
   source: Source,
   shipped_from: Str,
   started: Set<Text>,
 ) -> Need? {
-  claim (result is none) == (is_finished(locale, key, source) and shipped_from == locale.tag)
+  claim (result is none)
+    == (is_finished(catalog, locale, key, source) and shipped_from == locale.tag)
 
   translation = locale.translations.get(key) else {
     // A regional locale often changes only a few messages, but it has to finish a group it starts.
@@ -63,7 +66,7 @@ fn need_of(
     return if is_same_language and not holds_others_back { :inherited } else { :missing }
   }
 
-  if not translation.faults(source, locale.grammar).is_empty() { return :broken }
+  if not translation.faults(source, locale.grammar, catalog.grammar).is_empty() { return :broken }
   if translation.is_out_of_date(source) { return :out_of_date }
 
   if shipped_from == locale.tag { none } else { :held_back }

@@ -16,7 +16,7 @@ pub fn section(catalog: Catalog, locale: Locale, shipped: Map<Text, Entry>) -> S
     if need == :inherited {
       inherited.push(key)
     } else {
-      details += describe(locale, key, catalog.sources[key], need, shipped[key].locale)
+      details += describe(catalog, locale, key, catalog.sources[key], need, shipped[key].locale)
     }
   }
 
@@ -39,7 +39,14 @@ fn summarize(locale: Locale, shipped: Map<Text, Entry>, needs: Map<Text, Need>) 
   summary
 }
 
-fn describe(locale: Locale, key: Str, source: Source, need: Need, shipped_from: Str) -> Text {
+fn describe(
+  catalog: Catalog,
+  locale: Locale,
+  key: Str,
+  source: Source,
+  need: Need,
+  shipped_from: Str,
+) -> Text {
   shown = if shipped_from == locale.tag { "still shown" } else { "{shipped_from} is shown instead" }
   var item =
     "\n{quote(key)}: {need.label} ({shown})\n" + field("source", quote(source.message.text))
@@ -52,7 +59,7 @@ fn describe(locale: Locale, key: Str, source: Source, need: Need, shipped_from: 
   }
 
   item += field("text", quote(translation.written()))
-  for fault in translation.faults(source, locale.grammar) {
+  for fault in translation.faults(source, locale.grammar, catalog.grammar) {
     item += field("problem", printf.replace_control_chars(fault.explain(locale.grammar)))
   }
 
