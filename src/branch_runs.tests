@@ -86,3 +86,41 @@ test "a blank branch holds its group back" with scenarios {
     expect problems() == [`has a blank branch "female" for {g}`]
   })
 }
+
+const sent = `{n, plural, one {{who} sent # file} other {{who} sent # files}}`
+
+test "a name that's lost from one branch is passed over and listed" with scenarios {
+  with_project(`{"fr": "en"}`, [sent], () => {
+    translate(
+      "fr",
+      [sent],
+      [`{n, plural, one {{who} a envoyé # fichier} other {a envoyé # fichiers}}`],
+    )
+    expect_summary(["fr: 0 of 1 from its own translations, 1 broken"])
+    expect origin("fr", "m0") == "en"
+    expect problems() == [`lacks the placeholder {who} in some branches`]
+  })
+}
+
+test "only the branches that a language can take have to be finished" with scenarios {
+  sources: List<Text> = [files, `{n} file{n, plural, one {} other {s}}`, sent]
+  with_project(`{"fr": "en", "ja": "en"}`, sources, () => {
+    translate("fr", sources, [
+      `{n} fichier{n, plural, one {} other {s}}`,
+      `{n} fichier{n, plural, one {} other {s}}`,
+      `{n, plural, =0 {Aucun fichier} one {{who} a envoyé # fichier} other {{who} a envoyé # fichiers}}`,
+    ])
+    translate("ja", sources, [
+      `{n, plural, one {} other {#件}}`,
+      `{n}件{n, plural, other {}}`,
+      `{n, plural, one {1件} other {{who}が#件送信}}`,
+    ])
+    expect_summary([
+      "fr: 1 of 3 from its own translations, 2 broken",
+      "ja: 3 of 3 from its own translations",
+    ])
+    expect origin("fr", "m1") == "fr"
+    expect problems()
+      == [`has a blank branch "one" for {n}`, `lacks the placeholder {who} in some branches`]
+  })
+}
