@@ -111,14 +111,16 @@ fn ending() -> Text {
 }
 
 // One thing that happens as a message is formatted.
-type Step = takes(head: Head, label: Text, is_blank: Bool)
+type Step = takes(head: Head, label: Text, is_blank: Bool) | shows(Value)
 type Reading = List<Step>
 
 fn readings(parts: [Part], language: Language) -> List<Reading> {
   var so_far: List<Reading> = [[]]
   for part in parts {
     endings: List<Reading> = match part {
-      :space(_) | :word | :value(_) => [[]]
+      :space(_) | :word => [[]]
+      // The ending has a plural on n, which makes `{n, number}` another way to write `{n}`.
+      :value(value) => [[:shows(if value == :number { :count } else { value })]]
       :choice(head, arms) => arms
         .filter(arm => language.can_take(head, arm.label))
         .flat_map(arm => {
@@ -143,6 +145,15 @@ fn expected_problems(translation: [Reading], source: [Reading]) -> List<Text> {
     if step is :takes(head, label, true)
         and not theirs.any(other => other is :takes(other_head, _, true) and other_head == head) {
       problems.add("has a blank branch \"{label}\" for \{{head.variable}}")
+    }
+  }
+
+  is_n_counted = ours.union(theirs).any(step => step is :takes(:n_plural | :n_ordinal, _, _))
+  for value in Value.all {
+    if value == :count and is_n_counted { continue }
+    if source.all(reading => reading.has(:shows(value)))
+        and translation.any(reading => not reading.has(:shows(value))) {
+      problems.add("lacks the placeholder {value.written} in some branches")
     }
   }
 
