@@ -8,13 +8,12 @@
   never mixes their wording. To change one message of a group, fr-CA has to give all of them.
 - **Can `=1` stand in for the plural form `one`?** It can't, even in English, since in many
   languages `one` is also for 0 or 21.
-- **Does every branch need every placeholder?** No, they're compared over the whole message, since
-  "one file" rightly leaves out the count. So a name that's dropped from just one branch isn't caught.
 
 ## Rules that must always hold
 1. Every bundle has exactly the source's keys.
 2. Nobody is shown a translation that has different placeholders or lacks a plural form. Whichever
-   branches are taken, nobody is shown one with a blank branch, as README.md describes it.
+   branches are taken, nobody is shown one with a blank branch or a lost placeholder, as README.md
+   describes them.
 3. Each message comes from the first locale of the fallback chain that can supply it.
 4. The messages of one group always come from the same language.
 5. The test language leaves placeholders untouched.
@@ -32,6 +31,9 @@
 - A blank or null translation is missing, unless it's blank and so is its source.
 - White space is Unicode's, so a no-break space is blank and a zero-width space isn't.
 - A blank branch is listed once for each name and label.
+- A placeholder that's absent altogether is listed just as lacking. One that's only in a branch which
+  is never shown is lacking "in some branches".
+- A name is a count if a plural or selectordinal that can be shown has it, in either message.
 - A translation with no `source`, which may be a bare string, is out of date.
 - A source message that can't be read or lacks a plural form stops the build. So does any file with
   bad JSON, a repeated key or an unknown field.

@@ -10,6 +10,7 @@ pub type Fault =
   | lacks_form(name: Text, counting: Counting, form: Form)
   | lacks_exact_branch(name: Text, number: Int)
   | has_blank_branch(name: Text, label: Text)
+  | sometimes_lacks_placeholder(Placeholder)
 
 // Whether each of the message's plurals has every form that the language uses.
 pub spec fn has_all_forms(message: Message, grammar: Grammar) -> Bool {
@@ -53,6 +54,27 @@ spec fn has_only_source_blanks(
   }
 }
 
+// A plural's count may be put in words, as in "un fichier".
+fn is_count(value: Placeholder, choices: [read Choice]) -> Bool {
+  choices.any(choice => choice.name == value.name and choice.counting is not none)
+}
+
+// Whether the translation always shows what the source always shows, apart from counts.
+spec fn keeps_values(
+  translation: Message,
+  source: Message,
+  grammar: Grammar,
+  source_grammar: Grammar,
+) -> Bool {
+  every value in source.placeholders {
+    if shown.always_has(source.content, value, source_grammar) {
+      shown.always_has(translation.content, value, grammar)
+        or is_count(value, shown.choices(source.content, source_grammar))
+        or is_count(value, shown.choices(translation.content, grammar))
+    }
+  }
+}
+
 pub spec fn fits(
   translation: Message,
   source: Message,
@@ -65,6 +87,7 @@ pub spec fn fits(
     and has_all_forms(translation, grammar)
     and has_exact_branches(translation, source)
     and has_only_source_blanks(choices, source_choices, grammar, source_grammar)
+    and keeps_values(translation, source, grammar, source_grammar)
 }
 
 // All that's wrong with a translation, so that its translator can mend it in one go.
@@ -82,6 +105,7 @@ pub fn faults(
     + form_faults(translation, grammar)
     + exact_branch_faults(translation, source)
     + blank_faults(choices, source_choices, grammar, source_grammar)
+    + value_faults(translation, source, grammar, source_grammar)
 }
 
 fn placeholder_faults(translation: Message, source: Message) -> List<Fault> {
@@ -152,11 +176,37 @@ fn blank_faults(
   found
 }
 
+// A value that the translation lacks altogether is left to `placeholder_faults`.
+fn value_faults(
+  translation: Message,
+  source: Message,
+  grammar: Grammar,
+  source_grammar: Grammar,
+) -> List<Fault> {
+  claim if translation.placeholders == source.placeholders {
+    result.is_empty() == keeps_values(translation, source, grammar, source_grammar)
+  }
+
+  var found = List<Fault>()
+  for value in source.placeholders {
+    if shown.always_has(source.content, value, source_grammar)
+        and not shown.always_has(translation.content, value, grammar)
+        and translation.placeholders.has(value)
+        and not is_count(value, shown.choices(source.content, source_grammar))
+        and not is_count(value, shown.choices(translation.content, grammar)) {
+      found.push(:sometimes_lacks_placeholder(value))
+    }
+  }
+
+  found
+}
+
 // Words the fault for whoever has to mend it.
 pub fn Fault.explain(self, grammar: Grammar) -> Text {
   match self {
     :malformed(reason) => "can't be read: {reason}"
     :lacks_placeholder(placeholder) => "lacks the placeholder {placeholder}"
+    :sometimes_lacks_placeholder(value) => "lacks the placeholder {value} in some branches"
     :adds_placeholder(placeholder) => "has the placeholder {placeholder}, which the source doesn't"
     :lacks_exact_branch(name, number) => "lacks the branch ={number} for \{{name}}"
     :has_blank_branch(name, label) => "has a blank branch \"{label}\" for \{{name}}"

@@ -95,3 +95,49 @@ test "a blank that its language never shows is neither a fault nor an excuse" {
     czech(),
   ) == `has a blank branch "few" for {n}`
 }
+
+test "a value that the source always shows can't be lost from a branch" {
+  value = each(`{who}`, `{g}`, `{size, number}`, `{day, date, short}`, `{at, time}`)
+  expect verdict(
+    value + `{g, select, female {a} other {b}}`,
+    `{g, select, female {` + value + `} other {b}}`,
+  ) == "lacks the placeholder {value} in some branches"
+}
+
+test "a value may move into or out of the branches" {
+  inside = `{n, plural, one {{who} #} other {{who} #}}`
+  expect verdict(inside, `{who}` + files) == ""
+  expect verdict(`{who}` + files, inside) == ""
+}
+
+test "a value that the source only sometimes shows may be in any branch" {
+  expect verdict(`{n, plural, one {{who}} other {#}}`, `{n, plural, one {#} other {{who}}}`) == ""
+}
+
+test "two choices are independent, even if they have one name" {
+  split = `{n, plural, one {{who}} other {#}}{n, plural, one {#} other {{who}}}`
+  expect verdict(`{who}` + files, split) == `lacks the placeholder {who} in some branches`
+  expect verdict(split, `{n, plural, one {{who}} other {#}}`) == ""
+}
+
+test "a count may be left out of a branch, however it's written" {
+  count = each(`{n}`, `{n, number}`, `{n, number, integer}`)
+  keyword = each("plural", "selectordinal")
+  expect verdict(
+    count + "\{n, {keyword}, " + `one {file} other {files}}`,
+    "\{n, {keyword}, " + `one {un fichier} other {` + count + "}}",
+  ) == ""
+}
+
+test "a value that's absent is reported once, and one that's never shown is lost" {
+  expect verdict(`{who}` + files, files) == `lacks the placeholder {who}`
+  expect verdict(`{who}` + files, `{n, plural, one {{who}} other {#}}`, japanese())
+    == `lacks the placeholder {who} in some branches`
+}
+
+test "a source's branch that's never shown doesn't excuse a lost value" {
+  expect verdict(
+    `{n, plural, one {{who}} few {#} other {{who}}}`,
+    `{n, plural, one {{who}} other {#}}`,
+  ) == `lacks the placeholder {who} in some branches`
+}

@@ -27,7 +27,12 @@ pub Placeholder is Shown {
 pub data Plural { name: Text, counting: Counting, forms: List<Form>, exact: List<Int> }
 
 // What a whole message or one branch holds. It's blank if that's nothing but white space.
-pub data Content { is_blank: Bool = true, choices: List<Choice> = [] }
+// `values` are its own plain, number, date and time placeholders, without `#`.
+pub data Content {
+  is_blank: Bool = true,
+  values: List<Placeholder> = [],
+  choices: List<Choice> = [],
+}
 
 // A plural, a selectordinal or a select, which has no `counting`.
 pub data Choice { name: Text, counting: Counting?, branches: List<Branch> = [] }
@@ -93,6 +98,19 @@ fn Message.merge_counts(edit self) {
     if @placeholders.swap_remove(Placeholder { name: plural.name, format: "number" }) {
       @placeholders.add(Placeholder { name: plural.name, format: "" })
     }
+  }
+
+  @content.merge_counts(@placeholders)
+}
+
+// Respells each `{n, number}` that's no longer among the message's placeholders.
+fn Content.merge_counts(edit self, placeholders: Set<Placeholder>) {
+  for edit value in @values {
+    if value.format == "number" and not placeholders.has(value) { value.format = "" }
+  }
+
+  for edit choice in @choices {
+    for edit branch in choice.branches { branch.content.merge_counts(placeholders) }
   }
 }
 
@@ -162,39 +180,49 @@ fn Parser.read_argument(edit self, edit content: Content) {
   var start = @input.offset()
   @expect_token("\{")
   name = @read_name("a placeholder's name")
-  format = if @input.eat_token(",") { @read_format(name, edit content, edit start) } else { "" }
-  @expect_token("}")
-  @message.pieces.push(:syntax(@input.text_since(start)))
-  @message.placeholders.add(Placeholder { name, format })
-}
-
-// Reads what follows a placeholder's name. `start` is where the syntax that isn't yet a piece
-// begins.
-fn Parser.read_format(edit self, name: Str, edit content: Content, edit start: Size) -> Text {
-  keyword = @read_name("a placeholder's type")
-  if Counting.all.first_where(counting => counting.keyword == keyword) is some(counting) {
-    return @read_plural(name, counting, edit content, edit start)
+  (format, choice): (Text, Choice?) = if @input.eat_token(",") {
+    @read_format(name, edit start)
+  } else {
+    ("", none)
   }
 
-  if keyword == "select" { return @read_select(name, edit content, edit start) }
+  @expect_token("}")
+  @message.pieces.push(:syntax(@input.text_since(start)))
+
+  placeholder = Placeholder { name, format }
+  @message.placeholders.add(placeholder)
+  match take choice {
+    some(found) => content.choices.push(found)
+    none => content.values.push(placeholder)
+  }
+}
+
+// Reads what follows a placeholder's name, and returns its format and any choice that it makes.
+// `start` is where the syntax that isn't yet a piece begins.
+fn Parser.read_format(edit self, name: Str, edit start: Size) -> (Text, Choice?) {
+  keyword = @read_name("a placeholder's type")
+  if Counting.all.first_where(counting => counting.keyword == keyword) is some(counting) {
+    return @read_plural(name, counting, edit start)
+  }
+
+  if keyword == "select" { return @read_select(name, edit start) }
   if keyword is not "number" | "date" | "time" {
     fail @error("expected number, date, time, plural, selectordinal or select before this")
   }
 
-  if not @input.eat_token(",") { return keyword }
+  if not @input.eat_token(",") { return (keyword, none) }
   style = @input.eat_until_one_of(style_ends).trim()
   if style.is_empty() { fail @error("expected a style") }
 
-  "{keyword}, {style}"
+  ("{keyword}, {style}", none)
 }
 
 fn Parser.read_plural(
   edit self,
   name: Str,
   counting: Counting,
-  edit content: Content,
   edit start: Size,
-) -> Text {
+) -> (Text, Choice?) {
   @expect_token(",")
   offset = if @input.eat_token("offset:") { @read_number() } else { 0 }
 
@@ -222,11 +250,10 @@ fn Parser.read_plural(
   if not plural.forms.has(:other) { fail @error("a plural needs the branch other") }
 
   @message.plurals.push(plural)
-  content.choices.push(choice)
-  if offset == 0 { counting.keyword } else { "{counting.keyword}, offset:{offset}" }
+  (if offset == 0 { counting.keyword } else { "{counting.keyword}, offset:{offset}" }, choice)
 }
 
-fn Parser.read_select(edit self, name: Str, edit content: Content, edit start: Size) -> Text {
+fn Parser.read_select(edit self, name: Str, edit start: Size) -> (Text, Choice?) {
   @expect_token(",")
   var labels = Set<Text>(), choice = Choice { name, counting: none }
   while @has_another_branch() {
@@ -238,8 +265,7 @@ fn Parser.read_select(edit self, name: Str, edit content: Content, edit start: S
 
   if not labels.has("other") { fail @error("a select needs the branch other") }
 
-  content.choices.push(choice)
-  "select, {labels.keys().sorted().join(" ")}"
+  ("select, {labels.keys().sorted().join(" ")}", choice)
 }
 
 fn Parser.has_another_branch(edit self) -> Bool {

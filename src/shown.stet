@@ -1,6 +1,6 @@
 // Finds what a reader can be shown of a message. A branch for a plural form that the language
 // doesn't use is never taken, so it doesn't count, and nor does anything in it.
-import ./message { Branch, Choice, Content }
+import ./message { Branch, Choice, Content, Placeholder }
 import ./plural_rules { Grammar }
 
 pub fn can_take(branch: Branch, grammar: Grammar) -> Bool {
@@ -23,4 +23,15 @@ pub fn choices(content: Content, grammar: Grammar) -> List<read Choice> {
   }
 
   found
+}
+
+// Whether the value is shown whichever branches are taken. Each choice is made on its own, so if
+// none of them has it in all of its branches, there's a way past them all.
+pub fn always_has(content: Content, value: Placeholder, grammar: Grammar) -> Bool {
+  content.values.has(value)
+    or content.choices.any(
+      choice => choice.branches.all(
+        branch => not can_take(branch, grammar) or always_has(branch.content, value, grammar)
+      )
+    )
 }
