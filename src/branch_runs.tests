@@ -124,3 +124,43 @@ test "only the branches that a language can take have to be finished" with scena
       == [`has a blank branch "one" for {n}`, `lacks the placeholder {who} in some branches`]
   })
 }
+
+const has_files = `{g, select, `
+  + `female {{n, plural, =0 {She has no files} one {She has # file} other {She has # files}}} `
+  + `other {{n, plural, =0 {They have no files} one {They have # file} other {They have # files}}}}`
+
+test "an =0 that's lost for one gender is passed over and listed" with scenarios {
+  with_project(`{"fr": "en"}`, [has_files], () => {
+    translate(
+      "fr",
+      [has_files],
+      [
+        `{g, select, female {{n, plural, =0 {Elle n’a aucun fichier} one {Elle a # fichier} `
+          + `other {Elle a # fichiers}}} other {{n, plural, one {Il a # fichier} other {Il a # fichiers}}}}`,
+      ],
+    )
+    expect_summary(["fr: 0 of 1 from its own translations, 1 broken"])
+    expect origin("fr", "m0") == "en"
+    expect problems() == [`lacks the branch =0 for {n}`]
+  })
+}
+
+test "a translation may arrange its branches in its own way" with scenarios {
+  sources: List<Text> = [
+    sent,
+    `{who} sent {n, plural, one {# file} other {# files}}`,
+    `{n, plural, =0 {No files} one {# file from {who}} other {# files from {who}}}`,
+    has_files,
+  ]
+  with_project(`{"fr": "en"}`, sources, () => {
+    translate("fr", sources, [
+      `{who} a envoyé {n, plural, =0 {zéro fichier} one {un fichier} other {# fichiers}}`,
+      `{n, plural, one {{who} a envoyé # fichier} other {{who} a envoyé # fichiers}}`,
+      `{n, plural, =0 {Aucun fichier} one {# fichier de {who}} other {# fichiers de {who}}}`,
+      `{g, select, female {Elle} other {Il}} `
+        + `{n, plural, =0 {n’a aucun fichier} one {a # fichier} other {a # fichiers}}`,
+    ])
+    expect_summary(["fr: 4 of 4 from its own translations"])
+    expect problems().is_empty()
+  })
+}
