@@ -111,7 +111,11 @@ fn ending() -> Text {
 }
 
 // One thing that happens as a message is formatted.
-type Step = takes(head: Head, label: Text, is_blank: Bool) | shows(Value)
+type Step =
+  | takes(head: Head, label: Text, is_blank: Bool)
+  | offers(head: Head, labels: List<Text>)
+  | shows(Value)
+
 type Reading = List<Step>
 
 fn readings(parts: [Part], language: Language) -> List<Reading> {
@@ -125,7 +129,8 @@ fn readings(parts: [Part], language: Language) -> List<Reading> {
         .filter(arm => language.can_take(head, arm.label))
         .flat_map(arm => {
           step = Step.takes(head, arm.label, arm.parts.all(inner => inner is :space(_)))
-          readings(arm.parts, language).map(rest => [step] + rest)
+          readings(arm.parts, language)
+            .map(rest => [:offers(head, arms.map(each => each.label)), step] + rest)
         })
     }
 
@@ -136,6 +141,10 @@ fn readings(parts: [Part], language: Language) -> List<Reading> {
 }
 
 fn steps_in(all: [Reading]) -> Set<Step> { Set.of(all.flat_map(reading => reading)) }
+
+fn is_met_without(steps: Set<Step>, head: Head, label: Str) -> Bool {
+  steps.any(step => step is :offers(met, labels) and met == head and not labels.has(label))
+}
 
 fn expected_problems(translation: [Reading], source: [Reading]) -> List<Text> {
   ours = steps_in(translation)
@@ -154,6 +163,16 @@ fn expected_problems(translation: [Reading], source: [Reading]) -> List<Text> {
     if source.all(reading => reading.has(:shows(value)))
         and translation.any(reading => not reading.has(:shows(value))) {
       problems.add("lacks the placeholder {value.written} in some branches")
+    }
+  }
+
+  for head in Head.all {
+    for exact in ["=0", "=1"] {
+      is_always_offered = theirs.any(step => step is :offers(met, _) and met == head)
+        and not is_met_without(theirs, head, exact)
+      if is_always_offered and is_met_without(ours, head, exact) {
+        problems.add("lacks the branch {exact} for \{{head.variable}}")
+      }
     }
   }
 
