@@ -12,8 +12,8 @@
 ## Rules that must always hold
 1. Every bundle has exactly the source's keys.
 2. Nobody is shown a translation that has different placeholders or lacks a plural form. Whichever
-   branches are taken, nobody is shown one with a blank branch or a lost placeholder, as README.md
-   describes them.
+   branches are taken, nobody is shown one with a blank branch, a lost placeholder or a lost `=N`,
+   as README.md describes them.
 3. Each message comes from the first locale of the fallback chain that can supply it.
 4. The messages of one group always come from the same language.
 5. The test language leaves placeholders untouched.

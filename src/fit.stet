@@ -54,6 +54,25 @@ spec fn has_only_source_blanks(
   }
 }
 
+// Whether each of the choices that's like this one has the branch `=number`.
+fn all_have_exact(choices: [read Choice], like: Choice, number: Int) -> Bool {
+  choices.all(
+    other => not are_alike(like, other)
+      or other.branches.any(branch => branch.label == :exact(number))
+  )
+}
+
+// Whether an `=N` that's in all of the source's choices of a name and type is in all of these.
+spec fn keeps_exact_branches(choices: [read Choice], source_choices: [read Choice]) -> Bool {
+  every choice in source_choices {
+    every branch in choice.branches {
+      if branch.label is :exact(number) and all_have_exact(source_choices, choice, number) {
+        all_have_exact(choices, choice, number)
+      }
+    }
+  }
+}
+
 // A plural's count may be put in words, as in "un fichier".
 fn is_count(value: Placeholder, choices: [read Choice]) -> Bool {
   choices.any(choice => choice.name == value.name and choice.counting is not none)
@@ -86,6 +105,7 @@ pub spec fn fits(
   translation.placeholders == source.placeholders
     and has_all_forms(translation, grammar)
     and has_exact_branches(translation, source)
+    and keeps_exact_branches(choices, source_choices)
     and has_only_source_blanks(choices, source_choices, grammar, source_grammar)
     and keeps_values(translation, source, grammar, source_grammar)
 }
@@ -103,7 +123,7 @@ pub fn faults(
   source_choices = shown.choices(source.content, source_grammar)
   placeholder_faults(translation, source)
     + form_faults(translation, grammar)
-    + exact_branch_faults(translation, source)
+    + exact_branch_faults(translation, source, choices, source_choices)
     + blank_faults(choices, source_choices, grammar, source_grammar)
     + value_faults(translation, source, grammar, source_grammar)
 }
@@ -134,8 +154,14 @@ pub fn form_faults(message: Message, grammar: Grammar) -> List<Fault> {
   found
 }
 
-fn exact_branch_faults(translation: Message, source: Message) -> List<Fault> {
-  claim result.is_empty() == has_exact_branches(translation, source)
+fn exact_branch_faults(
+  translation: Message,
+  source: Message,
+  choices: [read Choice],
+  source_choices: [read Choice],
+) -> List<Fault> {
+  claim result.is_empty()
+    == (has_exact_branches(translation, source) and keeps_exact_branches(choices, source_choices))
 
   var found = List<Fault>()
   for plural in source.plurals {
@@ -144,6 +170,16 @@ fn exact_branch_faults(translation: Message, source: Message) -> List<Fault> {
         other => other.name == plural.name and other.exact.has(number)
       ) {
         found.push_unique(:lacks_exact_branch(plural.name, number))
+      }
+    }
+  }
+
+  for choice in source_choices {
+    for branch in choice.branches {
+      if branch.label is :exact(number)
+          and all_have_exact(source_choices, choice, number)
+          and not all_have_exact(choices, choice, number) {
+        found.push_unique(:lacks_exact_branch(choice.name, number))
       }
     }
   }

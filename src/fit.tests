@@ -141,3 +141,28 @@ test "a source's branch that's never shown doesn't excuse a lost value" {
     `{n, plural, one {{who}} other {#}}`,
   ) == `lacks the placeholder {who} in some branches`
 }
+
+const with_none = `{n, plural, =0 {none} one {#} other {#}}`
+
+test "an exact branch that all of the source's choices have is needed in all" {
+  expect verdict(with_none, with_none + files + files) == `lacks the branch =0 for {n}`
+  expect verdict(with_none + with_none, with_none) == ""
+}
+
+test "an exact branch that only some of them have is needed once" {
+  expect verdict(with_none + files, files + files + with_none) == ""
+  expect verdict(with_none + files, files + files) == `lacks the branch =0 for {n}`
+}
+
+test "a plural and an ordinal of one name each have their own exact branches" {
+  place = `{n, selectordinal, one {#} other {#}}`
+  expect verdict(with_none + place, with_none + place) == ""
+  expect verdict(with_none + place, files + `{n, selectordinal, =0 {none} one {#} other {#}}`)
+    == `lacks the branch =0 for {n}`
+}
+
+test "a plural that's never shown neither needs an exact branch nor excuses its loss" {
+  hiding = `{n, plural, =0 {none} one {#} few {` + files + `} other {#}}`
+  expect verdict(with_none, hiding) == ""
+  expect verdict(hiding, with_none + files) == `lacks the branch =0 for {n}`
+}
