@@ -100,6 +100,8 @@ pub spec fn fits(
   grammar: Grammar,
   source_grammar: Grammar,
 ) -> Bool {
+  opaque
+
   choices = shown.choices(translation.content, grammar)
   source_choices = shown.choices(source.content, source_grammar)
   translation.placeholders == source.placeholders
@@ -121,9 +123,15 @@ pub fn faults(
 
   choices = shown.choices(translation.content, grammar)
   source_choices = shown.choices(source.content, source_grammar)
+
+  // An `=N` that's absent altogether is found by both checks, and is listed once.
+  absent = exact_branch_faults(translation, source)
+  dropped = dropped_exact_faults(choices, source_choices).filter(fault => not absent.has(fault))
+
   placeholder_faults(translation, source)
     + form_faults(translation, grammar)
-    + exact_branch_faults(translation, source, choices, source_choices)
+    + absent
+    + dropped
     + blank_faults(choices, source_choices, grammar, source_grammar)
     + value_faults(translation, source, grammar, source_grammar)
 }
@@ -154,14 +162,8 @@ pub fn form_faults(message: Message, grammar: Grammar) -> List<Fault> {
   found
 }
 
-fn exact_branch_faults(
-  translation: Message,
-  source: Message,
-  choices: [read Choice],
-  source_choices: [read Choice],
-) -> List<Fault> {
-  claim result.is_empty()
-    == (has_exact_branches(translation, source) and keeps_exact_branches(choices, source_choices))
+fn exact_branch_faults(translation: Message, source: Message) -> List<Fault> {
+  claim result.is_empty() == has_exact_branches(translation, source)
 
   var found = List<Fault>()
   for plural in source.plurals {
@@ -174,6 +176,13 @@ fn exact_branch_faults(
     }
   }
 
+  found
+}
+
+fn dropped_exact_faults(choices: [read Choice], source_choices: [read Choice]) -> List<Fault> {
+  claim result.is_empty() == keeps_exact_branches(choices, source_choices)
+
+  var found = List<Fault>()
   for choice in source_choices {
     for branch in choice.branches {
       if branch.label is :exact(number)
