@@ -15,6 +15,11 @@ table Version | text: Str {
   two_forms   | `{name} {n, plural, one {#} other {#}}`
   renamed     | `{nom} {n, plural, one {#} few {#} other {#}}`
   unclosed    | `{name`
+  blank_one   | `{name} {n, plural, one { } few {#} other {#}}`
+  blank_few   | `{name} {n, plural, one {#} few {} other {#}}`
+  name_inside | `{n, plural, one {{name}} few {{name} #} other {{name} #}}`
+  name_in_two | `{n, plural, one {{name}} few {#} other {{name} #}}`
+  name_in_one | `{n, plural, one {{name}} few {#} other {#}}`
 }
 
 type Group = red | blue
@@ -62,7 +67,8 @@ fn write_project(rows: [Row], ships_stale: Bool) {
 }
 
 fn is_broken(version: Version, level: Int) -> Bool {
-  version is :renamed | :unclosed or (version == :two_forms and chain[level] == "cs")
+  version is :renamed | :unclosed | :blank_one | :name_in_one
+    or (version is :two_forms | :blank_few | :name_in_two and chain[level] == "cs")
 }
 
 // The level of the chain that a message should come from, or none for the source.
