@@ -1,13 +1,7 @@
 # Notes
 
 ## Open questions
-- **Does an out-of-date translation ship?** The spec gives two reasons to pass a translation over,
-  and age isn't one. So it ships if it still fits, and is on the work list. A project that would
-  rather show the fallback sets `"out_of_date": "pass_over"`.
-- **Are fr-CA and fr "the same language" for a group?** They're taken to be different, so a group
-  never mixes their wording. To change one message of a group, fr-CA has to give all of them.
-- **Can `=1` stand in for the plural form `one`?** It can't, even in English, since in many
-  languages `one` is also for 0 or 21.
+None.
 
 ## Rules that must always hold
 1. Every bundle has exactly the source's keys.
@@ -21,6 +15,10 @@
 7. A run never destroys a file that it didn't write, and a mistake in the project changes nothing.
 
 ## Other rules that a user would notice
+- An out-of-date translation that still fits ships by default, and is on the work list.
+- For a group, fr-CA and fr are different languages. To change one message of a group, fr-CA has to
+  give all of them.
+- `=1` doesn't stand in for the plural form `one`, even in English.
 - A placeholder's type, style and offset are part of it, and so are a select's labels. So a
   translation can't turn `{n}` into a plural. A plural's count may be `#`, `{n}` or `{n, number}`.
 - A translation may have plural forms that its language doesn't use, and `=N` branches of its own.

@@ -86,16 +86,21 @@ These are proved for all messages, translations and chains, once they've been re
 - Every bundle, including the test language's, has exactly the source's keys.
 - Each message is selected from the first locale of its chain that has a usable translation of it
   and of the rest of its group, or else from the source. Usable means that it has the source's
-  placeholders and `=N` branches, and its language's plural forms, and is up to date if the project
-  asks for that.
+  placeholders and `=N` branches, and its language's plural forms, that none of the three checks
+  finds an unfinished branch, and that it's up to date if the project asks for that.
 - The messages selected for a group all come from one locale.
 - The test language changes only words, and keeps placeholders and branch labels as they're written.
 - A message is found to need work unless its translation fits, is up to date and is the one shipped.
 
-The rest is only tested: reading the files, splitting a message into words and placeholders and
+What those three checks look at is only tested: which branches are blank, which ones a language can
+show, which choices have one name and type or a given `=N`, and whether a placeholder is a count or
+is always shown. Drawn translations are compared with a model that goes through every way to read
+them.
+
+The rest is only tested too: reading the files, splitting a message into words and placeholders and
 joining it again, finding a locale's chain and plural forms, the work list's labels and wording, and
 writing what was selected to the output. Whole runs are compared with a plain model, and tried with
 damaged input, disk faults and two builds at once. The test language is read back by this program's
 parser and by a second one.
 
-10,000 messages in 30 locales take about a second and 460 MB.
+10,000 messages in 30 locales take about 1.5 seconds and 570 MB.
