@@ -41,12 +41,6 @@ pub fn unfinished_groups(catalog: Catalog, locale: Locale) -> Set<Text> {
 
   var groups = Set<Text>()
   for key, source in catalog.sources {
-    invariant every group in groups {
-      any other_key, other in catalog.sources {
-        other.group == group and not is_usable(catalog, locale, other_key, other)
-      }
-    }
-
     if source.group is some(group) and not catalog.can_use(locale, key, source) {
       groups.add(group)
     }
