@@ -59,13 +59,13 @@ It's also passed over if one of its branches is unfinished:
 - **A branch is empty, or only white space.** That's allowed if the source has a blank branch too, in
   a choice of the same name and type, as in `file{n, plural, one {} other {s}}`.
 - **A placeholder is lost from a branch.** One that the source shows whichever branches are taken has
-  to be shown by the translation whichever are taken, its own `=N` branches included. It may move into
-  or out of the branches. Choices count as independent, even two of one name.
+  to be shown by the translation whichever are taken, its own `=N` branches included. It may move
+  into or out of the branches. Choices count as independent, even two of one name.
 - **An `=N` is lost from one choice.** If all of the source's choices of one name and type have it,
   all of the translation's have to. If only some do, one is enough.
 
-These three checks skip a branch for a plural form that its language doesn't use, and all that's in it, in
-both the source and the translation.
+These three checks skip a branch for a plural form that its language doesn't use, and all that's in
+it, in both the source and the translation.
 
 They can't know what a translator meant. A deliberate blank is refused where the source has none, so
 write `{n, plural, one {fichier} other {fichiers}}` and not `fichier{n, plural, one {} other {s}}`.
