@@ -1,3 +1,5 @@
+import random
+import ./drafts { Fork, Head, Language, Part, counts_n, draw_parts, forks_in, text_of }
 import ./samples { Sample, sample_text }
 
 fn placeholders_of(text: Str) -> Text {
@@ -70,3 +72,75 @@ test "the pieces add up to the text" (samples: List<Sample>) {
 }
 
 test "any text is read or refused" (text: Text) { _ = mistake_in(text) }
+
+fn Plural.outline(self) -> Text {
+  "{@name} {@counting.keyword} {@forms.map(form => form.name)} {@exact.map(n => "={n}")}"
+}
+
+fn plural_outline(fork: Fork) -> Text {
+  forms = fork.labels().filter(label => not label.starts_with("="))
+  exact = fork.labels().filter(label => label.starts_with("="))
+  "{fork.head.variable} {fork.head.keyword} {forms} {exact}"
+}
+
+// Whether the tree has just what was drawn, and each thing in the branch where it was drawn.
+fn is_tree_of(content: Content, parts: [Part], is_n_counted: Bool) -> Bool {
+  var values = List<Text>(), forks = List<Fork>()
+  for part in parts {
+    if part is :value(value) { values.push(value.spelling(is_n_counted).written) }
+    if part is :fork(fork) { forks.push(fork) }
+  }
+
+  if content.is_blank != parts.all(part => part is :space(_))
+      or content.values.map(value => "{value}") != values
+      or content.choices.size != forks.size {
+    return false
+  }
+
+  for at, choice in content.choices {
+    fork = forks[at]
+    if choice.name != fork.head.variable
+        or (choice.counting?.keyword else "select") != fork.head.keyword
+        or choice.branches.map(branch => branch.label.written()) != fork.labels() {
+      return false
+    }
+
+    for place, branch in choice.branches {
+      if branch.label is :form(counting, _) and counting != choice.counting { return false }
+      if not is_tree_of(branch.content, fork.arms[place].parts, is_n_counted) { return false }
+    }
+  }
+
+  true
+}
+
+// All that a reader could see, in any branch.
+fn words_in(parts: [Part], is_in_plural: Bool) -> Text {
+  parts
+    .map(part => match part {
+      :space(text) | :word(text) => text
+      :hash => if is_in_plural { "" } else { "#" }
+      :value(_) => ""
+      :fork(fork) => fork.arms.map(arm => words_in(arm.parts, not fork.head.is_select())).join("")
+    })
+    .join("")
+}
+
+test "a drawn message's lists, tree and pieces each have just what was drawn" (
+  seed: u64,
+  language: Language,
+) {
+  var rng = random.new(seed)
+  for gap in ["", " ", "\n\t"] {
+    parts = draw_parts(edit rng, language, depth: 3)
+    message = parse(text_of(parts, gap))
+    expect Set.of(message.placeholders.map(each => "{each}")) == drafts.placeholders_in(parts)
+    expect message.plurals.map(plural => plural.outline())
+      == forks_in(parts).filter(fork => not fork.head.is_select()).map(plural_outline)
+    expect is_tree_of(message.content, parts, counts_n(parts))
+
+    words = message.pieces.filter(piece => piece is :words(_))
+    expect words.map(piece => piece.written()).join("") == words_in(parts, is_in_plural: false)
+    expect message.pieces.map(piece => piece.written()).join("") == text_of(parts, gap)
+  }
+}

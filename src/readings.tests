@@ -1,111 +1,33 @@
 // Draws a source and a translation, writes out every way in which each can be read, and judges the
 // translation by those readings. The model uses neither the program's parser nor its rules.
-import random { Rng }
+import random
 import ./catalog { Catalog, Locale, Source, Translation }
+import ./drafts { Arm, Fork, Head, Language, Part, Value, draw_parts, text_of }
 import ./message
 import ./plural_rules { Grammar }
-import ./samples { czech, french, japanese }
 import ./selection
 import ./worklist
-
-table Language | plurals: Str         | ordinals: Str {
-  french       | "one other"          | "one other"
-  czech        | "one few many other" | "other"
-  japanese     | "other"              | "other"
-}
-
-fn Language.grammar(self) -> Grammar {
-  match self {
-    :french => french()
-    :czech => czech()
-    :japanese => japanese()
-  }
-}
-
-// There are few names, so that choices often share one.
-table Head  | variable: Str | keyword: Str {
-  n_plural  | "n"           | "plural"
-  n_ordinal | "n"           | "selectordinal"
-  n_select  | "n"           | "select"
-  m_plural  | "m"           | "plural"
-  g_select  | "g"           | "select"
-}
-
-table Value | written: Str {
-  who       | `{who}`
-  day       | `{day, date, short}`
-  gender    | `{g}`
-  count     | `{n}`
-  number    | `{n, number}`
-}
-
-type Part = space(Text) | word | value(Value) | choice(Head, List<Arm>)
-data Arm { label: Text, parts: List<Part> }
-
-fn Language.labels(self, head: Head) -> Str {
-  match head.keyword {
-    "plural" => @plurals
-    "selectordinal" => @ordinals
-    else => "female other"
-  }
-}
-
-fn Language.can_take(self, head: Head, label: Str) -> Bool {
-  label.starts_with("=") or @labels(head).words().has(label)
-}
-
-fn draw_parts(edit rng: Rng, language: Language, depth: Int) -> List<Part> {
-  var parts = List<Part>()
-  for _ in 0..if rng.chance(0.03) { 0 } else { rng.between(1, 2) } {
-    parts.push(
-      if depth > 0 and rng.chance(0.3 * F64(depth)) {
-        draw_choice(edit rng, language, depth - 1)
-      } else if rng.chance(0.1) {
-        :space([" ", "\n\t", "\u{a0}", "\u{3000}"][rng.below(4)])
-      } else if rng.chance(0.2) {
-        :word
-      } else {
-        :value(if rng.chance(0.5) { :who } else { Value.all[rng.below(Value.all.size)] })
-      }
-    )
-  }
-
-  parts
-}
-
-fn draw_choice(edit rng: Rng, language: Language, depth: Int) -> Part {
-  head: Head = if rng.chance(0.4) { :n_plural } else { Head.all[rng.below(Head.all.size)] }
-  var labels: List<Text> = language.labels(head).words().map(label => "{label}")
-  if head.keyword != "select" {
-    for label in ["=0", "=1", "one", "few"] {
-      if rng.chance(0.3) { labels.push_unique(label) }
-    }
-  }
-
-  :choice(head, labels.map(label => Arm { label, parts: draw_parts(edit rng, language, depth) }))
-}
-
-fn text_of(parts: [Part]) -> Text {
-  parts
-    .map(part => match part {
-      :space(text) => text
-      :word => "word"
-      :value(value) => "{value.written}"
-      :choice(head, arms) => {
-        branches = arms.map(arm => " {arm.label} \{{text_of(arm.parts)}}").join("")
-        "\{{head.variable}, {head.keyword},{branches}}"
-      }
-    })
-    .join("")
-}
 
 // Both messages end with this. It has all that could be drawn, so they're alike when each is taken
 // as a whole. But that's under a form which none of the languages uses, so nobody sees it.
 fn ending() -> Text {
-  everything = Value.all.map(value => Part.value(value)) + Head.all.map(head => {
-    labels = if head.keyword == "select" { "female other" } else { "=0 =1 one few many other" }
-    Part.choice(head, labels.words().map(label => Arm { label, parts: [] }))
-  })
+  var everything = Value.all.map(value => Part.value(value))
+  for head in Head.all {
+    for variant in 0..2 {
+      labels = if head.is_select() {
+        ["female other", "female male other"][variant]
+      } else {
+        "=0 =1 one few many other"
+      }
+
+      arms = labels.words().map(label => Arm { label, parts: [:hash] })
+      everything.push(:fork(Fork {
+        head,
+        offset: if head.is_select() { 0 } else { variant },
+        arms,
+      }))
+    }
+  }
 
   `{z, plural, zero {` + text_of(everything) + `} one {.} few {.} many {.} other {.}}`
 }
@@ -122,15 +44,15 @@ fn readings(parts: [Part], language: Language) -> List<Reading> {
   var so_far: List<Reading> = [[]]
   for part in parts {
     endings: List<Reading> = match part {
-      :space(_) | :word => [[]]
+      :space(_) | :word(_) | :hash => [[]]
       // The ending has a plural on n, which makes `{n, number}` another way to write `{n}`.
       :value(value) => [[:shows(if value == :number { :count } else { value })]]
-      :choice(head, arms) => arms
-        .filter(arm => language.can_take(head, arm.label))
+      :fork(fork) => fork.arms
+        .filter(arm => language.can_take(fork.head, arm.label))
         .flat_map(arm => {
-          step = Step.takes(head, arm.label, arm.parts.all(inner => inner is :space(_)))
+          step = Step.takes(fork.head, arm.label, arm.parts.all(inner => inner is :space(_)))
           readings(arm.parts, language)
-            .map(rest => [:offers(head, arms.map(each => each.label)), step] + rest)
+            .map(rest => [:offers(fork.head, fork.labels()), step] + rest)
         })
     }
 
