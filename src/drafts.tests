@@ -169,3 +169,49 @@ pub fn placeholders_in(parts: [Part]) -> Set<Text> {
 
   found
 }
+
+// The source as a translator might rewrite it. `risk` is the chance of a slip at each step.
+pub fn draw_translation(
+  edit rng: Rng,
+  source: [Part],
+  language: Language,
+  risk: F64,
+) -> List<Part> {
+  var parts = List<Part>()
+  for part in source {
+    if rng.chance(risk) {
+      parts.append(draw_parts(edit rng, language, depth: rng.below(2)))
+      continue
+    }
+
+    parts.push(match part {
+      :fork(fork) => :fork(translate_fork(edit rng, fork, language, risk))
+      :value(:number) if rng.chance(0.3) => :value(:count)
+      :word(_) => :word("mot")
+      else => part
+    })
+  }
+
+  rng.shuffle(edit parts)
+  parts
+}
+
+fn translate_fork(edit rng: Rng, source: Fork, language: Language, risk: F64) -> Fork {
+  var labels = source.labels()
+  for label in language.labels(source.head).words() { labels.push_unique(label) }
+  if rng.chance(risk) {
+    labels.push_unique(if source.head.is_select() { "male" } else { "=0" })
+  }
+
+  var fork = Fork { head: source.head, offset: source.offset, arms: [] }
+  if not fork.head.is_select() and rng.chance(risk) { fork.offset = 1 - fork.offset }
+  for label in labels {
+    if label != "other" and rng.chance(risk) { continue }
+    model = source.arms.first_where(arm => arm.label == label)
+      else source.arms.first_where(arm => arm.label == "other")
+      else panic("every fork has the branch other")
+    fork.arms.push(Arm { label, parts: draw_translation(edit rng, model.parts, language, risk) })
+  }
+
+  fork
+}

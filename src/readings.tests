@@ -1,14 +1,17 @@
 // Draws a source and a translation, writes out every way in which each can be read, and judges the
 // translation by those readings. The model uses neither the program's parser nor its rules.
-import random
+import random { Rng }
 import ./catalog { Catalog, Locale, Source, Translation }
-import ./drafts { Arm, Fork, Head, Language, Part, Value, draw_parts, text_of }
+import ./drafts {
+  Arm, Fork, Head, Language, Part, Value, counts_n, draw_parts, draw_translation, forks_in,
+  placeholders_in, text_of,
+}
 import ./message
 import ./plural_rules { Grammar }
 import ./selection
 import ./worklist
 
-// Both messages end with this. It has all that could be drawn, so they're alike when each is taken
+// This has all that could be drawn, so two messages that end with it are alike when each is taken
 // as a whole. But that's under a form which none of the languages uses, so nobody sees it.
 fn ending() -> Text {
   var everything = Value.all.map(value => Part.value(value))
@@ -40,18 +43,17 @@ type Step =
 
 type Reading = List<Step>
 
-fn readings(parts: [Part], language: Language) -> List<Reading> {
+fn readings(parts: [Part], language: Language, is_n_counted: Bool) -> List<Reading> {
   var so_far: List<Reading> = [[]]
   for part in parts {
     endings: List<Reading> = match part {
       :space(_) | :word(_) | :hash => [[]]
-      // The ending has a plural on n, which makes `{n, number}` another way to write `{n}`.
-      :value(value) => [[:shows(if value == :number { :count } else { value })]]
+      :value(value) => [[:shows(value.spelling(is_n_counted))]]
       :fork(fork) => fork.arms
         .filter(arm => language.can_take(fork.head, arm.label))
         .flat_map(arm => {
           step = Step.takes(fork.head, arm.label, arm.parts.all(inner => inner is :space(_)))
-          readings(arm.parts, language)
+          readings(arm.parts, language, is_n_counted)
             .map(rest => [:offers(fork.head, fork.labels()), step] + rest)
         })
     }
@@ -68,7 +70,7 @@ fn is_met_without(steps: Set<Step>, head: Head, label: Str) -> Bool {
   steps.any(step => step is :offers(met, labels) and met == head and not labels.has(label))
 }
 
-fn expected_problems(translation: [Reading], source: [Reading]) -> List<Text> {
+fn branch_problems(translation: [Reading], source: [Reading]) -> Set<Text> {
   ours = steps_in(translation)
   theirs = steps_in(source)
   var problems = Set<Text>()
@@ -81,7 +83,7 @@ fn expected_problems(translation: [Reading], source: [Reading]) -> List<Text> {
 
   is_n_counted = ours.union(theirs).any(step => step is :takes(:n_plural | :n_ordinal, _, _))
   for value in Value.all {
-    if value == :count and is_n_counted { continue }
+    if value is :count | :number and is_n_counted { continue }
     if source.all(reading => reading.has(:shows(value)))
         and translation.any(reading => not reading.has(:shows(value))) {
       problems.add("lacks the placeholder {value.written} in some branches")
@@ -96,6 +98,66 @@ fn expected_problems(translation: [Reading], source: [Reading]) -> List<Text> {
         problems.add("lacks the branch {exact} for \{{head.variable}}")
       }
     }
+  }
+
+  problems
+}
+
+table examples(language: Language, keyword: Str, form: Str) -> Str {
+  :french | "plural"        | "one"  => "0, 1"
+  :french | "selectordinal" | "one"  => "1"
+  :czech  | "plural"        | "one"  => "1"
+  :czech  | "plural"        | "few"  => "2, 3, 4"
+  :czech  | "plural"        | "many" => "0.1, 0.2, 0.3, 0.4, 0.5"
+  _       | _               | _      => ""
+}
+
+// The checks on the whole message, which count every branch, even one that's never shown.
+fn whole_problems(translation: [Part], source: [Part], language: Language) -> List<Text> {
+  ours = placeholders_in(translation)
+  theirs = placeholders_in(source)
+  var problems = theirs.difference(ours).map(each => "lacks the placeholder {each}")
+    + ours.difference(theirs).map(each => "has the placeholder {each}, which the source doesn't")
+
+  plurals = forks_in(translation).filter(fork => not fork.head.is_select())
+  for fork in plurals {
+    for form in language.labels(fork.head).words() {
+      if fork.labels().has(form) { continue }
+      hint = examples(language, fork.head.keyword, form)
+      problems.push("lacks the plural form \"{form}\" for \{{fork.head.variable}}, as for {hint}")
+    }
+  }
+
+  for fork in forks_in(source) {
+    name = fork.head.variable
+    for exact in ["=0", "=1"] {
+      is_kept = plurals.any(other => other.head.variable == name and other.labels().has(exact))
+      if fork.labels().has(exact) and not is_kept {
+        problems.push("lacks the branch {exact} for \{{name}}")
+      }
+    }
+  }
+
+  problems
+}
+
+// All that the work list should say is wrong with a translation, in alphabetical order.
+pub fn expected_problems(
+  translation: [Part],
+  source: [Part],
+  language: Language,
+  source_language: Language,
+) -> List<Text> {
+  var problems = branch_problems(
+    readings(translation, language, counts_n(translation)),
+    readings(source, source_language, counts_n(source)),
+  )
+
+  for problem in whole_problems(translation, source, language) {
+    problems.add(problem)
+
+    // A placeholder that's absent altogether is listed just as lacking.
+    problems.swap_remove("{problem} in some branches")
   }
 
   problems.keys().sorted()
@@ -128,7 +190,14 @@ test "a translation ships unless some reading of it is unfinished, and then it's
   for _ in 0..20 {
     source = draw_parts(edit rng, source_language, depth: 2)
     translation = draw_parts(edit rng, language, depth: 2)
-    problems = expected_problems(readings(translation, language), readings(source, source_language))
+
+    // The ending has a plural on n.
+    problems = branch_problems(
+      readings(translation, language, is_n_counted: true),
+      readings(source, source_language, is_n_counted: true),
+    )
+      .keys()
+      .sorted()
     expect outcome(
       text_of(translation) + ending(),
       text_of(source) + ending(),
@@ -136,4 +205,49 @@ test "a translation ships unless some reading of it is unfinished, and then it's
       source_language.grammar(),
     ) == (if problems.is_empty() { "xx" } else { "en" }, problems)
   }
+}
+
+// Draws a translation that's close to its source, checks what becomes of it, and returns its
+// problems.
+fn try_translation(edit rng: Rng, language: Language, source_language: Language) -> List<Text> {
+  source = draw_parts(edit rng, source_language, depth: 2)
+  translation = draw_translation(edit rng, source, language, risk: 0.08)
+  problems = expected_problems(translation, source, language, source_language)
+  expect outcome(
+    text_of(translation, gap: " "),
+    text_of(source),
+    language.grammar(),
+    source_language.grammar(),
+  ) == (if problems.is_empty() { "xx" } else { "en" }, problems)
+
+  problems
+}
+
+test "a translation with slips is judged both as a whole and by its readings" (
+  seed: u64,
+  language: Language,
+  source_language: Language,
+) {
+  var rng = random.new(seed)
+  for _ in 0..10 { _ = try_translation(edit rng, language, source_language) }
+}
+
+// Otherwise the test above could pass without trying one of the checks.
+test "the drawn slips give each kind of problem by itself" {
+  var rng = random.new(1), alone = List<Text>()
+  for _ in 0..600 {
+    if try_translation(edit rng, :czech, :french) is [problem] { alone.push(problem) }
+  }
+
+  for start in [
+    "lacks the placeholder",
+    "has the placeholder",
+    "lacks the plural form",
+    "lacks the branch =",
+    "has a blank branch",
+  ] {
+    expect alone.any(problem => problem.starts_with(start) and not problem.ends_with("branches"))
+  }
+
+  expect alone.any(problem => problem.ends_with("in some branches"))
 }
