@@ -1,6 +1,8 @@
 // Decides whether a translation can stand in for its source message.
-import ./message { Branch, Choice, Counting, Form, Message, Placeholder }
-import ./plural_rules { Grammar }
+import ./message {
+  Branch, Choice, Counting, Form, Message, Placeholder, placeholders_in, plurals_in,
+}
+import ./plural_rules { Grammar, Rules }
 import ./shown
 
 pub type Fault =
@@ -14,8 +16,12 @@ pub type Fault =
 
 // Whether each of the message's plurals has every form that the language uses.
 pub spec fn has_all_forms(message: Message, grammar: Grammar) -> Bool {
-  every plural in message.plurals {
-    every form in grammar.rules(plural.counting).forms() { plural.forms.has(form) }
+  every plural in message.plurals { has_forms_of(grammar.rules(plural.counting), plural.forms) }
+}
+
+spec fn has_forms_of(rules: Rules, forms: [Form]) -> Bool {
+  every form: Form {
+    if rules.has_form(form) { forms.has(form) }
   }
 }
 
@@ -112,6 +118,33 @@ pub spec fn fits(
     and keeps_values(translation, source, grammar, source_grammar)
 }
 
+// Some checks read a message's lists, but what they find is true of its tree. So no branch, however
+// deep, can hide a placeholder that the app won't supply, or a plural with no words for a number.
+pub proof fn no_branch_escapes_the_checks(
+  translation: Message,
+  source: Message,
+  grammar: Grammar,
+  source_grammar: Grammar,
+) {
+  require fits(translation, source, grammar, source_grammar)
+
+  claim every each: Placeholder {
+    placeholders_in(translation.content).has(each) == placeholders_in(source.content).has(each)
+  }
+
+  claim every plural in plurals_in(translation.content) {
+    has_forms_of(grammar.rules(plural.counting), plural.forms)
+  }
+
+  claim every plural in plurals_in(source.content) {
+    every number in plural.exact {
+      any other in plurals_in(translation.content) {
+        other.name == plural.name and other.exact.has(number)
+      }
+    }
+  }
+}
+
 // All that's wrong with a translation, so that its translator can mend it in one go.
 pub fn faults(
   translation: Message,
@@ -151,8 +184,18 @@ pub fn form_faults(message: Message, grammar: Grammar) -> List<Fault> {
   claim result.is_empty() == has_all_forms(message, grammar)
 
   var found = List<Fault>()
-  for plural in message.plurals {
-    for form in grammar.rules(plural.counting).forms() {
+  for at, plural in message.plurals {
+    invariant found.is_empty() == every done in message.plurals[..at] {
+      has_forms_of(grammar.rules(done.counting), done.forms)
+    }
+
+    needed = grammar.rules(plural.counting).forms()
+    prove has_forms_of(grammar.rules(plural.counting), plural.forms)
+      == needed.all(form => plural.forms.has(form))
+    spec was_empty = found.is_empty()
+    for i, form in needed {
+      invariant found.is_empty() == (was_empty and needed[..i].all(each => plural.forms.has(each)))
+
       if not plural.forms.has(form) {
         found.push_unique(:lacks_form(plural.name, plural.counting, form))
       }

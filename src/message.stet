@@ -1,6 +1,8 @@
 // Reads a message in ICU MessageFormat, such as
 //
 //     {name} has {count, plural, =0 {no files} one {# file} other {# files}}
+part message_lists
+
 import scan
 import unicode
 
@@ -27,15 +29,29 @@ pub Placeholder is Shown {
 pub data Plural { name: Text, counting: Counting, forms: List<Form>, exact: List<Int> }
 
 // What a whole message or one branch holds. It's blank if that's nothing but white space.
-// `values` are its own plain, number, date and time placeholders, without `#`.
+// `values` are its own plain, number, date and time placeholders. `shows_count` is for `#`.
 pub data Content {
   is_blank: Bool = true,
+  shows_count: Bool = false,
   values: List<Placeholder> = [],
   choices: List<Choice> = [],
 }
 
-// A plural, a selectordinal or a select, which has no `counting`.
-pub data Choice { name: Text, counting: Counting?, branches: List<Branch> = [] }
+// A plural, a selectordinal or a select, which has no `counting`. `format` is as in a Placeholder.
+pub data Choice {
+  name: Text,
+  format: ChoiceFormat,
+  counting: Counting?,
+  offset: Int = 0,
+  branches: List<Branch>,
+}
+
+pub type ChoiceFormat = Text where it.starts_with("plural") or it.starts_with("select")
+
+// What `#` shows. With an offset, that's a different number from `{name}`.
+fn count_of(name: Str, offset: Int) -> Placeholder {
+  Placeholder { name, format: if offset == 0 { "" } else { "#" } }
+}
 
 pub data Branch { label: Label, content: Content }
 
@@ -70,51 +86,128 @@ pub fn Piece.written(self) -> Str {
 // which.
 pub type Message {
   pub readonly text: Text,
-  pub readonly pieces: List<Piece> = [],
-  pub readonly placeholders: Set<Placeholder> = Set(),
-  pub readonly plurals: List<Plural> = [],
-  pub readonly content: Content = Content {},
+  pub readonly pieces: List<Piece>,
+  pub readonly placeholders: Set<Placeholder>,
+  pub readonly plurals: List<Plural>,
+  pub readonly content: Content,
 }
+  // The lists have all that's in the tree, and nothing else.
+  claim every each: Placeholder {
+    @placeholders.has(each) == placeholders_in(@content).has(each)
+  }
+  claim @plurals.map(plural => outline_of(plural)) == plurals_in(@content)
 
 pub data Malformed { reason: Text }
 
 pub fn parse(text: Str) -> Message {
-  var parser = Parser { input: scan.new(text), message: Message { text } }
-  content = parser.read_wording(count: none) catch TooDeep(_) {
+  claim if succeeds { result.text == text }
+
+  var parser = Parser { input: scan.new(text) }
+  var content = parser.read_wording(count: none) catch TooDeep(_) {
     fail parser.error("choices are nested too deeply")
   }
 
   if not parser.input.is_at_end() { fail parser.error("this } has nothing to close") }
 
-  var message = take parser.message
-  message.content = content
-  message.merge_counts()
-  message
+  merge_counts(edit parser.placeholders, parser.plurals)
+  content.merge_counts(parser.placeholders)
+  Parser { pieces, placeholders, plurals, .. } = take parser
+  Message { text, pieces, placeholders, plurals, content }
+}
+
+// How a placeholder is spelled once the counts have been merged into these.
+spec fn respelled(each: Placeholder, merged: Set<Placeholder>) -> Placeholder {
+  if each.format == "number" and not merged.has(each) {
+    Placeholder { name: each.name, format: "" }
+  } else {
+    each
+  }
 }
 
 // A plural's count may be shown as `#`, `{n}` or `{n, number}`, and they're all one placeholder.
-fn Message.merge_counts(edit self) {
-  for plural in @plurals {
-    if @placeholders.swap_remove(Placeholder { name: plural.name, format: "number" }) {
-      @placeholders.add(Placeholder { name: plural.name, format: "" })
-    }
+fn merge_counts(edit placeholders: Set<Placeholder>, plurals: [Plural]) {
+  claim every each in old placeholders { placeholders.has(respelled(each, placeholders)) }
+  claim every each in placeholders {
+    number = Placeholder { name: each.name, format: "number" }
+    (old placeholders).has(each)
+      or (each.format == "" and (old placeholders).has(number) and not placeholders.has(number))
   }
 
-  @content.merge_counts(@placeholders)
+  for plural in plurals {
+    if placeholders.swap_remove(Placeholder { name: plural.name, format: "number" }) {
+      placeholders.add(Placeholder { name: plural.name, format: "" })
+    }
+  }
 }
 
 // Respells each `{n, number}` that's no longer among the message's placeholders.
-fn Content.merge_counts(edit self, placeholders: Set<Placeholder>) {
-  for edit value in @values {
-    if value.format == "number" and not placeholders.has(value) { value.format = "" }
+fn Content.merge_counts(edit self, merged: Set<Placeholder>) {
+  claim placeholders_in(self) == placeholders_in(old self).map(each => respelled(each, merged))
+  claim plurals_in(self) == plurals_in(old self) and @shows_count == old @shows_count
+
+  for at, edit value in @values {
+    invariant @values.size == (old @values).size and @values[at..] == (old @values)[at..]
+    invariant @values[..at] == (old @values)[..at].map(each => respelled(each, merged))
+
+    if value.format == "number" and not merged.has(value) { value.format = "" }
   }
 
-  for edit choice in @choices {
-    for edit branch in choice.branches { branch.content.merge_counts(placeholders) }
+  for at, edit choice in @choices {
+    invariant @choices.size == (old @choices).size
+    invariant every i in at..@choices.size { @choices[i] == (old @choices)[i] }
+    invariant @choices[..at].flat_map(each => placeholders_of(each))
+      == (old @choices)[..at]
+        .flat_map(each => placeholders_of(each))
+        .map(each => respelled(each, merged))
+    invariant @choices[..at].flat_map(each => plurals_of(each))
+      == (old @choices)[..at].flat_map(each => plurals_of(each))
+
+    choice.merge_counts(merged)
   }
 }
 
-type Parser { input: scan.Scanner, message: Message }
+fn Choice.merge_counts(edit self, merged: Set<Placeholder>) {
+  claim placeholders_of(self) == placeholders_of(old self).map(each => respelled(each, merged))
+  claim plurals_of(self) == plurals_of(old self)
+
+  spec count = count_of(@name, @offset)
+  prove @format != "number"
+  prove respelled(count, merged) == count
+  for at, edit branch in @branches {
+    invariant @branches.size == (old @branches).size
+    invariant every i in at..@branches.size { @branches[i] == (old @branches)[i] }
+    invariant placeholders_under(@branches[..at], count)
+      == placeholders_under((old @branches)[..at], count).map(each => respelled(each, merged))
+    invariant plurals_under(@branches[..at]) == plurals_under((old @branches)[..at])
+    invariant @branches.map(each => each.label) == (old @branches).map(each => each.label)
+
+    branch.content.merge_counts(merged)
+  }
+}
+
+type Parser {
+  input: scan.Scanner,
+  pieces: List<Piece> = [],
+  placeholders: Set<Placeholder> = Set(),
+  plurals: List<Plural> = [],
+}
+
+// Whether the parser has listed just these since `before`.
+spec fn has_listed(
+  parser: Parser,
+  before: Parser,
+  placeholders: [Placeholder],
+  plurals: [Outline],
+) -> Bool {
+  parser.plurals.map(plural => outline_of(plural))
+      == before.plurals.map(plural => outline_of(plural)) + plurals
+    and every each: Placeholder {
+      parser.placeholders.has(each) == (before.placeholders.has(each) or placeholders.has(each))
+    }
+}
+
+// What's between a pair of braces.
+type Argument = value(Placeholder) | choice(Choice)
 
 const name_bytes = ascii_set_where(c => c is 'a'..='z' | 'A'..='Z' | '0'..='9' | '_')
 const digits = ascii_set("0123456789")
@@ -125,18 +218,42 @@ fn Parser.error(self, reason: Str) -> Malformed {
   Malformed { reason: "{reason}, at character {position}" }
 }
 
+spec fn counts_in(content: Content, count: Placeholder?) -> [Placeholder] {
+  if content.shows_count and count is some(placeholder) { [placeholder] } else { [] }
+}
+
 // Reads a whole message or one branch. `count` is what `#` shows, if this is a plural's branch.
 fn Parser.read_wording(edit self, count: Placeholder?) -> Content {
   max_depth 100  // This only protects the stack. Real messages nest two or three deep.
+  claim if succeeds {
+    has_listed(
+      self,
+      old self,
+      placeholders_in(result) + counts_in(result, count),
+      plurals_in(result),
+    ) and (count is not none or not result.shows_count)
+  }
 
   var content = Content {}
   loop {
-    @read_words(edit content, is_in_plural: count is not none)
+    invariant count is not none or not content.shows_count
+    invariant has_listed(
+      self,
+      old self,
+      placeholders_in(content) + counts_in(content, count),
+      plurals_in(content),
+    )
+
+    @read_words(edit content.is_blank, is_in_plural: count is not none)
     if @input.peek_byte() == '{' {
-      @read_argument(edit content)
+      match @read_argument() {
+        :value(value) => content.values.push(value)
+        :choice(choice) => content.choices.push(choice)
+      }
     } else if count is some(placeholder) and @input.eat("#") {
-      @message.pieces.push(:syntax("#"))
-      @message.placeholders.add(placeholder)
+      @pieces.push(:syntax("#"))
+      @placeholders.add(placeholder)
+      content.shows_count = true
     } else {
       return content
     }
@@ -150,7 +267,7 @@ fn is_syntax(byte: u8?, is_in_plural: Bool) -> Bool {
 }
 
 // Two apostrophes show as one. A single one starts a quotation only if syntax follows it.
-fn Parser.read_words(edit self, edit content: Content, is_in_plural: Bool) {
+fn Parser.read_words(edit self, edit is_all_blank: Bool, is_in_plural: Bool) {
   start = @input.offset()
   while not @input.is_at_end() and not is_syntax(@input.peek_byte(), is_in_plural) {
     if @input.eat("''") { continue }
@@ -158,8 +275,8 @@ fn Parser.read_words(edit self, edit content: Content, is_in_plural: Bool) {
   }
 
   words = @input.text_since(start)
-  if not is_blank(words) { content.is_blank = false }
-  if not words.is_empty() { @message.pieces.push(:words(words)) }
+  if not is_blank(words) { is_all_blank = false }
+  if not words.is_empty() { @pieces.push(:words(words)) }
 }
 
 fn Parser.read_quotation(edit self) {
@@ -176,117 +293,156 @@ fn Parser.read_quotation(edit self) {
   @input = rest
 }
 
-fn Parser.read_argument(edit self, edit content: Content) {
+fn Parser.read_argument(edit self) -> Argument {
+  claim if succeeds {
+    match result {
+      :value(value) => has_listed(self, old self, [value], [])
+      :choice(choice) => has_listed(self, old self, placeholders_of(choice), plurals_of(choice))
+    }
+  }
+
   var start = @input.offset()
   @expect_token("\{")
   name = @read_name("a placeholder's name")
-  (format, choice): (Text, Choice?) = if @input.eat_token(",") {
+  argument: Argument = if @input.eat_token(",") {
     @read_format(name, edit start)
   } else {
-    ("", none)
+    :value(Placeholder { name, format: "" })
   }
 
   @expect_token("}")
-  @message.pieces.push(:syntax(@input.text_since(start)))
-
-  placeholder = Placeholder { name, format }
-  @message.placeholders.add(placeholder)
-  match take choice {
-    some(found) => content.choices.push(found)
-    none => content.values.push(placeholder)
+  @pieces.push(:syntax(@input.text_since(start)))
+  match argument {
+    :value(value) => @placeholders.add(value)
+    :choice(choice) => @placeholders.add(Placeholder { name: choice.name, format: choice.format })
   }
+
+  argument
 }
 
-// Reads what follows a placeholder's name, and returns its format and any choice that it makes.
-// `start` is where the syntax that isn't yet a piece begins.
-fn Parser.read_format(edit self, name: Str, edit start: Size) -> (Text, Choice?) {
-  keyword = @read_name("a placeholder's type")
-  if Counting.all.first_where(counting => counting.keyword == keyword) is some(counting) {
-    return @read_plural(name, counting, edit start)
+// Whether the parser has listed all of the choice since `before`, apart from its own placeholder.
+spec fn has_listed_branches(parser: Parser, before: Parser, choice: Choice) -> Bool {
+  inner = placeholders_under(choice.branches, count_of(choice.name, choice.offset))
+  has_listed(parser, before, inner, plurals_of(choice))
+}
+
+// Reads what follows a placeholder's name. `start` is where the syntax that isn't yet a piece
+// begins.
+fn Parser.read_format(edit self, name: Str, edit start: Size) -> Argument {
+  claim if succeeds {
+    match result {
+      :value(_) => has_listed(self, old self, [], [])
+      :choice(choice) => has_listed_branches(self, old self, choice)
+    }
   }
 
-  if keyword == "select" { return @read_select(name, edit start) }
+  keyword = @read_name("a placeholder's type")
+  if Counting.all.first_where(counting => counting.keyword == keyword) is some(counting) {
+    return :choice(@read_plural(name, counting, edit start))
+  }
+
+  if keyword == "select" { return :choice(@read_select(name, edit start)) }
   if keyword is not "number" | "date" | "time" {
     fail @error("expected number, date, time, plural, selectordinal or select before this")
   }
 
-  if not @input.eat_token(",") { return (keyword, none) }
+  if not @input.eat_token(",") { return :value(Placeholder { name, format: keyword }) }
   style = @input.eat_until_one_of(style_ends).trim()
   if style.is_empty() { fail @error("expected a style") }
 
-  ("{keyword}, {style}", none)
+  :value(Placeholder { name, format: "{keyword}, {style}" })
 }
 
-fn Parser.read_plural(
-  edit self,
-  name: Str,
-  counting: Counting,
-  edit start: Size,
-) -> (Text, Choice?) {
+fn Parser.read_plural(edit self, name: Str, counting: Counting, edit start: Size) -> Choice {
+  claim if succeeds { has_listed_branches(self, old self, result) }
+
   @expect_token(",")
   offset = if @input.eat_token("offset:") { @read_number() } else { 0 }
-
-  // With an offset, `#` shows a different number from `{name}`.
-  count = Placeholder { name, format: if offset == 0 { "" } else { "#" } }
-  var plural = Plural { name, counting, forms: [], exact: [] }
-  var choice = Choice { name, counting }
+  count = count_of(name, offset)
+  var forms = List<Form>(), exact = List<Int>(), branches = List<Branch>()
   while @has_another_branch() {
+    invariant has_listed(
+      self,
+      old self,
+      placeholders_under(branches, count),
+      plurals_under(branches),
+    )
+    invariant forms == forms_in(branches.map(branch => branch.label))
+    invariant exact == exact_in(branches.map(branch => branch.label))
+
     label: Label = if @input.eat("=") {
       number = @read_number()
-      if plural.exact.has(number) { fail @error("the branch ={number} appears twice") }
-      plural.exact.push(number)
+      if exact.has(number) { fail @error("the branch ={number} appears twice") }
+      exact.push(number)
       :exact(number)
     } else {
       word = @read_name("a plural form")
       form = Form.from_name(word) else fail @error("{word} isn't a plural form")
-      if plural.forms.has(form) { fail @error("the branch {word} appears twice") }
-      plural.forms.push(form)
+      if forms.has(form) { fail @error("the branch {word} appears twice") }
+      forms.push(form)
       :form(counting, form)
     }
 
-    choice.branches.push(@read_branch(label, count, edit start))
+    branches.push(Branch { label, content: @read_branch(count, edit start) })
   }
 
-  if not plural.forms.has(:other) { fail @error("a plural needs the branch other") }
+  if not forms.has(:other) { fail @error("a plural needs the branch other") }
 
-  @message.plurals.push(plural)
-  (if offset == 0 { counting.keyword } else { "{counting.keyword}, offset:{offset}" }, choice)
+  @plurals.push(Plural { name, counting, forms, exact })
+  format: Text = if offset == 0 { counting.keyword } else { "{counting.keyword}, offset:{offset}" }
+  Choice { name, format, counting, offset, branches }
 }
 
-fn Parser.read_select(edit self, name: Str, edit start: Size) -> (Text, Choice?) {
+fn Parser.read_select(edit self, name: Str, edit start: Size) -> Choice {
+  claim if succeeds { has_listed_branches(self, old self, result) }
+
   @expect_token(",")
-  var labels = Set<Text>(), choice = Choice { name, counting: none }
+  var labels = Set<Text>(), branches = List<Branch>()
   while @has_another_branch() {
+    invariant has_listed(
+      self,
+      old self,
+      placeholders_under(branches, count_of(name, 0)),
+      plurals_under(branches),
+    )
+
     label = @read_name("a branch's label")
     if labels.has(label) { fail @error("the branch {label} appears twice") }
     labels.add(label)
-    choice.branches.push(@read_branch(:selected(label), count: none, edit start))
+    branches.push(Branch {
+      label: :selected(label),
+      content: @read_branch(count: none, edit start),
+    })
   }
 
   if not labels.has("other") { fail @error("a select needs the branch other") }
 
-  ("select, {labels.keys().sorted().join(" ")}", choice)
+  Choice { name, format: "select, {labels.keys().sorted().join(" ")}", counting: none, branches }
 }
 
 fn Parser.has_another_branch(edit self) -> Bool {
   @input.skip_to_token() is some(byte) and byte != '}'
 }
 
-fn Parser.read_branch(
-  edit self,
-  take label: Label,
-  count: Placeholder?,
-  edit start: Size,
-) -> Branch {
+fn Parser.read_branch(edit self, count: Placeholder?, edit start: Size) -> Content {
+  claim if succeeds {
+    has_listed(
+      self,
+      old self,
+      placeholders_in(result) + counts_in(result, count),
+      plurals_in(result),
+    ) and (count is not none or not result.shows_count)
+  }
+
   _ = @input.skip_to_token()
-  @message.pieces.push(:syntax(@input.text_since(start)))
+  @pieces.push(:syntax(@input.text_since(start)))
   @expect_token("\{")
-  @message.pieces.push(:branch_start)
+  @pieces.push(:branch_start)
   content = @read_wording(count)
   @expect_token("}")
-  @message.pieces.push(:branch_end)
+  @pieces.push(:branch_end)
   start = @input.offset()
-  Branch { label, content }
+  content
 }
 
 fn Parser.read_name(edit self, what: Str) -> Text {

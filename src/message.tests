@@ -101,13 +101,19 @@ fn is_tree_of(content: Content, parts: [Part], is_n_counted: Bool) -> Bool {
     fork = forks[at]
     if choice.name != fork.head.variable
         or (choice.counting?.keyword else "select") != fork.head.keyword
+        or "{Placeholder { name: choice.name, format: choice.format }}" != fork.placeholder()
+        or choice.offset != fork.offset
         or choice.branches.map(branch => branch.label.written()) != fork.labels() {
       return false
     }
 
     for place, branch in choice.branches {
       if branch.label is :form(counting, _) and counting != choice.counting { return false }
-      if not is_tree_of(branch.content, fork.arms[place].parts, is_n_counted) { return false }
+      inner = fork.arms[place].parts
+      if branch.content.shows_count != (inner.has(:hash) and not fork.head.is_select())
+          or not is_tree_of(branch.content, inner, is_n_counted) {
+        return false
+      }
     }
   }
 

@@ -98,6 +98,7 @@ fn read_number(edit input: scan.Scanner) -> Int {
 // The forms that a plural in this language has to have.
 pub fn Rules.forms(self) -> List<Form> {
   claim result.has(:other)
+  claim every form: Form { result.has(form) == @has_form(form) }
 
   var forms = @rules.map(rule => rule.form)
   forms.push(:other)
