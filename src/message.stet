@@ -82,6 +82,8 @@ pub fn Piece.written(self) -> Str {
   }
 }
 
+pub spec fn joined(pieces: [Piece]) -> [u8] { pieces.flat_map(piece => piece.written().bytes) }
+
 // `placeholders` and `plurals` cover all of the branches, at any depth. `content` says what's in
 // which.
 pub type Message {
@@ -96,6 +98,8 @@ pub type Message {
     @placeholders.has(each) == placeholders_in(@content).has(each)
   }
   claim @plurals.map(plural => outline_of(plural)) == plurals_in(@content)
+  // No part of the text is lost, repeated or moved in the pieces.
+  claim joined(@pieces) == @text.bytes
 
 pub data Malformed { reason: Text }
 
@@ -191,6 +195,9 @@ type Parser {
   placeholders: Set<Placeholder> = Set(),
   plurals: List<Plural> = [],
 }
+  claim every method {
+    @input.text == old @input.text and @input.offset() >= old @input.offset()
+  }
 
 // Whether the parser has listed just these since `before`.
 spec fn has_listed(
@@ -206,6 +213,11 @@ spec fn has_listed(
     }
 }
 
+// Whether the pieces are the text up to `end`, which the parser has reached.
+spec fn is_split_to(parser: Parser, end: Int) -> Bool {
+  0 <= end <= parser.input.offset() and joined(parser.pieces) == parser.input.text.bytes[..end]
+}
+
 // What's between a pair of braces.
 type Argument = value(Placeholder) | choice(Choice)
 
@@ -213,36 +225,39 @@ const name_bytes = ascii_set_where(c => c is 'a'..='z' | 'A'..='Z' | '0'..='9' |
 const digits = ascii_set("0123456789")
 const style_ends = ascii_set("\{}'")
 
+// The prover can't tell which part of the text the scanner's own `text_since` returns.
+fn Parser.text_since(self, start: Size) -> Str { @input.text[start..@input.offset()] }
+
 fn Parser.error(self, reason: Str) -> Malformed {
   position = @input.text[..@input.offset()].char_count() + 1
   Malformed { reason: "{reason}, at character {position}" }
 }
 
-spec fn counts_in(content: Content, count: Placeholder?) -> [Placeholder] {
-  if content.shows_count and count is some(placeholder) { [placeholder] } else { [] }
+spec fn has_listed_wording(
+  parser: Parser,
+  before: Parser,
+  content: Content,
+  count: Placeholder?,
+) -> Bool {
+  if not content.shows_count {
+    return has_listed(parser, before, placeholders_in(content), plurals_in(content))
+  }
+
+  count is some(shown)
+    and has_listed(parser, before, placeholders_in(content) + [shown], plurals_in(content))
 }
 
 // Reads a whole message or one branch. `count` is what `#` shows, if this is a plural's branch.
 fn Parser.read_wording(edit self, count: Placeholder?) -> Content {
   max_depth 100  // This only protects the stack. Real messages nest two or three deep.
-  claim if succeeds {
-    has_listed(
-      self,
-      old self,
-      placeholders_in(result) + counts_in(result, count),
-      plurals_in(result),
-    ) and (count is not none or not result.shows_count)
-  }
+  proved require is_split_to(self, @input.offset())
+  claim if succeeds { is_split_to(self, @input.offset()) }
+  claim if succeeds { has_listed_wording(self, old self, result, count) }
 
   var content = Content {}
   loop {
-    invariant count is not none or not content.shows_count
-    invariant has_listed(
-      self,
-      old self,
-      placeholders_in(content) + counts_in(content, count),
-      plurals_in(content),
-    )
+    invariant is_split_to(self, @input.offset())
+    invariant has_listed_wording(self, old self, content, count)
 
     @read_words(edit content.is_blank, is_in_plural: count is not none)
     if @input.peek_byte() == '{' {
@@ -250,8 +265,8 @@ fn Parser.read_wording(edit self, count: Placeholder?) -> Content {
         :value(value) => content.values.push(value)
         :choice(choice) => content.choices.push(choice)
       }
-    } else if count is some(placeholder) and @input.eat("#") {
-      @pieces.push(:syntax("#"))
+    } else if count is some(placeholder) and @input.peek_byte() == '#' {
+      @read_mark(:syntax("#"))
       @placeholders.add(placeholder)
       content.shows_count = true
     } else {
@@ -268,20 +283,29 @@ fn is_syntax(byte: u8?, is_in_plural: Bool) -> Bool {
 
 // Two apostrophes show as one. A single one starts a quotation only if syntax follows it.
 fn Parser.read_words(edit self, edit is_all_blank: Bool, is_in_plural: Bool) {
+  proved require is_split_to(self, @input.offset())
+  claim if succeeds { is_split_to(self, @input.offset()) }
+
   start = @input.offset()
   while not @input.is_at_end() and not is_syntax(@input.peek_byte(), is_in_plural) {
+    invariant @input.text == old @input.text and start <= @input.offset()
+
     if @input.eat("''") { continue }
     if @input.next() == '\'' and is_syntax(@input.peek_byte(), is_in_plural) { @read_quotation() }
   }
 
-  words = @input.text_since(start)
+  words = @text_since(start)
   if not is_blank(words) { is_all_blank = false }
+  prove words.bytes == @input.text.bytes[start..@input.offset()]
+  prove @input.text.bytes[..@input.offset()] == @input.text.bytes[..start] + words.bytes
   if not words.is_empty() { @pieces.push(:words(words)) }
 }
 
 fn Parser.read_quotation(edit self) {
   var rest = copy @input
   loop {
+    invariant rest.text == @input.text and rest.rest.size <= @input.rest.size
+
     _ = rest.eat_until('\'')
     if not rest.eat("'") {
       fail @error("the apostrophe before this starts a quotation that never ends (write '')")
@@ -294,6 +318,8 @@ fn Parser.read_quotation(edit self) {
 }
 
 fn Parser.read_argument(edit self) -> Argument {
+  proved require is_split_to(self, @input.offset())
+  claim if succeeds { is_split_to(self, @input.offset()) }
   claim if succeeds {
     match result {
       :value(value) => has_listed(self, old self, [value], [])
@@ -311,7 +337,7 @@ fn Parser.read_argument(edit self) -> Argument {
   }
 
   @expect_token("}")
-  @pieces.push(:syntax(@input.text_since(start)))
+  @pieces.push(:syntax(@text_since(start)))
   match argument {
     :value(value) => @placeholders.add(value)
     :choice(choice) => @placeholders.add(Placeholder { name: choice.name, format: choice.format })
@@ -329,6 +355,8 @@ spec fn has_listed_branches(parser: Parser, before: Parser, choice: Choice) -> B
 // Reads what follows a placeholder's name. `start` is where the syntax that isn't yet a piece
 // begins.
 fn Parser.read_format(edit self, name: Str, edit start: Size) -> Argument {
+  proved require is_split_to(self, start)
+  claim if succeeds { is_split_to(self, start) }
   claim if succeeds {
     match result {
       :value(_) => has_listed(self, old self, [], [])
@@ -354,6 +382,8 @@ fn Parser.read_format(edit self, name: Str, edit start: Size) -> Argument {
 }
 
 fn Parser.read_plural(edit self, name: Str, counting: Counting, edit start: Size) -> Choice {
+  proved require is_split_to(self, start)
+  claim if succeeds { is_split_to(self, start) }
   claim if succeeds { has_listed_branches(self, old self, result) }
 
   @expect_token(",")
@@ -361,6 +391,7 @@ fn Parser.read_plural(edit self, name: Str, counting: Counting, edit start: Size
   count = count_of(name, offset)
   var forms = List<Form>(), exact = List<Int>(), branches = List<Branch>()
   while @has_another_branch() {
+    invariant is_split_to(self, start)
     invariant has_listed(
       self,
       old self,
@@ -394,11 +425,14 @@ fn Parser.read_plural(edit self, name: Str, counting: Counting, edit start: Size
 }
 
 fn Parser.read_select(edit self, name: Str, edit start: Size) -> Choice {
+  proved require is_split_to(self, start)
+  claim if succeeds { is_split_to(self, start) }
   claim if succeeds { has_listed_branches(self, old self, result) }
 
   @expect_token(",")
   var labels = Set<Text>(), branches = List<Branch>()
   while @has_another_branch() {
+    invariant is_split_to(self, start)
     invariant has_listed(
       self,
       old self,
@@ -425,24 +459,29 @@ fn Parser.has_another_branch(edit self) -> Bool {
 }
 
 fn Parser.read_branch(edit self, count: Placeholder?, edit start: Size) -> Content {
-  claim if succeeds {
-    has_listed(
-      self,
-      old self,
-      placeholders_in(result) + counts_in(result, count),
-      plurals_in(result),
-    ) and (count is not none or not result.shows_count)
-  }
+  proved require is_split_to(self, start)
+  claim if succeeds { is_split_to(self, start) }
+  claim if succeeds { has_listed_wording(self, old self, result, count) }
 
   _ = @input.skip_to_token()
-  @pieces.push(:syntax(@input.text_since(start)))
-  @expect_token("\{")
-  @pieces.push(:branch_start)
+  @pieces.push(:syntax(@text_since(start)))
+  @read_mark(:branch_start)
   content = @read_wording(count)
-  @expect_token("}")
-  @pieces.push(:branch_end)
+  @read_mark(:branch_end)
   start = @input.offset()
   content
+}
+
+// Reads a piece that's always written the same way.
+fn Parser.read_mark(edit self, take mark: Piece) {
+  proved require is_split_to(self, @input.offset())
+  claim if succeeds { is_split_to(self, @input.offset()) }
+
+  start = @input.offset()
+  _ = @input.eat(mark.written())
+  if @text_since(start) != mark.written() { fail @error("expected {mark.written()}") }
+
+  @pieces.push(mark)
 }
 
 fn Parser.read_name(edit self, what: Str) -> Text {
