@@ -1,7 +1,7 @@
 // Reads a message in ICU MessageFormat, such as
 //
 //     {name} has {count, plural, =0 {no files} one {# file} other {# files}}
-part message_lists
+part message_parser, message_specs
 
 import scan
 import unicode
@@ -82,8 +82,6 @@ pub fn Piece.written(self) -> Str {
   }
 }
 
-pub spec fn joined(pieces: [Piece]) -> [u8] { pieces.flat_map(piece => piece.written().bytes) }
-
 // `placeholders` and `plurals` cover all of the branches, at any depth. `content` says what's in
 // which.
 pub type Message {
@@ -117,15 +115,6 @@ pub fn parse(text: Str) -> Message {
   content.merge_counts(parser.placeholders)
   Parser { pieces, placeholders, plurals, .. } = take parser
   Message { text, pieces, placeholders, plurals, content }
-}
-
-// How a placeholder is spelled once the counts have been merged into these.
-spec fn respelled(each: Placeholder, merged: Set<Placeholder>) -> Placeholder {
-  if each.format == "number" and not merged.has(each) {
-    Placeholder { name: each.name, format: "" }
-  } else {
-    each
-  }
 }
 
 // A plural's count may be shown as `#`, `{n}` or `{n, number}`, and they're all one placeholder.
@@ -187,315 +176,4 @@ fn Choice.merge_counts(edit self, merged: Set<Placeholder>) {
 
     branch.content.merge_counts(merged)
   }
-}
-
-type Parser {
-  input: scan.Scanner,
-  pieces: List<Piece> = [],
-  placeholders: Set<Placeholder> = Set(),
-  plurals: List<Plural> = [],
-}
-  claim every method {
-    @input.text == old @input.text and @input.offset() >= old @input.offset()
-  }
-
-// Whether the parser has listed just these since `before`.
-spec fn has_listed(
-  parser: Parser,
-  before: Parser,
-  placeholders: [Placeholder],
-  plurals: [Outline],
-) -> Bool {
-  parser.plurals.map(plural => outline_of(plural))
-      == before.plurals.map(plural => outline_of(plural)) + plurals
-    and every each: Placeholder {
-      parser.placeholders.has(each) == (before.placeholders.has(each) or placeholders.has(each))
-    }
-}
-
-// Whether the pieces are the text up to `end`, which the parser has reached.
-spec fn is_split_to(parser: Parser, end: Int) -> Bool {
-  0 <= end <= parser.input.offset() and joined(parser.pieces) == parser.input.text.bytes[..end]
-}
-
-// What's between a pair of braces.
-type Argument = value(Placeholder) | choice(Choice)
-
-const name_bytes = ascii_set_where(c => c is 'a'..='z' | 'A'..='Z' | '0'..='9' | '_')
-const digits = ascii_set("0123456789")
-const style_ends = ascii_set("\{}'")
-
-// The prover can't tell which part of the text the scanner's own `text_since` returns.
-fn Parser.text_since(self, start: Size) -> Str { @input.text[start..@input.offset()] }
-
-fn Parser.error(self, reason: Str) -> Malformed {
-  position = @input.text[..@input.offset()].char_count() + 1
-  Malformed { reason: "{reason}, at character {position}" }
-}
-
-spec fn has_listed_wording(
-  parser: Parser,
-  before: Parser,
-  content: Content,
-  count: Placeholder?,
-) -> Bool {
-  if not content.shows_count {
-    return has_listed(parser, before, placeholders_in(content), plurals_in(content))
-  }
-
-  count is some(shown)
-    and has_listed(parser, before, placeholders_in(content) + [shown], plurals_in(content))
-}
-
-// Reads a whole message or one branch. `count` is what `#` shows, if this is a plural's branch.
-fn Parser.read_wording(edit self, count: Placeholder?) -> Content {
-  max_depth 100  // This only protects the stack. Real messages nest two or three deep.
-  proved require is_split_to(self, @input.offset())
-  claim if succeeds { is_split_to(self, @input.offset()) }
-  claim if succeeds { has_listed_wording(self, old self, result, count) }
-
-  var content = Content {}
-  loop {
-    invariant is_split_to(self, @input.offset())
-    invariant has_listed_wording(self, old self, content, count)
-
-    @read_words(edit content.is_blank, is_in_plural: count is not none)
-    if @input.peek_byte() == '{' {
-      match @read_argument() {
-        :value(value) => content.values.push(value)
-        :choice(choice) => content.choices.push(choice)
-      }
-    } else if count is some(placeholder) and @input.peek_byte() == '#' {
-      @read_mark(:syntax("#"))
-      @placeholders.add(placeholder)
-      content.shows_count = true
-    } else {
-      return content
-    }
-
-    content.is_blank = false
-  }
-}
-
-fn is_syntax(byte: u8?, is_in_plural: Bool) -> Bool {
-  byte == '{' or byte == '}' or (is_in_plural and byte == '#')
-}
-
-// Two apostrophes show as one. A single one starts a quotation only if syntax follows it.
-fn Parser.read_words(edit self, edit is_all_blank: Bool, is_in_plural: Bool) {
-  proved require is_split_to(self, @input.offset())
-  claim if succeeds { is_split_to(self, @input.offset()) }
-
-  start = @input.offset()
-  while not @input.is_at_end() and not is_syntax(@input.peek_byte(), is_in_plural) {
-    invariant @input.text == old @input.text and start <= @input.offset()
-
-    if @input.eat("''") { continue }
-    if @input.next() == '\'' and is_syntax(@input.peek_byte(), is_in_plural) { @read_quotation() }
-  }
-
-  words = @text_since(start)
-  if not is_blank(words) { is_all_blank = false }
-  prove words.bytes == @input.text.bytes[start..@input.offset()]
-  prove @input.text.bytes[..@input.offset()] == @input.text.bytes[..start] + words.bytes
-  if not words.is_empty() { @pieces.push(:words(words)) }
-}
-
-fn Parser.read_quotation(edit self) {
-  var rest = copy @input
-  loop {
-    invariant rest.text == @input.text and rest.rest.size <= @input.rest.size
-
-    _ = rest.eat_until('\'')
-    if not rest.eat("'") {
-      fail @error("the apostrophe before this starts a quotation that never ends (write '')")
-    }
-
-    if not rest.eat("'") { break }
-  }
-
-  @input = rest
-}
-
-fn Parser.read_argument(edit self) -> Argument {
-  proved require is_split_to(self, @input.offset())
-  claim if succeeds { is_split_to(self, @input.offset()) }
-  claim if succeeds {
-    match result {
-      :value(value) => has_listed(self, old self, [value], [])
-      :choice(choice) => has_listed(self, old self, placeholders_of(choice), plurals_of(choice))
-    }
-  }
-
-  var start = @input.offset()
-  @expect_token("\{")
-  name = @read_name("a placeholder's name")
-  argument: Argument = if @input.eat_token(",") {
-    @read_format(name, edit start)
-  } else {
-    :value(Placeholder { name, format: "" })
-  }
-
-  @expect_token("}")
-  @pieces.push(:syntax(@text_since(start)))
-  match argument {
-    :value(value) => @placeholders.add(value)
-    :choice(choice) => @placeholders.add(Placeholder { name: choice.name, format: choice.format })
-  }
-
-  argument
-}
-
-// Whether the parser has listed all of the choice since `before`, apart from its own placeholder.
-spec fn has_listed_branches(parser: Parser, before: Parser, choice: Choice) -> Bool {
-  inner = placeholders_under(choice.branches, count_of(choice.name, choice.offset))
-  has_listed(parser, before, inner, plurals_of(choice))
-}
-
-// Reads what follows a placeholder's name. `start` is where the syntax that isn't yet a piece
-// begins.
-fn Parser.read_format(edit self, name: Str, edit start: Size) -> Argument {
-  proved require is_split_to(self, start)
-  claim if succeeds { is_split_to(self, start) }
-  claim if succeeds {
-    match result {
-      :value(_) => has_listed(self, old self, [], [])
-      :choice(choice) => has_listed_branches(self, old self, choice)
-    }
-  }
-
-  keyword = @read_name("a placeholder's type")
-  if Counting.all.first_where(counting => counting.keyword == keyword) is some(counting) {
-    return :choice(@read_plural(name, counting, edit start))
-  }
-
-  if keyword == "select" { return :choice(@read_select(name, edit start)) }
-  if keyword is not "number" | "date" | "time" {
-    fail @error("expected number, date, time, plural, selectordinal or select before this")
-  }
-
-  if not @input.eat_token(",") { return :value(Placeholder { name, format: keyword }) }
-  style = @input.eat_until_one_of(style_ends).trim()
-  if style.is_empty() { fail @error("expected a style") }
-
-  :value(Placeholder { name, format: "{keyword}, {style}" })
-}
-
-fn Parser.read_plural(edit self, name: Str, counting: Counting, edit start: Size) -> Choice {
-  proved require is_split_to(self, start)
-  claim if succeeds { is_split_to(self, start) }
-  claim if succeeds { has_listed_branches(self, old self, result) }
-
-  @expect_token(",")
-  offset = if @input.eat_token("offset:") { @read_number() } else { 0 }
-  count = count_of(name, offset)
-  var forms = List<Form>(), exact = List<Int>(), branches = List<Branch>()
-  while @has_another_branch() {
-    invariant is_split_to(self, start)
-    invariant has_listed(
-      self,
-      old self,
-      placeholders_under(branches, count),
-      plurals_under(branches),
-    )
-    invariant forms == forms_in(branches.map(branch => branch.label))
-    invariant exact == exact_in(branches.map(branch => branch.label))
-
-    label: Label = if @input.eat("=") {
-      number = @read_number()
-      if exact.has(number) { fail @error("the branch ={number} appears twice") }
-      exact.push(number)
-      :exact(number)
-    } else {
-      word = @read_name("a plural form")
-      form = Form.from_name(word) else fail @error("{word} isn't a plural form")
-      if forms.has(form) { fail @error("the branch {word} appears twice") }
-      forms.push(form)
-      :form(counting, form)
-    }
-
-    branches.push(Branch { label, content: @read_branch(count, edit start) })
-  }
-
-  if not forms.has(:other) { fail @error("a plural needs the branch other") }
-
-  @plurals.push(Plural { name, counting, forms, exact })
-  format: Text = if offset == 0 { counting.keyword } else { "{counting.keyword}, offset:{offset}" }
-  Choice { name, format, counting, offset, branches }
-}
-
-fn Parser.read_select(edit self, name: Str, edit start: Size) -> Choice {
-  proved require is_split_to(self, start)
-  claim if succeeds { is_split_to(self, start) }
-  claim if succeeds { has_listed_branches(self, old self, result) }
-
-  @expect_token(",")
-  var labels = Set<Text>(), branches = List<Branch>()
-  while @has_another_branch() {
-    invariant is_split_to(self, start)
-    invariant has_listed(
-      self,
-      old self,
-      placeholders_under(branches, count_of(name, 0)),
-      plurals_under(branches),
-    )
-
-    label = @read_name("a branch's label")
-    if labels.has(label) { fail @error("the branch {label} appears twice") }
-    labels.add(label)
-    branches.push(Branch {
-      label: :selected(label),
-      content: @read_branch(count: none, edit start),
-    })
-  }
-
-  if not labels.has("other") { fail @error("a select needs the branch other") }
-
-  Choice { name, format: "select, {labels.keys().sorted().join(" ")}", counting: none, branches }
-}
-
-fn Parser.has_another_branch(edit self) -> Bool {
-  @input.skip_to_token() is some(byte) and byte != '}'
-}
-
-fn Parser.read_branch(edit self, count: Placeholder?, edit start: Size) -> Content {
-  proved require is_split_to(self, start)
-  claim if succeeds { is_split_to(self, start) }
-  claim if succeeds { has_listed_wording(self, old self, result, count) }
-
-  _ = @input.skip_to_token()
-  @pieces.push(:syntax(@text_since(start)))
-  @read_mark(:branch_start)
-  content = @read_wording(count)
-  @read_mark(:branch_end)
-  start = @input.offset()
-  content
-}
-
-// Reads a piece that's always written the same way.
-fn Parser.read_mark(edit self, take mark: Piece) {
-  proved require is_split_to(self, @input.offset())
-  claim if succeeds { is_split_to(self, @input.offset()) }
-
-  start = @input.offset()
-  _ = @input.eat(mark.written())
-  if @text_since(start) != mark.written() { fail @error("expected {mark.written()}") }
-
-  @pieces.push(mark)
-}
-
-fn Parser.read_name(edit self, what: Str) -> Text {
-  name: Text = @input.eat_word(name_bytes)
-  if name.is_empty() { fail @error("expected {what}") }
-
-  name
-}
-
-fn Parser.read_number(edit self) -> Int {
-  number = @input.eat_word(digits).to_int()
-  number else fail @error("expected a whole number")
-}
-
-fn Parser.expect_token(edit self, token: Str) {
-  if not @input.eat_token(token) { fail @error("expected {token}") }
 }
