@@ -53,6 +53,12 @@ pub fn Translation.faults(
 
 pub data Locale { tag: Text, grammar: Grammar, translations: Map<Text, Translation> }
 
+// Whether a tag is enough to tell which of these locales a text came from, or that it's the
+// source's.
+pub spec fn is_chain(catalog: Catalog, chain: [Frozen<Locale>]) -> Bool {
+  chain.all_distinct(locale => locale.tag) and every locale in chain { locale.tag != catalog.tag }
+}
+
 // Whether the locale has a translation of this message that's good enough to ship.
 pub spec fn is_usable(catalog: Catalog, locale: Locale, key: Str, source: Source) -> Bool {
   locale.translations.get(key) is some(translation)

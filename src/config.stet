@@ -26,9 +26,25 @@ pub data Config {
   out_of_date: OutOfDate,
 }
 
+// Whether no locale comes twice in a chain or has two chains, and none has the source's tag or the
+// test language's.
+pub spec fn has_distinct_tags(config: Config) -> Bool {
+  config.test_tag != config.source_tag
+    and config.targets.all_distinct(target => target.tag)
+    and every target in config.targets {
+      target.tag != config.test_tag and target.has_chain_to(config.source_tag)
+    }
+}
+
+spec fn Target.has_chain_to(self, source_tag: Str) -> Bool {
+  @chain.first() == @tag and @chain.all_distinct(tag => tag) and not @chain.has(source_tag)
+}
+
 pub data BadConfig { reason: Text }
 
 pub fn parse(contents: [u8], needs_ordinals: Bool) -> Config {
+  claim if succeeds { has_distinct_tags(result) }
+
   written = json.decode_strict<Written>(contents) catch e {
     fail BadConfig { reason: e.public_message() }
   }
@@ -43,15 +59,21 @@ pub fn parse(contents: [u8], needs_ordinals: Bool) -> Config {
     fail BadConfig { reason: "{written.source} is the source, so it can't have a fallback" }
   }
 
+  source_grammar = written.grammar_of(written.source, needs_ordinals)
+  var targets = List<Target>()
+  for at, tag in written.fallbacks.keys() {
+    invariant targets.map(target => target.tag) == written.fallbacks.keys()[..at]
+    invariant every target in targets { target.has_chain_to(written.source) }
+
+    grammar = written.grammar_of(tag, needs_ordinals)
+    targets.push(Target { tag, grammar, chain: written.chain_of(tag) })
+  }
+
   Config {
     source_tag: written.source,
-    source_grammar: written.grammar_of(written.source, needs_ordinals),
+    source_grammar,
     test_tag,
-    targets: written.fallbacks.map((tag, _) => Target {
-      tag,
-      grammar: written.grammar_of(tag, needs_ordinals),
-      chain: written.chain_of(tag),
-    }),
+    targets,
     out_of_date: written.out_of_date,
   }
 }
@@ -93,8 +115,20 @@ fn Written.check_tags(self) {
 }
 
 fn Written.chain_of(self, tag: Str) -> List<Text> {
+  // The chain follows the fallbacks all the way to the source, and visits no locale twice.
+  claim if succeeds {
+    result.first() == tag
+      and result.all_distinct(each => each)
+      and every at, each in result { @fallbacks.get(each) == (result.get(at + 1) else @source) }
+  }
+
+  claim if succeeds and not @fallbacks.has(@source) { not result.has(@source) }
+
   var chain: List<Text> = [tag]
   loop {
+    invariant chain.first() == tag and chain.all_distinct(each => each)
+    invariant every at in 1..chain.size { @fallbacks.get(chain[at - 1]) == chain[at] }
+
     last = chain[chain.size - 1]
     next = @fallbacks[last]
     if next == @source { return chain }

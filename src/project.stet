@@ -4,7 +4,7 @@
 //     messages.json          the source messages
 //     translations/fr.json   one locale's translations, if it has any yet
 import io
-import ./catalog { Catalog, Locale, Source, Translation }
+import ./catalog { Catalog, Locale, Source, Translation, is_chain }
 import ./config
 import ./message_files
 
@@ -17,6 +17,16 @@ pub data Project {
   unread_files: List<Text>,
 }
 
+// Whether each bundle has a name of its own, and each tag in a chain stands for one locale.
+pub spec fn has_distinct_tags(project: Project) -> Bool {
+  project.test_tag != project.catalog.tag and every at, chain in project.chains {
+    chain.size > 0
+      and is_chain(project.catalog, chain)
+      and chain[0].tag != project.test_tag
+      and every other in project.chains[..at] { other.size > 0 and other[0].tag != chain[0].tag }
+  }
+}
+
 // `file` is relative to the project's folder.
 pub data Mistake { file: Text, reason: Text }
 
@@ -26,6 +36,8 @@ const sources_file = "messages.json"
 pub fn translations_folder(folder: Path) -> Path { "{folder}/translations" }
 
 pub fn load(folder: Path) -> Project {
+  claim if succeeds { has_distinct_tags(result) }
+
   config_contents = io.read("{folder}/{config_file}")
   sources_contents = io.read("{folder}/{sources_file}")
   sources = message_files.parse_sources(sources_contents) catch e {
@@ -42,6 +54,8 @@ pub fn load(folder: Path) -> Project {
 
   var locales = Map<Text, Frozen<Locale>>()
   for target in settings.targets {
+    invariant every tag, locale in locales { locale.tag == tag }
+
     translations = load_translations(folder, target.tag, sources)
     locales[target.tag] =
       Frozen.of(Locale { tag: target.tag, grammar: target.grammar, translations })
