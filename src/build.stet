@@ -1,11 +1,13 @@
 // Works out all that a run writes.
 import ./bundle { Bundle }
-import ./project { Project }
+import ./project { Project, has_distinct_tags }
 import ./worklist { Section }
 
 pub data Build { bundles: List<Bundle>, sections: List<Section> }
 
 pub fn Build.new(project: Project) -> Build {
+  proved require has_distinct_tags(project)
+
   var build = Build { bundles: [bundle.for_locale(project.catalog, [])], sections: [] }
   for chain in project.chains {
     made = bundle.for_locale(project.catalog, chain)

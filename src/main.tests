@@ -52,6 +52,32 @@ test "a bundle has the plural rules that its messages need" with scenarios {
   })
 }
 
+test "a fallback's messages come with its own plural and ordinal conditions" with scenarios {
+  with_example(() => {
+    write_file(
+      "app/messages.json",
+      `{"place": "{n, selectordinal, one {#st} two {#nd} other {#th}}"}`,
+    )
+    write_file(
+      "app/locales.json",
+      `{"source": "en", "fallbacks": {"fr-CA": "fr", "fr": "en", "pl": "en"}, "plurals": {`
+        + `"en": {"one": "i = 1"}, "fr": {"one": "i = 0,1 @integer 0, 1", "other": ""}, `
+        + `"fr-CA": {"many": "e = 6", "one": "n = 0..1"}, "pl": {"few": "i = 2..4"}}, "ordinals": {`
+        + `"en": {"one": "n % 10 = 1", "two": "n % 10 = 2"}, "fr": {"one": "n = 1"}, "pl": {}}}`,
+    )
+    run_build()
+    expect json.encode(bundle_of("fr-CA").plurals)
+      == `{"fr-CA":{"one":"n = 0..1","many":"e = 6"},"fr":{"one":"i = 0,1"},"en":{"one":"i = 1"}}`
+
+    english = `"en":{"one":"n % 10 = 1","two":"n % 10 = 2"}}`
+    expect json.encode(bundle_of("fr-CA").ordinals)
+      == `{"fr-CA":{"one":"n = 1"},"fr":{"one":"n = 1"},` + english
+    expect json.encode(bundle_of("pl").ordinals) == `{"pl":{},` + english
+    expect json.encode(bundle_of("en-XA").ordinals) == `{` + english
+    expect json.encode(bundle_of("en-XA").plurals) == `{"en":{"one":"i = 1"}}`
+  })
+}
+
 test "a locale with no file yet gets its fallback's messages" with scenarios {
   with_example(() => {
     remove_file("app/translations/fr-CA.json")

@@ -27,10 +27,28 @@ pub fn Rules.only_other() -> Rules { Rules { rules: [] } }
 
 pub data BadRule { reason: Text }
 
+spec fn Rule.is_read_from(self, conditions: Map<Text, Text>) -> Bool {
+  conditions.get(@form.name) is some(condition) and @written == condition.cut('@').0.trim()
+}
+
+// Whether there's a rule for just the forms that are listed, each with that form's own condition.
+pub spec fn Rules.are_read_from(self, conditions: Map<Text, Text>) -> Bool {
+  (every rule in @rules { rule.is_read_from(conditions) }) and every name, _ in conditions {
+    name == "other" or any rule in @rules { rule.form.name == name }
+  }
+}
+
 // Takes each form's name and condition. `other` has no condition, and needn't be listed.
 pub fn parse(conditions: Map<Text, Text>) -> Rules {
+  claim if succeeds { result.are_read_from(conditions) }
+
   var rules = List<Rule>()
   for name, condition in conditions {
+    invariant every rule in rules { rule.is_read_from(conditions) }
+    invariant every each, _ in conditions {
+      _rest.has(each) or each == "other" or any rule in rules { rule.form.name == each }
+    }
+
     form = Form.from_name(name)
       else fail BadRule { reason: "{name} isn't zero, one, two, few, many or other" }
 
@@ -109,8 +127,18 @@ pub fn Rules.has_form(self, form: Form) -> Bool {
   form == :other or @rules.any(rule => rule.form == form)
 }
 
+// Whether these are the rules' conditions, with none left out, added or put under another form.
+pub spec fn Rules.are_written_as(self, conditions: Map<Text, Text>) -> Bool {
+  (every rule in @rules { conditions.has(rule.form.name) })
+    and every name, condition in conditions {
+      any rule in @rules { rule.form.name == name and rule.written == condition }
+    }
+}
+
 // Each form's name and condition, as `parse` takes them.
 pub fn Rules.conditions(self) -> Map<Text, Text> {
+  claim @are_written_as(result)
+
   Map.of(@rules, rule => (rule.form.name, rule.written))
 }
 

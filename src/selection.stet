@@ -8,7 +8,7 @@ pub data Entry is Json { text: Text, locale: Text }
 spec fn are_grouped(a: Source, b: Source) -> Bool { a.group is not none and a.group == b.group }
 
 // A locale can supply a message only along with all the others in its group.
-spec fn can_supply(catalog: Catalog, locale: Locale, key: Str, source: Source) -> Bool {
+pub spec fn can_supply(catalog: Catalog, locale: Locale, key: Str, source: Source) -> Bool {
   is_usable(catalog, locale, key, source) and every other_key, other in catalog.sources {
     if are_grouped(source, other) { is_usable(catalog, locale, other_key, other) }
   }
@@ -28,6 +28,29 @@ spec fn is_first_choice(
       and translation.wording is :parsed(parsed)
       and entry.text == parsed.text
     none => entry.locale == catalog.tag and entry.text == source.message.text
+  }
+}
+
+pub spec fn has_source_keys(entries: Map<Text, Entry>, catalog: Catalog) -> Bool {
+  every key: Text { entries.has(key) == catalog.sources.has(key) }
+}
+
+pub spec fn has_first_choices(
+  entries: Map<Text, Entry>,
+  catalog: Catalog,
+  chain: [Frozen<Locale>],
+) -> Bool {
+  every key, source in catalog.sources {
+    entries.get(key) is some(entry) and is_first_choice(entry, catalog, chain, key, source)
+  }
+}
+
+// Whether no group is a mixture of languages.
+pub spec fn keeps_groups_whole(entries: Map<Text, Entry>, catalog: Catalog) -> Bool {
+  every key, source in catalog.sources {
+    every other_key, other in catalog.sources {
+      if are_grouped(source, other) { entries.get(key)?.locale == entries.get(other_key)?.locale }
+    }
   }
 }
 
@@ -67,17 +90,9 @@ fn supply_of(catalog: Catalog, locale: Locale) -> Set<Text> {
 
 // `chain` is the locale itself and then its fallbacks, without the source's locale.
 pub fn select(catalog: Catalog, chain: [Frozen<Locale>]) -> Map<Text, Entry> {
-  claim every key: Text { result.has(key) == catalog.sources.has(key) }
-  claim every key, source in catalog.sources {
-    result.get(key) is some(entry) and is_first_choice(entry, catalog, chain, key, source)
-  }
-
-  // No group is a mixture of languages.
-  claim every key, source in catalog.sources {
-    every other_key, other in catalog.sources {
-      if are_grouped(source, other) { result[key].locale == result[other_key].locale }
-    }
-  }
+  claim has_source_keys(result, catalog)
+  claim has_first_choices(result, catalog, chain)
+  claim keeps_groups_whole(result, catalog)
 
   supplies = chain.map(locale => supply_of(catalog, locale))
   var entries = Map<Text, Entry>()
