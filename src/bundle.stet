@@ -102,8 +102,22 @@ pub fn for_locale(catalog: Catalog, chain: [Frozen<Locale>]) -> Bundle {
   Bundle.with_rules(tag, selection.select(catalog, chain), catalog, chain)
 }
 
+// All that's promised of the test language's bundle. Its messages go by the source's plural rules.
+pub spec fn Bundle.is_test_language(self, catalog: Catalog, tag: Str) -> Bool {
+  opaque
+
+  @locale == tag
+    and has_source_keys(@messages, catalog)
+    and @has_rules_of(catalog, [])
+    and every key, source in catalog.sources {
+      @messages.get(key) is some(entry)
+        and entry.locale == catalog.tag
+        and pseudo.is_stretched(entry.text, source.message)
+    }
+}
+
 pub fn for_test_language(catalog: Catalog, tag: Str) -> Bundle {
-  claim every key: Text { result.messages.has(key) == catalog.sources.has(key) }
+  claim result.is_test_language(catalog, tag)
 
   var messages = Map<Text, Entry>()
   for key, source in catalog.sources {

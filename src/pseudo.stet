@@ -1,12 +1,37 @@
 // Writes the test language. Accents show up text that was never put in a bundle, padding shows up
 // layouts that are too tight, and brackets show up text that's cut off or glued together.
-import ./message { Message, Piece }
+import ./message { Message, Piece, joined }
 
 // XA is the region that Android and browsers use for an accented test language.
 pub fn tag_for(language: Str) -> Text { "{language}-XA" }
 
+// Whether the text has the original's placeholders and labels, as they're written and in their
+// order, with only words between them.
+pub spec fn is_stretched(text: Str, original: Message) -> Bool {
+  opaque
+
+  marks_in(text.bytes) == marks_in(original.text.bytes) and any pieces: List<Piece> {
+    joined(pieces) == text.bytes and syntax_of(pieces) == syntax_of(original.pieces)
+  }
+}
+
+// The bytes that can mean something in a message. Words that gained or lost one could be read as a
+// placeholder, or hide one in a quotation.
+spec fn marks_in(text: [u8]) -> [u8] { text.filter(byte => byte is '{' | '}' | '#' | '\'') }
+
 pub fn stretch(original: Message) -> Text {
-  stretch_pieces(original.pieces).map(piece => piece.written()).join("")
+  claim is_stretched(result, original)
+
+  pieces = stretch_pieces(original.pieces)
+  var text = ""
+  for at, piece in pieces {
+    invariant text.bytes == joined(pieces[..at])
+
+    text.add(piece.written())
+  }
+
+  prove joined(pieces) == text.bytes and syntax_of(pieces) == syntax_of(original.pieces)
+  text
 }
 
 pub spec fn syntax_of(pieces: [Piece]) -> [Piece] { pieces.filter(piece => piece is not :words(_)) }
@@ -15,10 +40,12 @@ pub spec fn syntax_of(pieces: [Piece]) -> [Piece] { pieces.filter(piece => piece
 fn stretch_pieces(pieces: [Piece]) -> List<Piece> {
   // Only words change. All else is kept as it's written, and in its order.
   claim syntax_of(result) == syntax_of(pieces)
+  claim marks_in(joined(result)) == marks_in(joined(pieces))
 
   var stretched: List<Piece> = [:words("[")], length = 0, outer_lengths = List<Int>()
   for at, piece in pieces {
     invariant syntax_of(stretched) == syntax_of(pieces[..at])
+    invariant marks_in(joined(stretched)) == marks_in(joined(pieces[..at]))
 
     match piece {
       :words(text) => {
@@ -46,8 +73,12 @@ const accented_upper = "ÅƁÇĐÉƑĜĤÍĴĶĻṀÑÖÞǪŔŠŢÛṼŴẊÝŽ"
 
 // Only letters change, so apostrophes still quote what they did.
 fn accent(text: Str) -> Text {
+  claim marks_in(result.bytes) == marks_in(text.bytes)
+
   var accented = ""
   for c in text.chars {
+    invariant marks_in(accented.bytes) + marks_in(_rest.bytes) == marks_in(text.bytes)
+
     accented.push_char(match c {
       'a'..='z' => accented_lower[Int(c) - Int('a')]
       'A'..='Z' => accented_upper[Int(c) - Int('A')]
@@ -64,6 +95,8 @@ const padding_word = " ~~~~~"
 
 // The padding is broken into words, so that it wraps as a real sentence would.
 fn padding_for(length: Int) -> Text {
+  claim marks_in(result.bytes).is_empty()
+
   size = max((length * growth_percent).ceil_div(100), min(length, short_length))
   var padding = padding_word.repeat(size.ceil_div(padding_word.size))
   padding.truncate(size)
