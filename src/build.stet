@@ -5,11 +5,30 @@ import ./worklist { Section }
 
 pub data Build { bundles: List<Bundle>, sections: List<Section> }
 
+// Whether there's the right bundle for the source, then for each locale, and then for the test
+// language.
+pub spec fn Build.has_bundles_of(self, project: Project) -> Bool {
+  @bundles.size == project.chains.size + 2
+    and @bundles[0].is_for(project.catalog, [])
+    and (every at, chain in project.chains { @bundles[at + 1].is_for(project.catalog, chain) })
+    and @bundles[project.chains.size + 1].is_test_language(project.catalog, project.test_tag)
+}
+
 pub fn Build.new(project: Project) -> Build {
   proved require has_distinct_tags(project)
+  claim result.has_bundles_of(project)
+  claim result.bundles.all_distinct(each => each.locale)
 
   var build = Build { bundles: [bundle.for_locale(project.catalog, [])], sections: [] }
-  for chain in project.chains {
+  for at, chain in project.chains {
+    invariant build.bundles.size == at + 1 and build.bundles[0].is_for(project.catalog, [])
+    invariant every i in 0..at {
+      build.bundles[i + 1].is_for(project.catalog, project.chains[i])
+    }
+
+    invariant build.bundles[0].locale == project.catalog.tag
+    invariant every i in 1..=at { build.bundles[i].locale == project.chains[i - 1][0].tag }
+
     made = bundle.for_locale(project.catalog, chain)
     build.sections.push(worklist.section(project.catalog, chain[0], made.messages))
     build.bundles.push(made)

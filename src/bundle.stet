@@ -162,4 +162,8 @@ fn rules_of(catalog: Catalog, chain: [Frozen<Locale>], counting: Counting) -> Ru
   rules
 }
 
-pub fn Bundle.file_text(self) -> Text { json.pretty(json.encode(self)) + "\n" }
+pub fn Bundle.file_text(self) -> Text {
+  claim json.means(result, self)
+
+  json.pretty(json.encode(self)) + "\n"
+}

@@ -14,6 +14,13 @@ data Options {
 
 Options is cli.Cli { project as "PROJECT", out as "OUT" }
 
+// All that's written is made from a project that was loaded without a mistake.
+claim before output.write(_, build) {
+  any project.load(_) returned loaded { build.has_bundles_of(loaded) }
+}
+
+claim never uses files except [files.read, output.write]
+
 table Failure | exit_code: u8 {
   mistake     | 1
   unreadable  | 2
@@ -25,6 +32,8 @@ fn report(failure: Failure, message: Str) -> u8 {
 }
 
 fn run(project_folder: Path, out_folder: Path) -> u8 {
+  claim if result == 0 { output.write(folder: out_folder) returned _ }
+
   loaded = project.load(project_folder) catch e {
     return match e {
       project.Mistake(mistake) => report(:mistake, "{mistake.file}: {mistake.reason}")

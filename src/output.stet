@@ -8,11 +8,31 @@ import ./worklist
 
 const worklist_file = "worklist.txt"
 
+fn bundle_path(folder: Path, tag: Str) -> Path { "{folder}/{tag}.json" }
+fn worklist_path(folder: Path) -> Path { "{folder}/{worklist_file}" }
+
 // The output folder has a file with this name that no build wrote.
 pub data InTheWay { name: Text }
 
 // Each file is replaced in one step. Returns the tags of the old bundles that it removed.
 pub fn write(folder: Path, build: Build) -> List<Text> {
+  proved require build.bundles.all_distinct(each => each.locale)
+
+  // Apart from the work list, all that's saved is a bundle, under its own locale's name.
+  claim before io.save(path, contents, _) {
+    path == worklist_path(folder) or any each in build.bundles {
+      path == bundle_path(folder, each.locale) and json.means(contents, each)
+    }
+  }
+
+  claim if succeeds {
+    every each in build.bundles {
+      any io.save(path, contents, _) returned _ {
+        path == bundle_path(folder, each.locale) and json.means(contents, each)
+      }
+    }
+  }
+
   io.make_folders(folder)
   _lock = io.lock("{folder}/")
 
@@ -25,8 +45,8 @@ pub fn write(folder: Path, build: Build) -> List<Text> {
 
   if owner_of_worklist(folder) == :someone_else { fail InTheWay { name: worklist_file } }
 
-  for each in build.bundles { io.save("{folder}/{each.locale}.json", each.file_text()) }
-  io.save("{folder}/{worklist_file}", worklist.file_text(build.sections))
+  for each in build.bundles { io.save(bundle_path(folder, each.locale), each.file_text()) }
+  io.save(worklist_path(folder), worklist.file_text(build.sections))
   remove_old_bundles(folder, build.bundles)
 }
 
@@ -50,14 +70,14 @@ fn remove_old_bundles(folder: Path, current: [Bundle]) -> List<Text> {
 type Owner = nobody | a_build | someone_else
 
 fn owner_of_bundle(folder: Path, tag: Str) -> Owner {
-  owner_of("{folder}/{tag}.json", contents => {
+  owner_of(bundle_path(folder, tag), contents => {
     found = json.decode_strict<Bundle>(contents) catch _ { return false }
     found.locale == tag
   })
 }
 
 fn owner_of_worklist(folder: Path) -> Owner {
-  owner_of("{folder}/{worklist_file}", contents => contents.starts_with(worklist.heading))
+  owner_of(worklist_path(folder), contents => contents.starts_with(worklist.heading))
 }
 
 fn owner_of(file: Path, is_ours: fn([u8]) -> Bool) -> Owner {
