@@ -153,6 +153,33 @@ test "a dropped locale's bundle is removed, and other files are left" with scena
   })
 }
 
+test "a folder, or a bundle whose name isn't a tag, is never removed" with scenarios {
+  with_example(() => {
+    backup = `{"locale": "fr backup", "plurals": {}, "messages": {}}`
+    write_file("out/fr backup.json", backup)
+    write_file("out/de.json/notes.txt", "Hi")
+    run_build()
+    expect read_file("out/fr backup.json") == backup
+    expect read_file("out/de.json/notes.txt") == "Hi"
+  })
+}
+
+test "a source message that lacks a plural form leaves the last build as it was" with scenarios {
+  with_example(() => {
+    run_build()
+    names = ["en.json", "fr.json", "fr-CA.json", "pl.json", "en-XA.json", "worklist.txt"]
+    before = names.map(name => read_file("out/{name}"))
+    write_file("app/messages.json", `{"files": "{n, plural, other {# files}}"}`)
+    expect run_command("app out") == CommandResult {
+      exit_code: 1,
+      stderr: `bundles: messages.json: "files" lacks the plural form "one" for {n}, as for 1`
+        + "\n",
+    }
+
+    expect names.map(name => read_file("out/{name}")) == before
+  })
+}
+
 test "a file that no build wrote is never replaced" with scenarios {
   name = each("pl.json", "en-XA.json", "worklist.txt")
   with_example(() => {

@@ -33,6 +33,22 @@ pub fn write(folder: Path, build: Build) -> List<Text> {
     }
   }
 
+  // A file is replaced or removed only once it has been looked at, and found to be no one else's.
+  claim before io.save(path, _, _) {
+    any owner_of(file, _) returned owner { file == path and owner != :someone_else }
+  }
+
+  claim before io.remove(path, _) {
+    any owner_of_bundle(looked_in, tag) returned owner {
+      path == bundle_path(looked_in, tag)
+        and owner == :a_build
+        and not build.bundles.any(each => each.locale == tag)
+    }
+  }
+
+  claim if fails InTheWay(_) { io.save never called and io.remove never called }
+  claim never uses files except [files.read, io.make_folders, io.lock, io.save, io.remove]
+
   io.make_folders(folder)
   _lock = io.lock("{folder}/")
 
@@ -59,7 +75,7 @@ fn remove_old_bundles(folder: Path, current: [Bundle]) -> List<Text> {
     if entry.stat.kind != :file or not config.is_tag(tag) { continue }
     if current.any(each => each.locale == tag) { continue }
     if owner_of_bundle(folder, tag) == :a_build {
-      io.remove("{folder}/{entry.name}")
+      io.remove(bundle_path(folder, tag))
       removed.push(tag)
     }
   }
