@@ -20,12 +20,32 @@ spec fn is_finished(catalog: Catalog, locale: Locale, key: Str, source: Source) 
     and translation.made_from == source.message.text
 }
 
+// Whether the need says what's wrong. A translation that's both broken and out of date is broken.
+spec fn is_right_need(
+  need: Need,
+  catalog: Catalog,
+  locale: Locale,
+  key: Str,
+  source: Source,
+) -> Bool {
+  translation = locale.translations.get(key) else return need is :missing | :inherited
+  does_fit = translation.wording is :parsed(parsed)
+    and fit.fits(parsed, source.message, locale.grammar, catalog.grammar)
+  if not does_fit { return need == :broken }
+
+  need == if translation.made_from == source.message.text { :held_back } else { :out_of_date }
+}
+
 // `shipped` is the messages of the locale's bundle.
 pub fn needs(catalog: Catalog, locale: Locale, shipped: Map<Text, Entry>) -> Map<Text, Need> {
   // A message is left off the list only if its translation is finished and in use.
   claim every key, source in catalog.sources {
     result.has(key)
       == not (is_finished(catalog, locale, key, source) and shipped[key].locale == locale.tag)
+  }
+
+  claim every key, need in result {
+    catalog.sources.get(key) is some(source) and is_right_need(need, catalog, locale, key, source)
   }
 
   started = started_groups(catalog, locale)
@@ -58,6 +78,7 @@ fn need_of(
 ) -> Need? {
   claim (result is none)
     == (is_finished(catalog, locale, key, source) and shipped_from == locale.tag)
+  claim if result is some(need) { is_right_need(need, catalog, locale, key, source) }
 
   translation = locale.translations.get(key) else {
     // A regional locale often changes only a few messages, but it has to finish a group it starts.
@@ -74,5 +95,9 @@ fn need_of(
 
 // The keys that the locale translates and the source no longer has.
 pub fn obsolete_keys(catalog: Catalog, locale: Locale) -> List<Text> {
+  claim every key: Text {
+    result.has(key) == (locale.translations.has(key) and not catalog.sources.has(key))
+  }
+
   locale.translations.keys().filter(key => not catalog.sources.has(key))
 }
