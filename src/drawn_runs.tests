@@ -1,0 +1,253 @@
+// Draws whole projects, and compares all that a run prints and writes with a plain reading of
+// README.md, which calls none of the program's rules.
+import json { Json, quote }
+import random { Rng }
+import server/scenarios { CommandResult, read_file, run_command, write_file }
+import ./drafts { Arm, Fork, Language, Part, draw_parts, draw_translation, forks_in, text_of }
+import ./main
+import ./readings { expected_problems }
+
+const czech = `{"one":"i = 1 and v = 0","few":"i = 2..4 and v = 0","many":"v != 0"}`
+
+// The conditions that each locale should end up with, whether they're its own or its language's.
+table Locale | tag: Str | language: Language | plurals: Str         | ordinals: Str {
+  fr         | "fr"     | :french            | `{"one":"i = 0,1"}`  | `{"one":"n = 1"}`
+  fr_be      | "fr-BE"  | :french            | `{"one":"i = 0,1"}`  | `{"one":"n = 1"}`
+  fr_ca      | "fr-CA"  | :french            | `{"one":"i = 0..1"}` | `{"one":"n = 1"}`
+  fr_ht      | "fr-HT"  | :japanese          | `{}`                 | `{}`
+  cs         | "cs"     | :czech             | czech                | `{}`
+  ja_jp      | "ja-JP"  | :japanese          | `{}`                 | `{}`
+}
+
+const listed_rules = `"plurals": {"fr": {"one": "i = 0,1"}, "fr-CA": {"one": "i = 0..1"}, `
+  + `"fr-HT": {}, "ja": {}, "cs": `
+  + czech
+  + `}, `
+  + `"ordinals": {"fr": {"one": "n = 1"}, "fr-HT": {}, "ja": {}, "cs": {}}`
+
+data Source { parts: List<Part>, group: Text?, note: Text? }
+
+// `made_from` is the source's text as the translator saw it.
+data Version { parts: List<Part>, has_stray_brace: Bool, made_from: Text? }
+
+fn Version.text(self) -> Text {
+  text_of(@parts, gap: " ") + if @has_stray_brace { "}" } else { "" }
+}
+
+data Plan {
+  source: Locale,
+  fallbacks: Map<Locale, Locale> = Map(),
+  ships_out_of_date: Bool,
+  sources: Map<Text, Source> = Map(),
+  versions: Map<Locale, Map<Text, Version>> = Map(),
+}
+
+const keys: List<Text> = ["a", "b.c", "B", `"é"\`, "", "two\nlines"]
+
+fn shuffled<T: Copy>(edit rng: Rng, items: [T]) -> List<T> {
+  var mixed = copy items
+  rng.shuffle(edit mixed)
+  mixed
+}
+
+fn draw_plan(edit rng: Rng) -> Plan {
+  locales = shuffled(edit rng, Locale.all)
+  var plan = Plan { source: locales[0], ships_out_of_date: rng.chance(0.5) }
+  for key in shuffled(edit rng, keys) {
+    if rng.chance(0.2) { continue }
+    plan.sources[key] = Source {
+      parts: draw_parts(edit rng, plan.source.language, depth: rng.below(3)),
+      group: if rng.chance(0.5) { "group {rng.below(2)}" } else { none },
+      note: if rng.chance(0.2) { "A \"note\"" } else { none },
+    }
+  }
+
+  // Each locale falls back to an earlier one, but they're listed in any order.
+  for at in shuffled(edit rng, List.filled_by(rng.between(2, 5), index => index + 1)) {
+    plan.fallbacks[locales[at]] = locales[if rng.chance(0.5) { at - 1 } else { rng.below(at) }]
+    plan.versions[locales[at]] = draw_versions(edit rng, plan.sources, locales[at].language)
+  }
+
+  plan
+}
+
+// Some of these are for keys that the source doesn't have.
+fn draw_versions(
+  edit rng: Rng,
+  sources: Map<Text, Source>,
+  language: Language,
+) -> Map<Text, Version> {
+  var versions = Map<Text, Version>()
+  for key in shuffled(edit rng, keys) {
+    if rng.chance(0.25) { continue }
+    original: List<Part> = sources.get(key)?.parts else [:word("Gone")]
+    versions[key] = Version {
+      parts: draw_translation(edit rng, original, language, risk: 0.04),
+      has_stray_brace: rng.chance(0.05),
+      made_from: match rng.below(10) {
+        0 => none
+        1 => "Older words"
+        else => text_of(original)
+      },
+    }
+  }
+
+  versions
+}
+
+data Member is Json { text: Text, source: Text? = none, group: Text? = none, note: Text? = none }
+
+fn Member.written(self) -> Text {
+  if self == Member { text: @text } { quote(@text) } else { json.encode(self) }
+}
+
+// Each value is JSON already.
+fn object_of(members: [(Text, Text)]) -> Text {
+  "\{" + members.map(((name, value)) => "{quote(name)}:{value}").join(",") + "}"
+}
+
+fn Plan.write(self) {
+  fallbacks = object_of(@fallbacks.map((from, to) => ("{from.tag}", quote(to.tag))))
+  policy = if @ships_out_of_date { "" } else { `, "out_of_date": "pass_over"` }
+  write_file(
+    "app/locales.json",
+    "\{\"source\": {quote(@source.tag)}, \"fallbacks\": {fallbacks}, {listed_rules}{policy}}",
+  )
+
+  sources = @sources.map((key, source) => {
+    (key, Member { text: text_of(source.parts), group: source.group, note: source.note }.written())
+  })
+
+  write_file("app/messages.json", object_of(sources))
+  for locale, versions in @versions {
+    members = versions.map(
+      (key, each) => (key, Member { text: each.text(), source: each.made_from }.written())
+    )
+    write_file("app/translations/{locale.tag}.json", object_of(members))
+  }
+}
+
+// The locale, its fallbacks, and last the source.
+fn Plan.chain(self, locale: Locale) -> List<Locale> {
+  if locale == @source { [locale] } else { [locale] + @chain(@fallbacks[locale]) }
+}
+
+fn is_blank(parts: [Part]) -> Bool { parts.all(part => part is :space(_)) }
+
+// A blank isn't a translation, unless its source is blank too.
+fn Plan.version(self, locale: Locale, key: Str) -> Version? {
+  version = try @versions[locale].get(key)
+  is_source_blank = @sources.get(key) is some(source) and is_blank(source.parts)
+  if is_blank(version.parts) and not version.has_stray_brace and not is_source_blank {
+    none
+  } else {
+    version
+  }
+}
+
+fn Plan.problems(self, locale: Locale, key: Str, version: Version) -> List<Text> {
+  if version.has_stray_brace {
+    return [
+      "can't be read: this } has nothing to close, at character {version.text().char_count()}",
+    ]
+  }
+
+  expected_problems(version.parts, @sources[key].parts, locale.language, @source.language)
+}
+
+fn Plan.is_current(self, key: Str, version: Version) -> Bool {
+  version.made_from == text_of(@sources[key].parts)
+}
+
+// The message's key, and those of the rest of its group.
+fn Plan.together(self, key: Str) -> List<Text> {
+  group = @sources[key].group
+  @sources.keys()
+    .filter(other => other == key or (group is not none and @sources[other].group == group))
+}
+
+// The locale that the message should be shipped from.
+fn Plan.origin(self, locale: Locale, key: Str) -> Locale {
+  if locale == @source { return locale }
+
+  is_usable = @together(key).all(
+    each => @version(locale, each) is some(version)
+      and (@ships_out_of_date or @is_current(each, version))
+      and @problems(locale, each, version).is_empty()
+  )
+  if is_usable { locale } else { @origin(@fallbacks[locale], key) }
+}
+
+fn Plan.rules(self, locale: Locale) -> List<(Text, Text)> {
+  plurals = object_of(@chain(locale).map(each => ("{each.tag}", "{each.plurals}")))
+  ordinals = object_of(@chain(locale).map(each => ("{each.tag}", "{each.ordinals}")))
+  has_ordinal =
+    @sources.any((_, source) => forks_in(source.parts).any(fork => fork.head == :n_ordinal))
+  if has_ordinal { [("plurals", plurals), ("ordinals", ordinals)] } else { [("plurals", plurals)] }
+}
+
+fn Plan.bundle(self, locale: Locale) -> Text {
+  messages = @sources.map((key, source) => {
+    from = @origin(locale, key)
+    text = if from == @source { text_of(source.parts) } else { @versions[from][key].text() }
+    (key, object_of([("text", quote(text)), ("locale", quote(from.tag))]))
+  })
+
+  object_of([("locale", quote(locale.tag))] + @rules(locale) + [("messages", object_of(messages))])
+}
+
+fn output(name: Str) -> Text { read_file("out/{name}") else panic("it wasn't written") }
+
+fn without_letters(parts: [Part]) -> List<Part> {
+  parts.map(part => match part {
+    :word(text) => :word(keep(text, c => c is not 'a'..='z'))
+    :fork(fork) => :fork(Fork {
+      ..fork,
+      arms: fork.arms.map(arm => Arm { ..arm, parts: without_letters(arm.parts) }),
+    })
+    else => part
+  })
+}
+
+fn keep(text: Str, is_kept: fn(Char) -> Bool) -> Text {
+  text.char_list().filter(is_kept).map(c => "{c}").join("")
+}
+
+// Leaves out all that could be an accented letter, padding or a bracket.
+fn unstretched(text: Str) -> Text {
+  keep(text, c => Int(c) < 128 and c is not ' ' | '~' | '[' | ']')
+}
+
+fn Plan.expect_test_language(self) {
+  tag = "{@source.tag[..2]}-XA"
+  written = json.parse(output("{tag}.json"))
+  messages = @sources.map((key, source) => {
+    text = written.at("messages").at(key).at("text").text()
+    expect unstretched(text) == unstretched(text_of(without_letters(source.parts)))
+    (key, object_of([("text", quote(text)), ("locale", quote(@source.tag))]))
+  })
+
+  expect written.json()
+    == object_of([("locale", quote(tag))] + @rules(@source) + [("messages", object_of(messages))])
+}
+
+fn with_drawn_project(seed: u64, check: fn(Plan, CommandResult)) {
+  var rng = random.new(seed)
+  plan = draw_plan(edit rng)
+  scenarios.run(main.main, autostart: false, () => {
+    plan.write()
+    check(plan, run_command("app out"))
+  })
+}
+
+test "a drawn project's bundles have the model's messages and conditions" (seed: u64)
+    with scenarios {
+  with_drawn_project(seed, (plan, result) => {
+    expect result.exit_code == 0
+    for locale in [plan.source] + plan.fallbacks.keys() {
+      expect json.parse(output("{locale.tag}.json")).json() == plan.bundle(locale)
+    }
+
+    plan.expect_test_language()
+  })
+}
