@@ -251,3 +251,126 @@ test "a drawn project's bundles have the model's messages and conditions" (seed:
     plan.expect_test_language()
   })
 }
+
+// What's left to do for a message, or none if it's finished and shipped.
+fn Plan.need(self, locale: Locale, key: Str) -> Text? {
+  from = @origin(locale, key)
+  version = @version(locale, key) else {
+    is_started = @together(key).any(each => @version(locale, each) is not none)
+    return if from.tag[..2] == locale.tag[..2] and not is_started { "inherited" } else { "missing" }
+  }
+
+  if not @problems(locale, key, version).is_empty() { return "broken" }
+  if not @is_current(key, version) { return "out of date" }
+
+  if from == locale { none } else { "held back by its group" }
+}
+
+const needs: List<Text> = [
+  "missing",
+  "inherited",
+  "broken",
+  "out of date",
+  "held back by its group",
+]
+
+fn Plan.summary(self, locale: Locale) -> Text {
+  own = @sources.count((key, _) => @origin(locale, key) == locale)
+  var line = "{locale.tag}: {own} of {@sources.size} from its own translations"
+  for need in needs {
+    count = @sources.count((key, _) => @need(locale, key) == need)
+    if count > 0 { line += ", {count} {need}" }
+  }
+
+  line
+}
+
+fn Plan.item(self, locale: Locale, key: Str, need: Str) -> List<Text> {
+  source = @sources[key]
+  from = @origin(locale, key)
+  shown = if from == locale { "still shown" } else { "{from.tag} is shown instead" }
+  var lines: List<Text> = [
+    "",
+    "{quote(key)}: {need} ({shown})",
+    "  source:  {quote(text_of(source.parts))}",
+  ]
+  if source.note is some(note) { lines.push("  note:    {quote(note)}") }
+  if source.group is some(group) { lines.push("  group:   {quote(group)}") }
+
+  version = @version(locale, key) else return lines
+  if not @is_current(key, version) {
+    lines.push("  was:     {version.made_from.map(text => quote(text)) else "not recorded"}")
+  }
+
+  lines.push("  text:    {quote(version.text())}")
+  lines + @problems(locale, key, version).map(problem => "  problem: {problem}")
+}
+
+fn Plan.worklist(self) -> List<Text> {
+  var lines: List<Text> = ["Work list for translators. Each build replaces this file."]
+  for locale, _ in @fallbacks {
+    lines += ["", "== {@summary(locale)}"]
+    for key, _ in @sources {
+      if @need(locale, key) is some(need) and need != "inherited" {
+        lines += @item(locale, key, need)
+      }
+    }
+
+    inherited = @sources.keys().filter(key => @need(locale, key) == "inherited")
+    dropped = @versions[locale].keys()
+      .filter(key => not @sources.has(key) and @version(locale, key) is not none)
+    for (title, listed) in [
+      ("Taken from another locale of the same language, which may be enough:", inherited),
+      ("No longer in the source:", dropped),
+    ] {
+      if not listed.is_empty() { lines += ["", title] + listed.map(key => "  {quote(key)}") }
+    }
+  }
+
+  lines
+}
+
+// No rule gives the order of a translation's problems, so they're compared in alphabetical order.
+fn with_problems_sorted(worklist: Str) -> List<Text> {
+  lines = worklist.lines().map(line => "{line}")
+  lines
+    .chunks_by(line => line.starts_with("  problem: "))
+    .flat_map(run => if run[0].starts_with("  problem: ") { run.sorted() } else { copy run })
+}
+
+test "a drawn project's summary and work list are the model's" (seed: u64) with scenarios {
+  with_drawn_project(seed, (plan, result) => {
+    summary = plan.fallbacks.map((locale, _) => plan.summary(locale) + "\n").join("")
+    expect result == CommandResult {
+      stdout: "{summary}Wrote {plan.fallbacks.size + 2} bundles and a work list.\n",
+    }
+
+    expect with_problems_sorted(output("worklist.txt")) == plan.worklist()
+  })
+}
+
+// Otherwise the two tests above could pass without trying these.
+test "the drawn projects have every need, and ship every kind of message from a fallback" {
+  var rng = random.new(1), listed = "", from_fallbacks = ""
+  for _ in 0..40 {
+    plan = draw_plan(edit rng)
+    listed += plan.worklist().join("\n")
+    for locale, _ in plan.fallbacks {
+      for key, _ in plan.sources {
+        from = plan.origin(locale, key)
+        if from != locale and from != plan.source {
+          from_fallbacks += plan.versions[from][key].text()
+        }
+      }
+    }
+  }
+
+  for need in needs { expect listed.contains(", 1 {need}") }
+  for text in ["No longer in the source", "still shown", "not recorded", "can't be read"] {
+    expect listed.contains(text)
+  }
+
+  for text in ["select ,", "selectordinal", "=0", "offset:"] {
+    expect from_fallbacks.contains(text)
+  }
+}
