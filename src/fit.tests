@@ -166,3 +166,14 @@ test "a plural that's never shown neither needs an exact branch nor excuses its 
   expect verdict(with_none, hiding) == ""
   expect verdict(hiding, with_none + files) == `lacks the branch =0 for {n}`
 }
+
+// NOTES.md asks whether these should go on shipping.
+test "what only some of the source's branches have may be anywhere in the translation" {
+  hidden = `{n, plural, one {#} few {{who}` + with_none + `} other {#}}`
+  expect verdict(`{n, plural, one {{who}} other {#}}`, hidden) == ""
+  expect verdict(`{n, plural, one {{who}} other {#}}` + with_none, hidden) == ""
+  expect verdict(
+    with_none + files + `{n, selectordinal, one {#} other {#}}`,
+    files + `{n, selectordinal, =0 {none} one {#} other {#}}`,
+  ) == ""
+}

@@ -36,6 +36,14 @@ test "in Lithuanian, a fraction is in no range of n" {
   ]) == "one: 1 21 31 41 51; few: 2 3 4 5 6; many: 0.1 0.2 0.3 0.4 0.5; other: 0 10 11 12 13"
 }
 
+test "each operand reads its own part of a number" {
+  expect examples_in([("one", each("w = 1", "v = 1"))])
+    == "one: 0.1 0.2 0.3 0.4 0.5; other: 0 1 2 3 4"
+  expect examples_in([("one", each("f = 3", "t = 3"))]) == "one: 0.3 1.3 2.3; other: 0 1 2 3 4"
+  expect examples_in([("one", "v = 1 and w = 0")]) == "one: 1.0 2.0 3.0; other: 0 1 2 3 4"
+  expect examples_in([("one", each("c = 6", "e = 6"))]) == "one: ; other: 0 1 2 3 4"
+}
+
 test "rules can be pasted from CLDR with their examples" {
   rules = parse(Map.of_pairs([("one", "n = 1 @integer 1"), ("other", " @integer 0, 2~16")]))
   expect rules.conditions() == Map.of_pairs([("one", "n = 1")])
