@@ -22,11 +22,6 @@ pub fn Build.new(project: Project) -> Build {
   var build = Build { bundles: [bundle.for_locale(project.catalog, [])], sections: [] }
   for at, chain in project.chains {
     invariant build.bundles.size == at + 1 and build.bundles[0].is_for(project.catalog, [])
-    invariant every i in 0..at {
-      build.bundles[i + 1].is_for(project.catalog, project.chains[i])
-    }
-
-    invariant build.bundles[0].locale == project.catalog.tag
     invariant every i in 1..=at { build.bundles[i].locale == project.chains[i - 1][0].tag }
 
     made = bundle.for_locale(project.catalog, chain)

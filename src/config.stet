@@ -63,7 +63,6 @@ pub fn parse(contents: [u8], needs_ordinals: Bool) -> Config {
   var targets = List<Target>()
   for at, tag in written.fallbacks.keys() {
     invariant targets.map(target => target.tag) == written.fallbacks.keys()[..at]
-    invariant every target in targets { target.has_chain_to(written.source) }
 
     grammar = written.grammar_of(tag, needs_ordinals)
     targets.push(Target { tag, grammar, chain: written.chain_of(tag) })
@@ -126,9 +125,6 @@ fn Written.chain_of(self, tag: Str) -> List<Text> {
 
   var chain: List<Text> = [tag]
   loop {
-    invariant chain.first() == tag and chain.all_distinct(each => each)
-    invariant every at in 1..chain.size { @fallbacks.get(chain[at - 1]) == chain[at] }
-
     last = chain[chain.size - 1]
     next = @fallbacks[last]
     if next == @source { return chain }

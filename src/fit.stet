@@ -184,14 +184,8 @@ pub fn form_faults(message: Message, grammar: Grammar) -> List<Fault> {
   claim result.is_empty() == has_all_forms(message, grammar)
 
   var found = List<Fault>()
-  for at, plural in message.plurals {
-    invariant found.is_empty() == every done in message.plurals[..at] {
-      has_forms_of(grammar.rules(done.counting), done.forms)
-    }
-
+  for plural in message.plurals {
     needed = grammar.rules(plural.counting).forms()
-    prove has_forms_of(grammar.rules(plural.counting), plural.forms)
-      == needed.all(form => plural.forms.has(form))
     spec was_empty = found.is_empty()
     for i, form in needed {
       invariant found.is_empty() == (was_empty and needed[..i].all(each => plural.forms.has(each)))

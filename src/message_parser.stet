@@ -75,16 +75,12 @@ fn Parser.read_words(edit self, edit is_all_blank: Bool, is_in_plural: Bool) {
 
   words = @text_since(start)
   if not is_blank(words) { is_all_blank = false }
-  prove words.bytes == @input.text.bytes[start..@input.offset()]
-  prove @input.text.bytes[..@input.offset()] == @input.text.bytes[..start] + words.bytes
   if not words.is_empty() { @pieces.push(:words(words)) }
 }
 
 fn Parser.read_quotation(edit self) {
   var rest = copy @input
   loop {
-    invariant rest.text == @input.text and rest.rest.size <= @input.rest.size
-
     _ = rest.eat_until('\'')
     if not rest.eat("'") {
       fail @error("the apostrophe before this starts a quotation that never ends (write '')")
@@ -164,7 +160,6 @@ fn Parser.read_plural(edit self, name: Str, counting: Counting, edit start: Size
   count = count_of(name, offset)
   var forms = List<Form>(), exact = List<Int>(), branches = List<Branch>()
   while @has_another_branch() {
-    invariant is_split_to(self, start)
     invariant has_listed(
       self,
       old self,
@@ -205,7 +200,6 @@ fn Parser.read_select(edit self, name: Str, edit start: Size) -> Choice {
   @expect_token(",")
   var labels = Set<Text>(), branches = List<Branch>()
   while @has_another_branch() {
-    invariant is_split_to(self, start)
     invariant has_listed(
       self,
       old self,

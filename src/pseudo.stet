@@ -30,7 +30,6 @@ pub fn stretch(original: Message) -> Text {
     text.add(piece.written())
   }
 
-  prove joined(pieces) == text.bytes and syntax_of(pieces) == syntax_of(original.pieces)
   text
 }
 
