@@ -1,7 +1,11 @@
 # Notes
 
 ## Open questions
-None.
+Both of these ship today, since an earlier ticket kept the checks on the whole message as they were.
+- Should it be enough to have a placeholder or an `=N` only in a branch that's never shown? If the
+  source shows `{who}` just under `one`, French may have it just under `few`, and no reader sees it.
+- Should a selectordinal's `=0` stand in for a plural's of the same name? It does if only some of
+  the source's plurals have that `=0`.
 
 ## Rules that must always hold
 1. Every bundle has exactly the source's keys.
@@ -29,8 +33,8 @@ None.
 - A blank or null translation is missing, unless it's blank and so is its source.
 - White space is Unicode's, so a no-break space is blank and a zero-width space isn't.
 - A blank branch is listed once for each name and label.
-- A placeholder that's absent altogether is listed just as lacking. One that's only in a branch which
-  is never shown is lacking "in some branches".
+- A placeholder that's absent altogether is listed just as lacking. One that the source always shows,
+  and the translation has only in a branch which is never shown, is lacking "in some branches".
 - A name is a count if a plural or selectordinal that can be shown has it, in either message.
 - A translation with no `source`, which may be a bare string, is out of date.
 - A source message that can't be read or lacks a plural form stops the build. So does any file with

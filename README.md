@@ -65,7 +65,9 @@ It's also passed over if one of its branches is unfinished:
   all of the translation's have to. If only some do, one is enough.
 
 These three checks skip a branch for a plural form that its language doesn't use, and all that's in
-it, in both the source and the translation.
+it, in both the source and the translation. The checks on the whole message don't skip it. So a
+placeholder or an `=N` that the source has only in places may be anywhere in the translation, even
+there.
 
 They can't know what a translator meant. A deliberate blank is refused where the source has none, so
 write `{n, plural, one {fichier} other {fichiers}}` and not `fichier{n, plural, one {} other {s}}`.
@@ -82,25 +84,50 @@ of a plural or selectordinal needn't be in every branch, so that "un fichier" is
 Give each project an output folder of its own, since bundles there for other locales are removed.
 
 ## What's proved, and what's tested
-These are proved for all messages, translations and chains, once they've been read:
-- Every bundle, including the test language's, has exactly the source's keys.
-- Each message is selected from the first locale of its chain that has a usable translation of it
-  and of the rest of its group, or else from the source. Usable means that it has the source's
-  placeholders and `=N` branches, and its language's plural forms, that none of the three checks
-  finds an unfinished branch, and that it's up to date if the project asks for that.
-- The messages selected for a group all come from one locale.
-- The test language changes only words, and keeps placeholders and branch labels as they're written.
+The proofs hold for every project, once its files have been read. They don't rule out a crash.
+
+**Bundles.** A run that exits with 0 has saved a bundle for the source, for each locale and for the
+test language, each under its own name. This is proved of the JSON in those files:
+- Every bundle has exactly the source's keys.
+- Each message comes from the first locale of its chain that has a usable translation of it and of
+  the rest of its group, or else from the source. Usable means that it has the source's placeholders
+  and `=N` branches, and its language's plural forms, that none of the three checks finds an
+  unfinished branch, and that it's up to date if the project asks for that.
+- The messages of a group all come from one locale.
+- A bundle has the plural conditions of the source and of each locale of its chain, each under its
+  own tag. It has their ordinal conditions too if a source message uses `selectordinal`.
+- Whichever form those conditions pick, each plural that's shipped from a translation has a branch
+  for it. So has the source's, given the check on it when the project is loaded.
+- The test language changes only words. It keeps placeholders and branch labels as they're written,
+  and neither adds nor removes a brace, a `#` or an apostrophe.
+
+**Steps on the way.** These are proved too:
+- A message's pieces add up to its text. Its lists of placeholders and plurals have just what's in
+  its tree of branches, so a check on those lists covers every branch.
+- A chain follows the fallbacks to the source, and has no locale twice.
+- A language's rules are for just the forms that it lists, each with its own condition.
 - A message is found to need work unless its translation fits, is up to date and is the one shipped.
+  It's rightly labeled as broken, out of date or held back, or else as having no translation. The
+  keys that are found to be no longer in the source are the right ones.
+- Nothing is written unless the project has loaded without a mistake. No file is replaced or removed
+  until it has been checked, and not taken for someone else's.
 
-What those three checks look at is only tested: which branches are blank, which ones a language can
-show, which choices have one name and type or a given `=N`, and whether a placeholder is a count or
-is always shown. Drawn translations are compared with a model that goes through every way to read
-them.
+**Where the proofs stop.** The rest is only tested:
+- That the parser reads a text as ICU does: what's a word, a placeholder or a blank branch, and that
+  its pieces and its tree agree on that. Messages are drawn as trees, written out and read back. The
+  test language is read back by this parser and by a second one.
+- What the three checks look at: which branches a language can show, which choices have one name and
+  type or a given `=N`, and whether a placeholder is a count or is always shown. Drawn translations
+  are compared with a model that goes through every way to read them, and that also makes the checks
+  on the whole message.
+- Reading the files, finding which language's rules a locale has, giving each locale the chain and
+  the translations that were read for it, telling missing from inherited, and the summary's counts
+  and the work list's text. Whole runs on drawn projects are compared with a plain model, which has
+  every bundle, the summary and each line of the work list.
+- The test language's accents and the length of its padding.
+- Telling a build's file from someone else's, and what's left after damaged input, disk faults or two
+  builds at once.
 
-The rest is only tested too: reading the files, splitting a message into words and placeholders and
-joining it again, finding a locale's chain and plural forms, the work list's labels and wording, and
-writing what was selected to the output. Whole runs are compared with a plain model, and tried with
-damaged input, disk faults and two builds at once. The test language is read back by this program's
-parser and by a second one.
+That a message's branches are balanced is checked at run time, as the test language is made.
 
-10,000 messages in 30 locales take about 1.5 seconds and 570 MB.
+10,000 messages in 30 locales take about 1.5 seconds and 580 MB.
