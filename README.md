@@ -125,8 +125,9 @@ test language, each under its own name. This is proved of the JSON in those file
   and the work list's text. Whole runs on drawn projects are compared with a plain model, which has
   every bundle, the summary and each line of the work list.
 - The test language's accents and the length of its padding.
-- Telling a build's file from someone else's, and what's left after damaged input, disk faults or two
-  builds at once.
+- That a project with no mistake is accepted, and that `{n, number}` counts as a plural's `{n}`.
+- Telling a build's file from someone else's, and what's left after damaged input, disk faults or
+  two builds at once.
 
 That a message's branches are balanced is checked at run time, as the test language is made.
 
