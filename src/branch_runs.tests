@@ -164,3 +164,13 @@ test "a translation may arrange its branches in its own way" with scenarios {
     expect problems().is_empty()
   })
 }
+
+test "an =0 that's written with a space is passed over, since ICU can't read it" with scenarios {
+  source = `{n, plural, =0 {No files} one {# file} other {# files}}`
+  with_project(`{"fr": "en"}`, [source], () => {
+    translate("fr", [source], [`{n, plural, = 0 {Aucun} one {# fichier} other {# fichiers}}`])
+    expect_summary(["fr: 0 of 1 from its own translations, 1 broken"])
+    expect origin("fr", "m0") == "en"
+    expect problems() == ["can't be read: expected a number straight after =, at character 14"]
+  })
+}

@@ -65,6 +65,12 @@ test "a mistake is explained, with its place" {
   expect mistake_in(`{g, select, other {`.repeat(5000)).starts_with("choices are nested too")
 }
 
+test "a name of digits alone has to be a number that ICU takes" {
+  expect mistake_in(each(`{0}`, `{10}`, `{32767}`, `{01a}`, `{40000_}`)) == "none"
+  expect mistake_in(each(`{00}`, `{01}`, `{32768}`, `{99999999999999999999, number}`))
+    .starts_with("a numbered placeholder has to be from 0 to 32767, with no leading zero")
+}
+
 test "the pieces add up to the text" (samples: List<Sample>) {
   text = sample_text(samples)
   message = parse(text) catch _ { return }
