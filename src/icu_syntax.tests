@@ -1,0 +1,128 @@
+// A message that's accepted gets shipped, so an app has to be able to read it. This follows the
+// grammar of ICU's MessagePattern, and uses none of the program's parser.
+import random
+import scan { Scanner }
+import ./drafts { Language, draw_parts, text_of }
+import ./message
+
+const spaces = ascii_set(" \t\n\r\u{b}\u{c}")
+const digits = ascii_set("0123456789")
+const word_bytes = ascii_set_where(c => c is 'a'..='z' | 'A'..='Z' | '0'..='9' | '_')
+
+data Refused {}
+
+fn need(is_met: Bool) {
+  if not is_met { fail Refused {} }
+}
+
+// Each rule skips white space just where ICU does.
+fn read_wording(edit input: Scanner, is_in_plural: Bool) {
+  while input.peek_byte() is some(byte) and byte != '}' {
+    if input.eat("''") { continue }
+    if input.eat("'\{") or input.eat("'}") or (is_in_plural and input.eat("'#")) {
+      _ = input.eat_until('\'')
+      while input.eat("''") { _ = input.eat_until('\'') }
+      _ = input.eat("'")
+    } else if input.next() == '{' {
+      read_argument(edit input)
+    }
+  }
+}
+
+fn read_word(edit input: Scanner) -> Text {
+  input.skip_while(spaces)
+  word: Text = input.eat_while(word_bytes)
+  need(not word.is_empty())
+  input.skip_while(spaces)
+  word
+}
+
+fn read_argument(edit input: Scanner) {
+  name = read_word(edit input)
+  if name.bytes.all(byte => byte.is_digit()) {
+    need(name == "0" or (not name.starts_with("0") and name.size <= 5))
+    need(name.size < 5 or name <= "32767")
+  }
+
+  if input.eat(",") {
+    keyword = read_word(edit input)
+    if keyword is "plural" | "selectordinal" | "select" {
+      need(input.eat(","))
+      read_branches(edit input, is_plural: keyword != "select")
+    } else if input.eat(",") {
+      _ = input.eat_until('}')
+    }
+  }
+
+  need(input.eat("}"))
+}
+
+fn read_branches(edit input: Scanner, is_plural: Bool) {
+  input.skip_while(spaces)
+  if is_plural and input.eat("offset:") {
+    input.skip_while(spaces)
+    need(not input.eat_while(digits).is_empty())
+    input.skip_while(spaces)
+  }
+
+  var has_other = false
+  while input.peek_byte() != '}' {
+    if is_plural and input.eat("=") {
+      need(not input.eat_while(digits).is_empty())
+      input.skip_while(spaces)
+    } else if read_word(edit input) == "other" {
+      has_other = true
+    }
+
+    need(input.eat("\{"))
+    read_wording(edit input, is_plural)
+    need(input.eat("}"))
+    input.skip_while(spaces)
+  }
+
+  need(has_other)
+}
+
+fn is_icu(text: Str) -> Bool {
+  var input = scan.new(text)
+  read_wording(edit input, is_in_plural: false) catch _ { return false }
+  input.is_at_end()
+}
+
+fn is_accepted(text: Str) -> Bool {
+  _ = message.parse(text) catch _ { return false }
+  true
+}
+
+const slips = " \n\u{a0}\{}',#=:-.09a".char_list()
+
+// The text with one character left out, or one put in, at this place.
+fn mistyped(text: Str, at: Size) -> List<Text> {
+  chars = text.char_list().map(c => "{c}")
+  before = chars[..at].join("")
+  after = chars[at..].join("")
+  slips.map(slip => "{before}{slip}{after}") + [before + chars[at + 1..].join("")]
+}
+
+test "no slip in any part of the syntax lets through what ICU can't read" {
+  text = each(
+    `{n, plural, offset:1 =0 {no} =12 {'#'} one {#} other {# {who}}}`,
+    `{n,selectordinal,=1{a}other{#''}}`,
+    `{g, select, female {it's {0}} other {'{x}'}}.`,
+    `{1, number, percent} {3276, date} {32767}`,
+  )
+  expect is_accepted(text) and is_icu(text)
+  for at in 0..text.char_count() {
+    expect mistyped(text, at).filter(typed => is_accepted(typed) and not is_icu(typed)) == []
+  }
+}
+
+test "nor does a slip in a drawn message" (seed: u64, language: Language) {
+  var rng = random.new(seed)
+  text = text_of(draw_parts(edit rng, language, depth: 2), gap: " ".repeat(rng.below(2))) + "."
+  expect is_accepted(text) and is_icu(text)
+  for _ in 0..5 {
+    at = rng.below(text.char_count())
+    expect mistyped(text, at).filter(typed => is_accepted(typed) and not is_icu(typed)) == []
+  }
+}
