@@ -27,6 +27,8 @@ Both of these ship today, since an earlier ticket kept the checks on the whole m
   translation can't turn `{n}` into a plural. A plural's count may be `#`, `{n}` or `{n, number}`.
 - A translation may have plural forms that its language doesn't use, and `=N` branches of its own.
 - Names and labels are ASCII letters, digits and underscores. Choices nest up to 100 levels.
+- As in ICU, `=0` has no space in it, and a numbered placeholder is from `{0}` to `{32767}`, with no
+  leading zero.
 - As in ICU, `#` is the count only directly inside a plural, and an apostrophe before a brace starts
   a quotation. One that never ends, as in `l'{name}`, makes the message unreadable.
 - Markup such as `<b>` and printf's `%s` are ordinary words, which the test language accents.

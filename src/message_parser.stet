@@ -105,6 +105,10 @@ fn Parser.read_argument(edit self) -> Argument {
   var start = @input.offset()
   @expect_token("\{")
   name = @read_name("a placeholder's name")
+  if is_bad_number(name) {
+    fail @error("a numbered placeholder has to be from 0 to {max_number}, with no leading zero")
+  }
+
   argument: Argument = if @input.eat_token(",") {
     @read_format(name, edit start)
   } else {
@@ -119,6 +123,14 @@ fn Parser.read_argument(edit self) -> Argument {
   }
 
   argument
+}
+
+const max_number = 32767  // This limit is ICU's.
+
+// ICU takes a name that's all digits as the number of an argument.
+fn is_bad_number(name: Str) -> Bool {
+  name.bytes.all(byte => byte.is_digit())
+    and not (name.to_int() is some(number) and number <= max_number and name == "{number}")
 }
 
 // Reads what follows a placeholder's name. `start` is where the syntax that isn't yet a piece
@@ -170,6 +182,10 @@ fn Parser.read_plural(edit self, name: Str, counting: Counting, edit start: Size
     invariant exact == exact_in(branches.map(branch => branch.label))
 
     label: Label = if @input.eat("=") {
+      if not (@input.peek_byte() is some(byte) and byte.is_digit()) {
+        fail @error("expected a number straight after =")
+      }
+
       number = @read_number()
       if exact.has(number) { fail @error("the branch ={number} appears twice") }
       exact.push(number)
