@@ -1,4 +1,6 @@
 // These tests run the real main on a simulated machine, which has the example project in app/.
+import file_details
+import io
 import json
 import server/scenarios {
   CommandResult, check_concurrent, read_file, remove_file, run_command, write_file,
@@ -177,6 +179,48 @@ test "a source message that lacks a plural form leaves the last build as it was"
     }
 
     expect names.map(name => read_file("out/{name}")) == before
+  })
+}
+
+test "a link to translations that have gone stops the build" with scenarios {
+  with_example(() => {
+    run_build()
+    remove_file("app/translations/fr.json")
+    file_details.make_symlink("moved.json", at: "app/translations/fr.json")
+    expect run_command("app out") == CommandResult {
+      exit_code: 2,
+      stderr: "bundles: \"app/translations/fr.json\": no such file or folder\n",
+    }
+
+    expect origins("fr") == "fr fr fr fr fr"
+  })
+}
+
+test "so does a link to a folder of translations that has gone" with scenarios {
+  with_example(() => {
+    run_build()
+    io.remove_tree("app/translations")
+    file_details.make_symlink("vendor", at: "app/translations")
+    expect run_command("app out") == CommandResult {
+      exit_code: 2,
+      stderr: "bundles: \"app/translations\": no such file or folder\n",
+    }
+
+    expect origins("fr") == "fr fr fr fr fr"
+  })
+}
+
+test "a link to nothing in the output folder is someone else's" with scenarios {
+  name = each("pl.json", "worklist.txt")
+  with_example(() => {
+    io.make_folders("out")
+    file_details.make_symlink("elsewhere", at: "out/{name}")
+    expect run_command("app out") == CommandResult {
+      exit_code: 3,
+      stderr: "bundles: OUT has a {name} that no build wrote, so move or delete it\n",
+    }
+
+    expect io.list_names("out") == [name]
   })
 }
 
