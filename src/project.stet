@@ -38,6 +38,9 @@ pub fn translations_folder(folder: Path) -> Path { "{folder}/translations" }
 pub fn load(folder: Path) -> Project {
   claim if succeeds { has_distinct_tags(result) }
 
+  // Going on without a file that couldn't be read would ship a whole locale in the wrong language.
+  claim if succeeds { io.read never failed and io.list_names never failed }
+
   config_contents = io.read("{folder}/{config_file}")
   sources_contents = io.read("{folder}/{sources_file}")
   sources = message_files.parse_sources(sources_contents) catch e {
