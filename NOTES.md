@@ -41,7 +41,9 @@ Both of these ship today, since an earlier ticket kept the checks on the whole m
 - A translation with no `source`, which may be a bare string, is out of date.
 - A source message that can't be read or lacks a plural form stops the build. So does any file with
   bad JSON, a repeated key or an unknown field.
-- A locale needn't have a file yet. A JSON file in translations/ for no locale gets a warning.
+- A locale needn't have a file yet, but a link that leads nowhere stops the build. So does a link
+  that leads out of the project, or one in translations/ that leads out of that folder.
+- A JSON file in translations/ for no locale gets a warning.
 - A tag has to be spelled the usual way, as in fr-CA or zh-Hant-TW.
 - A message that's taken from another locale of the same language is "inherited", and the work list
   gives just its key. It's "missing" if the locale has translated others in its group.

@@ -100,6 +100,9 @@ fn owner_of(file: Path, is_ours: fn([u8]) -> Bool) -> Owner {
   // A name is free only if nothing at all has it, not even a link.
   claim if succeeds and result == :nobody { io.exists(file) returned false }
 
-  contents = io.read(file) catch io.Error { reason: :missing, .. } { return :nobody }
+  if not io.exists(file) { return :nobody }
+
+  // No build makes a link, and this is one that leads nowhere.
+  contents = io.read(file) catch io.Error { reason: :missing, .. } { return :someone_else }
   if is_ours(contents) { :a_build } else { :someone_else }
 }

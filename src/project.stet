@@ -79,21 +79,18 @@ pub fn load(folder: Path) -> Project {
 
 // A misnamed file, such as fr_CA.json, would otherwise look like a locale that nobody has started.
 fn find_unread_files(folder: Path, tags: [Text]) -> List<Text> {
-  names = io.list_names(translations_folder(folder)) catch io.Error { reason: :missing, .. } {
-    return []
-  }
+  if not io.exists(translations_folder(folder)) { return [] }
 
+  names = io.list_names(translations_folder(folder))
   names.filter(name => name.strip_suffix(".json") is some(tag) and not tags.has(tag))
 }
 
 // A damaged file stops the build. Skipping it would ship a whole locale in the wrong language.
 fn load_translations(folder: Path, tag: Str, sources: Map<Text, Source>) -> Map<Text, Translation> {
-  contents = io.read(
-    "{translations_folder(folder)}/{tag}.json"
-  ) catch io.Error { reason: :missing, .. } {
-    return Map()
-  }
+  file: Path = "{translations_folder(folder)}/{tag}.json"
+  if not io.exists(file) { return Map() }  // A link to nothing exists, and fails when it's read.
 
+  contents = io.read(file)
   message_files.parse_translations(contents, sources) catch e {
     fail Mistake { file: "translations/{tag}.json", reason: e.reason }
   }
