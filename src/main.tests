@@ -278,6 +278,16 @@ test "a file of translations that no locale claims gets a warning" with scenario
   })
 }
 
+test "so does one whose extension has capitals" with scenarios {
+  name = each("fr.JSON", "fr.Json")
+  with_example(() => {
+    remove_file("app/translations/fr.json")
+    write_file("app/translations/{name}", `{"inbox.send": "Envoyer"}`)
+    expect run_command("app out").stderr
+      == "bundles: translations/{name} wasn't read, as it isn't for a locale in fallbacks\n"
+  })
+}
+
 // Changes one byte of one of the example's files, or cuts the file off there.
 test "damaged input is refused, or else makes whole bundles" (
   file: u8,
