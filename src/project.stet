@@ -82,7 +82,8 @@ fn find_unread_files(folder: Path, tags: [Text]) -> List<Text> {
   if not io.exists(translations_folder(folder)) { return [] }
 
   names = io.list_names(translations_folder(folder))
-  names.filter(name => name.strip_suffix(".json") is some(tag) and not tags.has(tag))
+  claimed = tags.map(tag => "{tag}.json")
+  names.filter(name => name.lower_ascii().ends_with(".json") and not claimed.has(name))
 }
 
 // A damaged file stops the build. Skipping it would ship a whole locale in the wrong language.
