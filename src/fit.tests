@@ -161,6 +161,13 @@ test "a plural and an ordinal of one name each have their own exact branches" {
     == `lacks the branch =0 for {n}`
 }
 
+test "neither stands in for the other, even if only some choices have the exact branch" {
+  place = `{n, selectordinal, one {#} other {#}}`
+  no_place = `{n, selectordinal, =0 {none} one {#} other {#}}`
+  expect verdict(with_none + files + place, files + no_place) == `lacks the branch =0 for {n}`
+  expect verdict(no_place + place + files, place + with_none) == `lacks the branch =0 for {n}`
+}
+
 test "a plural that's never shown neither needs an exact branch nor excuses its loss" {
   hiding = `{n, plural, =0 {none} one {#} few {` + files + `} other {#}}`
   expect verdict(with_none, hiding) == ""
@@ -172,8 +179,4 @@ test "what only some of the source's branches have may be anywhere in the transl
   hidden = `{n, plural, one {#} few {{who}` + with_none + `} other {#}}`
   expect verdict(`{n, plural, one {{who}} other {#}}`, hidden) == ""
   expect verdict(`{n, plural, one {{who}} other {#}}` + with_none, hidden) == ""
-  expect verdict(
-    with_none + files + `{n, selectordinal, one {#} other {#}}`,
-    files + `{n, selectordinal, =0 {none} one {#} other {#}}`,
-  ) == ""
 }
