@@ -25,11 +25,14 @@ spec fn has_forms_of(rules: Rules, forms: [Form]) -> Bool {
   }
 }
 
-// Whether the translation has each `=N` branch that the source has.
+// Whether the translation has each of the source's `=N` branches, in a choice of that name and
+// type.
 spec fn has_exact_branches(translation: Message, source: Message) -> Bool {
   every plural in source.plurals {
     every number in plural.exact {
-      any other in translation.plurals { other.name == plural.name and other.exact.has(number) }
+      any other in translation.plurals {
+        other.name == plural.name and other.counting == plural.counting and other.exact.has(number)
+      }
     }
   }
 }
@@ -139,7 +142,7 @@ pub proof fn no_branch_escapes_the_checks(
   claim every plural in plurals_in(source.content) {
     every number in plural.exact {
       any other in plurals_in(translation.content) {
-        other.name == plural.name and other.exact.has(number)
+        other.name == plural.name and other.counting == plural.counting and other.exact.has(number)
       }
     }
   }

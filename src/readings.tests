@@ -131,7 +131,7 @@ fn whole_problems(translation: [Part], source: [Part], language: Language) -> Li
   for fork in forks_in(source) {
     name = fork.head.variable
     for exact in ["=0", "=1"] {
-      is_kept = plurals.any(other => other.head.variable == name and other.labels().has(exact))
+      is_kept = plurals.any(other => other.head == fork.head and other.labels().has(exact))
       if fork.labels().has(exact) and not is_kept {
         problems.push("lacks the branch {exact} for \{{name}}")
       }
