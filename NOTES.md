@@ -1,11 +1,9 @@
 # Notes
 
 ## Open questions
-Both of these ship today, since an earlier ticket kept the checks on the whole message as they were.
+This ships today, since an earlier ticket kept the checks on the whole message as they were.
 - Should it be enough to have a placeholder or an `=N` only in a branch that's never shown? If the
   source shows `{who}` just under `one`, French may have it just under `few`, and no reader sees it.
-- Should a selectordinal's `=0` stand in for a plural's of the same name? It does if only some of
-  the source's plurals have that `=0`.
 
 ## Rules that must always hold
 1. Every bundle has exactly the source's keys.

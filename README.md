@@ -62,7 +62,7 @@ It's also passed over if one of its branches is unfinished:
   to be shown by the translation whichever are taken, its own `=N` branches included. It may move
   into or out of the branches. Choices count as independent, even two of one name.
 - **An `=N` is lost from one choice.** If all of the source's choices of one name and type have it,
-  all of the translation's have to. If only some do, one is enough.
+  all of the translation's have to. If only some do, one of that name and type is enough.
 
 These three checks skip a branch for a plural form that its language doesn't use, and all that's in
 it, in both the source and the translation. The checks on the whole message don't skip it. So a

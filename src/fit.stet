@@ -25,8 +25,7 @@ spec fn has_forms_of(rules: Rules, forms: [Form]) -> Bool {
   }
 }
 
-// Whether the translation has each of the source's `=N` branches, in a choice of that name and
-// type.
+// Whether each `=N` of the source is in one of the translation's choices of that name and type.
 spec fn has_exact_branches(translation: Message, source: Message) -> Bool {
   every plural in source.plurals {
     every number in plural.exact {
@@ -209,7 +208,9 @@ fn exact_branch_faults(translation: Message, source: Message) -> List<Fault> {
   for plural in source.plurals {
     for number in plural.exact {
       if not translation.plurals.any(
-        other => other.name == plural.name and other.exact.has(number)
+        other => other.name == plural.name
+          and other.counting == plural.counting
+          and other.exact.has(number)
       ) {
         found.push_unique(:lacks_exact_branch(plural.name, number))
       }
