@@ -67,9 +67,10 @@ pub proof fn every_count_has_words(
   require bundle.is_for(catalog, chain), catalog.sources.has(key)
   require fit.has_all_forms(catalog.sources[key].message, catalog.grammar)
 
-  claim bundle.messages.get(key) is some(entry) and any message: Message {
-    message.text == entry.text and bundle.has_words_for(message, entry.locale)
-  }
+  claim bundle.messages.get(key) is some(entry)
+    and parsed_for(catalog, chain, key) is some(message)
+    and message.text == entry.text
+    and bundle.has_words_for(message, entry.locale)
 
   source = catalog.sources[key]
   entry = bundle.messages[key]
@@ -80,6 +81,16 @@ pub proof fn every_count_has_words(
     }
     none => prove source.message.text == entry.text and bundle.has_words_for(source.message, entry.locale)
   }
+}
+
+// The first choice for this key, as the parser read it. Just any Message with that text wouldn't
+// do, since nothing in the type ties its plurals to its text.
+spec fn parsed_for(catalog: Catalog, chain: [Frozen<Locale>], key: Str) -> Message? {
+  source = try catalog.sources.get(key)
+  at = chain.find_where(locale => can_supply(catalog, locale, key, source))
+    else return source.message
+  translation = try chain[at].translations.get(key)
+  if translation.wording is :parsed(parsed) { parsed } else { none }
 }
 
 spec fn Bundle.has_words_for(self, message: Message, tag: Str) -> Bool {

@@ -6,6 +6,7 @@
 import io
 import ./catalog { Catalog, Locale, Source, Translation, is_chain }
 import ./config
+import ./fit
 import ./message_files
 
 // `chains` has one chain for each locale but the source: that locale, and then its fallbacks.
@@ -37,6 +38,11 @@ pub fn translations_folder(folder: Path) -> Path { "{folder}/translations" }
 
 pub fn load(folder: Path) -> Project {
   claim if succeeds { has_distinct_tags(result) }
+  claim if succeeds {
+    every _, source in result.catalog.sources {
+      fit.has_all_forms(source.message, result.catalog.grammar)
+    }
+  }
 
   // Going on without a file that couldn't be read would ship a whole locale in the wrong language.
   claim if succeeds { io.read never failed and io.list_names never failed }
