@@ -24,7 +24,7 @@ This ships today, since an earlier ticket kept the checks on the whole message a
 - A placeholder's type, style and offset are part of it, and so are a select's labels. So a
   translation can't turn `{n}` into a plural. A plural's count may be `#`, `{n}` or `{n, number}`.
 - A translation may have plural forms that its language doesn't use, and `=N` branches of its own.
-- Names and labels are ASCII letters, digits and underscores. Choices nest up to 100 levels.
+- Names and labels are ASCII letters, digits and underscores. Choices nest up to 99 levels.
 - As in ICU, `=0` has no space in it, and a numbered placeholder is from `{0}` to `{32767}`, with no
   leading zero.
 - As in ICU, `#` is the count only directly inside a plural, and an apostrophe before a brace starts

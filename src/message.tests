@@ -65,6 +65,12 @@ test "a mistake is explained, with its place" {
   expect mistake_in(`{g, select, other {`.repeat(5000)).starts_with("choices are nested too")
 }
 
+test "choices nest up to 99 levels" {
+  expect mistake_in(`{g, select, other {`.repeat(99) + "}}".repeat(99)) == "none"
+  expect mistake_in(`{g, select, other {`.repeat(100) + "}}".repeat(100))
+    .starts_with("choices are nested too deeply")
+}
+
 test "a name of digits alone has to be a number that ICU takes" {
   expect mistake_in(each(`{0}`, `{10}`, `{32767}`, `{01a}`, `{40000_}`)) == "none"
   expect mistake_in(each(`{00}`, `{01}`, `{32768}`, `{99999999999999999999, number}`))
