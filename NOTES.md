@@ -1,9 +1,26 @@
 # Notes
 
 ## Open questions
-This ships today, since an earlier ticket kept the checks on the whole message as they were.
-- Should it be enough to have a placeholder or an `=N` only in a branch that's never shown? If the
-  source shows `{who}` just under `one`, French may have it just under `few`, and no reader sees it.
+In 1 to 5 the translation ships as finished, and isn't on the work list. They're left so because the
+ticket on unfinished branches said that every other translation has to go on shipping.
+1. Should it be enough to have a placeholder, a count or an `=N` only in a branch that's never
+   shown? Japanese `{n, plural, one {# file} other {ファイル}}` never shows its count, and is refused
+   only once the unused `one` is deleted. Suggested: count just the branches that can be shown.
+2. Should a placeholder be needed under each label where the source has it? If the source has
+   `{who}` in all but `=0 {No files}`, French may lose it from `other`, or quote it by mistake, as
+   in `d'{who} qu'on a`. Suggested: compare branches of one label, and a new form with `other`.
+3. Should a branch be able to lose a whole plural, with its count and `=N`? The source may have one
+   for each gender, and French just `other {TODO}`. Suggested: a plural that the source always comes
+   to is needed in every reading. A `#` that's moved into a select also loses its count, and is
+   shown as "#".
+4. Should a blank ending in the source allow a blank message? French
+   `{n, plural, one {} other {# fichiers}}` shows nothing for one file, and is allowed by
+   `{n} file{n, plural, one {} other {s}}`. Suggested: refuse a translation that can show nothing at
+   all, unless its source can.
+5. Are `%s` and `<b>` placeholders? They're words, so a translation may lose them, and the test
+   language has `%š` and `<ƀ>`. That matters only to an app that uses them.
+6. Should `"group": ""` mean no group? It's a group like any other, so if a file has that on every
+   message, one missing translation holds back all the rest. The work list does show it.
 
 ## Rules that must always hold
 1. Every bundle has exactly the source's keys.

@@ -72,7 +72,9 @@ there.
 They can't know what a translator meant. A deliberate blank is refused where the source has none, so
 write `{n, plural, one {fichier} other {fichiers}}` and not `fichier{n, plural, one {} other {s}}`.
 And a count may still be left out of a branch, even by mistake: a placeholder whose name is also that
-of a plural or selectordinal needn't be in every branch, so that "un fichier" is right.
+of a plural or selectordinal needn't be in every branch, so that "un fichier" is right. So may a
+whole plural, with its `=N`. Either may even be left only in a branch that's never shown. NOTES.md
+has examples of what gets through.
 
 ## What it writes
 - **fr-CA.json** and so on, one for each locale and one for the source. Under `messages`, each key
@@ -96,8 +98,7 @@ test language, each under its own name. This is proved of the JSON in those file
 - The messages of a group all come from one locale.
 - A bundle has the plural conditions of the source and of each locale of its chain, each under its
   own tag. It has their ordinal conditions too if a source message uses `selectordinal`.
-- Whichever form those conditions pick, each plural that's shipped from a translation has a branch
-  for it. So has the source's, given the check on it when the project is loaded.
+- Whichever form those conditions pick, each plural that's shipped has a branch for it.
 - The test language changes only words. It keeps placeholders and branch labels as they're written,
   and neither adds nor removes a brace, a `#` or an apostrophe.
 
@@ -109,13 +110,14 @@ test language, each under its own name. This is proved of the JSON in those file
 - A message is found to need work unless its translation fits, is up to date and is the one shipped.
   It's rightly labeled as broken, out of date or held back, or else as having no translation. The
   keys that are found to be no longer in the source are the right ones.
-- Nothing is written unless the project has loaded without a mistake. No file is replaced or removed
-  until it has been checked, and not taken for someone else's.
+- Nothing is written unless the project has loaded without a mistake or a failed read. No file is
+  replaced or removed until it has been checked, and not taken for someone else's.
 
 **Where the proofs stop.** The rest is only tested:
 - That the parser reads a text as ICU does: what's a word, a placeholder or a blank branch, and that
   its pieces and its tree agree on that. Messages are drawn as trees, written out and read back. The
-  test language is read back by this parser and by a second one.
+  test language is read back by this parser and by a second one. Mistyped messages that are accepted
+  have to fit ICU's grammar.
 - What the three checks look at: which branches a language can show, which choices have one name and
   type or a given `=N`, and whether a placeholder is a count or is always shown. Drawn translations
   are compared with a model that goes through every way to read them, and that also makes the checks

@@ -180,3 +180,29 @@ test "what only some of the source's branches have may be anywhere in the transl
   expect verdict(`{n, plural, one {{who}} other {#}}`, hidden) == ""
   expect verdict(`{n, plural, one {{who}} other {#}}` + with_none, hidden) == ""
 }
+
+// NOTES.md asks about the rest of these too.
+test "a branch may lose what the source has in all but one, or show it as it's written" {
+  source = `{n, plural, =0 {No files} one {# from {who}} other {# from {who}}}`
+  rest = each("# fichiers", `# d'{who} qu'on a`)
+  expect verdict(source, `{n, plural, =0 {Aucun} one {# de {who}} other {` + rest + "}}") == ""
+}
+
+test "a branch may lose its count, or a whole plural" {
+  expect verdict(files, `{n, plural, one {# file} other {ファイル}}`, japanese()) == ""
+
+  source = `{g, select, female {` + with_none + `} other {` + with_none + "}}"
+  expect verdict(source, `{g, select, female {` + with_none + `} other {TODO}}`) == ""
+
+  inner = `{g, select, female {Elle en a #} other {Il en a #}}`
+  expect verdict(source, `{n, plural, =0 {0} one {#} other {` + inner + "}}") == ""
+}
+
+test "a blank ending in the source allows a blank message" {
+  source = `{n} file{n, plural, one {} other {s}}`
+  expect verdict(source, `{n, plural, one {} other {# fichiers}}`) == ""
+}
+
+test "printf's placeholders and markup may be lost" {
+  expect verdict("Hello, <b>%s</b>", "Bonjour") == ""
+}
