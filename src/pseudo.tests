@@ -37,13 +37,42 @@ test "the result reads back with the same placeholders and branches" (samples: L
   expect written_syntax(message.parse(stretch(original))) == written_syntax(original)
 }
 
+// For each branch, in the order in which they start, whether it's a select's.
+fn are_selected(content: message.Content) -> List<Bool> {
+  content.choices.flat_map(
+    choice => choice.branches.flat_map(
+      branch => [choice.counting is none] + are_selected(branch.content)
+    )
+  )
+}
+
+// In ICU a # in a select is a word, but the library takes it as the count of any plural around it.
+// So those are given to the library as another sign.
+fn for_library(parsed: Message) -> Text {
+  var upcoming = are_selected(parsed.content).reversed(), open = List<Bool>(), text = ""
+  for piece in parsed.pieces {
+    if piece is :branch_start { open.push(upcoming.pop() else panic("it's in the tree too")) }
+    if piece is :branch_end { _ = open.pop() }
+    text.add(if open.last() == true { piece.written().replace("#", "*") } else { piece.written() })
+  }
+
+  text
+}
+
 // The placeholders and branches that the standard library's ICU parser finds, which are in braces.
 fn library_steps(text: Str) -> List<Text> {
-  messages.Wording.parse(text).code.split('{').list()[1..].map(step => "{step.cut('}').0}")
+  code = messages.Wording.parse(for_library(message.parse(text))).code
+  code.split('{').list()[1..].map(step => "{step.cut('}').0}")
 }
 
 test "another parser finds the same placeholders and branches too" (samples: List<Sample>) {
   text = sample_text(samples)
   original = message.parse(text) catch _ { return }
   expect library_steps(stretch(original)) == library_steps(text)
+}
+
+test "an apostrophe before # in a select quotes nothing, even inside a plural" {
+  text = `{n, plural, other {{who, select, other {'#}} '#' #}}`
+  expect stretched(text) == `[{n, plural, other {{who, select, other {'# ~}} '#' # ~~~~}}]`
+  expect library_steps(stretched(text)) == library_steps(text)
 }
