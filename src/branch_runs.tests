@@ -5,7 +5,10 @@ import ./main
 
 const plurals = `{"en": {"one": "i = 1 and v = 0"}, "fr": {"one": "i = 0,1"}, "ja": {}, "pl": {`
   + `"one": "i = 1 and v = 0", "few": "v = 0 and i % 10 = 2..4 and i % 100 != 12..14", "many": `
-  + `"v = 0 and i != 1 and i % 10 = 0..1 or v = 0 and i % 10 = 5..9 or v = 0 and i % 100 = 12..14"}}`
+  + `"v = 0 and i != 1 and i % 10 = 0..1 or v = 0 and i % 10 = 5..9 or v = 0 and i % 100 = 12..14"}, `
+  + `"ru": {"one": "v = 0 and i % 10 = 1 and i % 100 != 11", `
+  + `"few": "v = 0 and i % 10 = 2..4 and i % 100 != 12..14", `
+  + `"many": "v = 0 and i % 10 = 0 or v = 0 and i % 10 = 5..9 or v = 0 and i % 100 = 11..14"}}`
 
 const files = `{n, plural, one {# file} other {# files}}`
 
@@ -172,5 +175,70 @@ test "an =0 that's written with a space is passed over, since ICU can't read it"
     expect_summary(["fr: 0 of 1 from its own translations, 1 broken"])
     expect origin("fr", "m0") == "en"
     expect problems() == ["can't be read: expected a number straight after =, at character 14"]
+  })
+}
+
+const lost_who = `lacks the placeholder {who} in some branches`
+const files_from = `{n, plural, =0 {No files} one {# file from {who}} other {# files from {who}}}`
+
+test "a name that's lost beside an =0 is passed over and listed" with scenarios {
+  sources: List<Text> = [files_from, files_from, files_from]
+  with_project(`{"fr": "en"}`, sources, () => {
+    translate("fr", sources, [
+      `{n, plural, =0 {Aucun fichier} one {# fichier de {who}} other {# fichiers}}`,
+      `{n, plural, =0 {Aucun fichier} one {# fichier de {who}} other {# fichiers d'{who} qu'on a}}`,
+      `{n, plural, =0 {Aucun fichier} =1 {Un fichier} one {# fichier de {who}} `
+        + `other {# fichiers de {who}}}`,
+    ])
+    expect_summary(["fr: 0 of 3 from its own translations, 3 broken"])
+    expect problems() == [lost_who, lost_who, lost_who]
+  })
+}
+
+const likes = `{n, plural, offset:1 =0 {No likes} =1 {{who} likes it} `
+  + `one {{who} and {second} like it} other {{who} and # others like it}}`
+
+test "a name that's lost under one label or =N is passed over and listed" with scenarios {
+  sources: List<Text> = [
+    `{g, select, female {{who} shared her list} male {{who} shared his list} `
+      + `other {A list was shared}}`,
+    likes,
+  ]
+  with_project(`{"fr": "en"}`, sources, () => {
+    translate("fr", sources, [
+      `{g, select, female {{who} a partagé sa liste} male {Il a partagé sa liste} `
+        + `other {Une liste a été partagée}}`,
+      `{n, plural, offset:1 =0 {Personne} =1 {Une personne aime} `
+        + `one {{who} et {second} aiment} other {{who} et # autres aiment}}`,
+    ])
+    expect_summary(["fr: 0 of 2 from its own translations, 2 broken"])
+    expect problems() == [lost_who, lost_who]
+  })
+}
+
+const she_has = `{g, select, female {{n, plural, one {She has # file} other {She has # files}}} `
+  + `other {{n, plural, one {They have # file} other {They have # files}}}}`
+
+test "a translation may keep its names and plurals in other branches" with scenarios {
+  sources: List<Text> = [files_from, likes, she_has]
+  with_project(`{"ru": "en", "fr": "en"}`, sources, () => {
+    whose = `У {g, select, female {неё} other {них}}`
+    translate("ru", sources, [
+      `{n, plural, =0 {Нет файлов} one {# файл от {who}} few {# файла от {who}} `
+        + `many {# файлов от {who}} other {# файла от {who}}}`,
+      `{n, plural, offset:1 =0 {Никому} =1 {Нравится {who}} =2 {Нравится {who} и {second}} `
+        + `one {Нравится {who} и ещё #} few {Нравится {who} и ещё #} `
+        + `many {Нравится {who} и ещё #} other {Нравится {who} и ещё #}}`,
+      "\{n, plural, one \{{whose} # файл} few \{{whose} # файла} "
+        + "many \{{whose} # файлов} other \{{whose} # файла}}",
+    ])
+    translate("fr", sources, [
+      `{who} : {n, plural, =0 {aucun fichier} one {un fichier} other {# fichiers}}`,
+      `{n, plural, offset:1 =0 {Personne} =1 {{who} aime} `
+        + `one {{who} et {second} aiment} other {{who} et # autres aiment}}`,
+      `{n, plural, one {Un fichier} other {{g, select, female {Elle a} other {Il a}} # fichiers}}`,
+    ])
+    expect_summary(["ru: 3 of 3 from its own translations", "fr: 3 of 3 from its own translations"])
+    expect problems().is_empty()
   })
 }

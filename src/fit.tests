@@ -181,13 +181,48 @@ test "what only some of the source's branches have may be anywhere in the transl
   expect verdict(`{n, plural, one {{who}} other {#}}` + with_none, hidden) == ""
 }
 
-// NOTES.md asks about the rest of these too.
-test "a branch may lose what the source has in all but one, or show it as it's written" {
-  source = `{n, plural, =0 {No files} one {# from {who}} other {# from {who}}}`
+const from_who = `{n, plural, =0 {No files} one {# from {who}} other {# from {who}}}`
+const lost_who = `lacks the placeholder {who} in some branches`
+
+test "a value that the source has in all but its =0 can't be lost from a form, or quoted" {
   rest = each("# fichiers", `# d'{who} qu'on a`)
-  expect verdict(source, `{n, plural, =0 {Aucun} one {# de {who}} other {` + rest + "}}") == ""
+  expect verdict(from_who, `{n, plural, =0 {Aucun} one {# de {who}} other {` + rest + "}}")
+    == lost_who
 }
 
+test "a choice that hasn't the given branch takes other, or any form" {
+  her = `{g, select, female {{who}} other {a}}`
+  expect verdict(her, her + `{g, select, female {a} other {b}}`) == ""
+  expect verdict(
+    her + `{g, select, male {a} other {b}}`,
+    `{g, select, female {a} other {b}}{g, select, male {a} other {{who}}}`,
+  ) == ""
+
+  source = `{n, plural, =0 {{who}} one {#} other {#}}` + files
+  expect verdict(source, with_none + `{n, plural, =1 {a} one {{who}} other {{who}}}`) == ""
+  expect verdict(source, with_none + `{n, plural, one {a} other {{who}}}`) == lost_who
+}
+
+test "a value is given for one name and type at a time" {
+  nested = `{g, select, female {{n, plural, =0 {{who}} one {#} other {#}}} other {a}}`
+  moved = `{g, select, female {{n, plural, =0 {a} one {{who}} other {#}}} other {a}}`
+  expect verdict(nested, moved) == ""
+
+  expect verdict(
+    from_who + `{n, selectordinal, =0 {a} one {b} other {c}}`,
+    with_none + `{n, selectordinal, =0 {a} one {{who}} other {{who}}}`,
+  ) == lost_who
+}
+
+test "an =N that the source never shows is one of the other numbers" {
+  hidden = `few {{n, plural, =1 {a} one {#} other {#}}}`
+  expect verdict(
+    `{n, plural, =0 {a} one {{who}} ` + hidden + ` other {{who}}}`,
+    `{n, plural, =0 {a} =1 {b} one {{who}} other {{who} #}}`,
+  ) == lost_who
+}
+
+// NOTES.md asks about the rest of these too.
 test "a branch may lose its count, or a whole plural" {
   expect verdict(files, `{n, plural, one {# file} other {ファイル}}`, japanese()) == ""
 
