@@ -66,8 +66,54 @@ fn readings(parts: [Part], language: Language, is_n_counted: Bool) -> List<Readi
 
 fn steps_in(all: [Reading]) -> Set<Step> { Set.of(all.flat_map(reading => reading)) }
 
+fn is_met_with(steps: Set<Step>, head: Head, label: Str) -> Bool {
+  steps.any(step => step is :offers(met, labels) and met == head and labels.has(label))
+}
+
 fn is_met_without(steps: Set<Step>, head: Head, label: Str) -> Bool {
   steps.any(step => step is :offers(met, labels) and met == head and not labels.has(label))
+}
+
+// A value that the app may pass for the choices of one name and type. It's a select's label or an
+// `=N`, or none for a number that isn't among the `listed` ones.
+data Argument { head: Head, label: Text?, listed: List<Text> }
+
+fn arguments_of(source: [Reading]) -> List<Argument> {
+  steps = steps_in(source)
+  var found = List<Argument>()
+  for head in Head.all {
+    listed: List<Text> = (if head.is_select() { "female male other" } else { "=0 =1" }).words()
+      .map(label => "{label}")
+      .filter(label => is_met_with(steps, head, label))
+    for label in listed { found.push(Argument { head, label, listed }) }
+    if not head.is_select() { found.push(Argument { head, label: none, listed }) }
+  }
+
+  found
+}
+
+// Whether a reader can be shown this, when the app passes that argument.
+fn is_possible(reading: Reading, argument: Argument) -> Bool {
+  for at, step in reading {
+    :offers(head, labels) = step else continue
+    :takes(_, taken, _) = reading[at + 1] else panic("a branch is taken after each offer")
+    if head != argument.head { continue }
+
+    is_right = match argument.label {
+      none => not argument.listed.has(taken)
+      some(label) if labels.has(label) => taken == label
+      some(_) if head.is_select() => taken == "other"
+      some(_) => not taken.starts_with("=")
+    }
+
+    if not is_right { return false }
+  }
+
+  true
+}
+
+fn is_lost(step: Step, translation: [Reading], source: [Reading]) -> Bool {
+  source.all(reading => reading.has(step)) and translation.any(reading => not reading.has(step))
 }
 
 fn branch_problems(translation: [Reading], source: [Reading]) -> Set<Text> {
@@ -82,10 +128,19 @@ fn branch_problems(translation: [Reading], source: [Reading]) -> Set<Text> {
   }
 
   is_n_counted = ours.union(theirs).any(step => step is :takes(:n_plural | :n_ordinal, _, _))
+  var cases: List<(List<Reading>, List<Reading>)> = [(copy translation, copy source)]
+  for argument in arguments_of(source) {
+    cases.push(
+      (
+        translation.filter(reading => is_possible(reading, argument)),
+        source.filter(reading => is_possible(reading, argument)),
+      )
+    )
+  }
+
   for value in Value.all {
     if value is :count | :number and is_n_counted { continue }
-    if source.all(reading => reading.has(:shows(value)))
-        and translation.any(reading => not reading.has(:shows(value))) {
+    if cases.any(((translated, original)) => is_lost(:shows(value), translated, original)) {
       problems.add("lacks the placeholder {value.written} in some branches")
     }
   }
