@@ -6,9 +6,6 @@ ticket on unfinished branches said that every other translation has to go on shi
 1. Should it be enough to have a placeholder, a count or an `=N` only in a branch that's never
    shown? Japanese `{n, plural, one {# file} other {ファイル}}` never shows its count, and is refused
    only once the unused `one` is deleted. Suggested: count just the branches that can be shown.
-2. Should a placeholder be needed under each label where the source has it? If the source has
-   `{who}` in all but `=0 {No files}`, French may lose it from `other`, or quote it by mistake, as
-   in `d'{who} qu'on a`. Suggested: compare branches of one label, and a new form with `other`.
 3. Should a branch be able to lose a whole plural, with its count and `=N`? The source may have one
    for each gender, and French just `other {TODO}`. Suggested: a plural that the source always comes
    to is needed in every reading. A `#` that's moved into a select also loses its count, and is
@@ -49,7 +46,8 @@ ticket on unfinished branches said that every other translation has to go on shi
 - Markup such as `<b>` and printf's `%s` are ordinary words, which the test language accents.
 - A blank or null translation is missing, unless it's blank and so is its source.
 - White space is Unicode's, so a no-break space is blank and a zero-width space isn't.
-- A blank branch is listed once for each name and label.
+- A blank branch is listed once for each name and label, and a lost placeholder once.
+- A label or an `=N` that the source has only in a form which it never shows isn't one of its values.
 - A placeholder that's absent altogether is listed just as lacking. One that the source always shows,
   and the translation has only in a branch which is never shown, is lacking "in some branches".
 - A name is a count if a plural or selectordinal that can be shown has it, in either message.

@@ -60,7 +60,12 @@ It's also passed over if one of its branches is unfinished:
   a choice of the same name and type, as in `file{n, plural, one {} other {s}}`.
 - **A placeholder is lost from a branch.** One that the source shows whichever branches are taken has
   to be shown by the translation whichever are taken, its own `=N` branches included. It may move
-  into or out of the branches. Choices count as independent, even two of one name.
+  into or out of the branches. Choices count as independent, even two of one name. The check is made
+  again for each choice name and type, one at a time, given each of these values in both messages:
+  - Each of the source's select labels. A select takes that branch, or `other` if it has none.
+  - Each of the source's `=N`. A plural or selectordinal takes that branch, or any form if it has
+    none.
+  - Any other number. It may take any branch apart from the source's `=N`.
 - **An `=N` is lost from one choice.** If all of the source's choices of one name and type have it,
   all of the translation's have to. If only some do, one of that name and type is enough.
 

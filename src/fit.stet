@@ -86,19 +86,24 @@ fn is_count(value: Placeholder, choices: [read Choice]) -> Bool {
   choices.any(choice => choice.name == value.name and choice.counting is not none)
 }
 
-// Whether the translation always shows what the source always shows, apart from counts.
+// Whether the translation always shows what the source always shows, apart from counts. That goes
+// for each value that the app may pass, too.
 spec fn keeps_values(
   translation: Message,
   source: Message,
   grammar: Grammar,
   source_grammar: Grammar,
 ) -> Bool {
+  choices = shown.choices(translation.content, grammar)
+  source_choices = shown.choices(source.content, source_grammar)
   every value in source.placeholders {
-    if shown.always_has(source.content, value, source_grammar) {
-      shown.always_has(translation.content, value, grammar)
-        or is_count(value, shown.choices(source.content, source_grammar))
-        or is_count(value, shown.choices(translation.content, grammar))
-    }
+    is_count(value, source_choices)
+      or is_count(value, choices)
+      or every given in shown.givens(source_choices) {
+        if shown.always_has(source.content, value, source_grammar, given) {
+          shown.always_has(translation.content, value, grammar, given)
+        }
+      }
   }
 }
 
@@ -273,13 +278,18 @@ fn value_faults(
     result.is_empty() == keeps_values(translation, source, grammar, source_grammar)
   }
 
+  choices = shown.choices(translation.content, grammar)
+  source_choices = shown.choices(source.content, source_grammar)
+  givens = shown.givens(source_choices)
   var found = List<Fault>()
   for value in source.placeholders {
-    if shown.always_has(source.content, value, source_grammar)
-        and not shown.always_has(translation.content, value, grammar)
-        and translation.placeholders.has(value)
-        and not is_count(value, shown.choices(source.content, source_grammar))
-        and not is_count(value, shown.choices(translation.content, grammar)) {
+    if translation.placeholders.has(value)
+        and not is_count(value, source_choices)
+        and not is_count(value, choices)
+        and givens.any(
+          given => shown.always_has(source.content, value, source_grammar, given)
+            and not shown.always_has(translation.content, value, grammar, given)
+        ) {
       found.push(:sometimes_lacks_placeholder(value))
     }
   }

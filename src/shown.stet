@@ -1,6 +1,6 @@
 // Finds what a reader can be shown of a message. A branch for a plural form that the language
 // doesn't use is never taken, so it doesn't count, and nor does anything in it.
-import ./message { Branch, Choice, Content, Placeholder }
+import ./message { Branch, Choice, Content, Counting, Label, Placeholder }
 import ./plural_rules { Grammar }
 
 pub fn can_take(branch: Branch, grammar: Grammar) -> Bool {
@@ -25,13 +25,65 @@ pub fn choices(content: Content, grammar: Grammar) -> List<read Choice> {
   found
 }
 
-// Whether the value is shown whichever branches are taken. Each choice is made on its own, so if
-// none of them has it in all of its branches, there's a way past them all.
-pub fn always_has(content: Content, value: Placeholder, grammar: Grammar) -> Bool {
+// The name and type that make choices alike.
+pub data Subject { name: Text, counting: Counting? }
+
+fn Subject.decides(self, choice: Choice) -> Bool {
+  @name == choice.name and @counting == choice.counting
+}
+
+// What's known of the value that the app passes for one subject.
+pub type Given =
+  | nothing
+  | label(Subject, Label)              // a select's label, or an `=N`
+  | other_number(Subject, Set<Label>)  // a number that's none of these
+
+// Nothing, and then each value that these choices tell apart.
+pub fn givens(source_choices: [read Choice]) -> List<Given> {
+  var labels_of = Map<Subject, Set<Label>>()
+  for choice in source_choices {
+    edit labels =
+      labels_of.get_or_insert(Subject { name: choice.name, counting: choice.counting }, Set())
+    for branch in choice.branches {
+      if branch.label is :exact(_) | :selected(_) { labels.add(branch.label) }
+    }
+  }
+
+  var found: List<Given> = [:nothing]
+  for subject, labels in labels_of {
+    for label in labels { found.push(:label(subject, label)) }
+    if subject.counting is not none { found.push(:other_number(subject, labels)) }
+  }
+
+  found
+}
+
+fn Given.allows(self, choice: Choice, branch: Branch) -> Bool {
+  match self {
+    :label(subject, label) if subject.decides(choice) => branch.label == label
+      or (is_default(branch.label) and not choice.branches.any(each => each.label == label))
+    :other_number(subject, labels) if subject.decides(choice) => not labels.has(branch.label)
+    else => true
+  }
+}
+
+// Whether the branch may be taken for a value that has none of its own.
+fn is_default(label: Label) -> Bool {
+  match label {
+    :form(_, _) => true
+    :exact(_) => false
+    :selected(word) => word == "other"
+  }
+}
+
+// Whether the value is shown whichever of the allowed branches are taken. Each choice is made on
+// its own, so if none of them has it in all of those branches, there's a way past them all.
+pub fn always_has(content: Content, value: Placeholder, grammar: Grammar, given: Given) -> Bool {
   content.values.has(value)
     or content.choices.any(
       choice => choice.branches.all(
-        branch => not can_take(branch, grammar) or always_has(branch.content, value, grammar)
+        branch => not (given.allows(choice, branch) and can_take(branch, grammar))
+          or always_has(branch.content, value, grammar, given)
       )
     )
 }
