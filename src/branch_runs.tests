@@ -242,3 +242,21 @@ test "a translation may keep its names and plurals in other branches" with scena
     expect problems().is_empty()
   })
 }
+
+test "a whole plural that's lost from one branch is passed over and listed" with scenarios {
+  sources: List<Text> = [
+    she_has,
+    "\{a, plural, =0 \{No folders} one \{A folder of {files}} other \{# folders of {files}}}",
+  ]
+  with_project(`{"fr": "en"}`, sources, () => {
+    translate("fr", sources, [
+      `{g, select, female {{n, plural, one {Elle a # fichier} other {Elle a # fichiers}}} `
+        + `other {TODO}}`,
+      `{a, plural, =0 {Aucun dossier} `
+        + `one {Un dossier de {n, plural, one {# fichier} other {# fichiers}}} other {# dossiers}}`,
+    ])
+    expect_summary(["fr: 0 of 2 from its own translations, 2 broken"])
+    lost_plural = `lacks the placeholder {n, plural} in some branches`
+    expect problems() == [lost_plural, lost_plural]
+  })
+}

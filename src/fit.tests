@@ -222,15 +222,27 @@ test "an =N that the source never shows is one of the other numbers" {
   ) == lost_who
 }
 
-// NOTES.md asks about the rest of these too.
-test "a branch may lose its count, or a whole plural" {
-  expect verdict(files, `{n, plural, one {# file} other {ファイル}}`, japanese()) == ""
+const for_each_gender = `{g, select, female {` + with_none + `} other {` + with_none + "}}"
 
-  source = `{g, select, female {` + with_none + `} other {` + with_none + "}}"
-  expect verdict(source, `{g, select, female {` + with_none + `} other {TODO}}`) == ""
+test "a plural that the source always comes to can't be lost from a branch" {
+  expect verdict(for_each_gender, `{g, select, female {` + with_none + `} other {TODO}}`)
+    == `lacks the placeholder {n, plural} in some branches`
 
+  place = `{n, selectordinal, offset:1 one {a} other {b}}`
+  expect verdict(
+    `{g, select, female {` + place + `} other {a}}`,
+    `{g, select, female {a} other {` + place + "}}",
+  ) == `lacks the placeholder {n, selectordinal, offset:1} in some branches`
+}
+
+test "a select may be left out of a branch, and a count may be moved into one" {
   inner = `{g, select, female {Elle en a #} other {Il en a #}}`
-  expect verdict(source, `{n, plural, =0 {0} one {#} other {` + inner + "}}") == ""
+  expect verdict(for_each_gender, `{n, plural, =0 {0} one {#} other {` + inner + "}}") == ""
+}
+
+// NOTES.md asks about the rest of these too.
+test "a branch may lose its count" {
+  expect verdict(files, `{n, plural, one {# file} other {ファイル}}`, japanese()) == ""
 }
 
 test "a blank ending in the source allows a blank message" {
