@@ -40,6 +40,7 @@ type Step =
   | takes(head: Head, label: Text, is_blank: Bool)
   | offers(head: Head, labels: List<Text>)
   | shows(Value)
+  | comes_to(head: Head, placeholder: Text)
 
 type Reading = List<Step>
 
@@ -53,8 +54,12 @@ fn readings(parts: [Part], language: Language, is_n_counted: Bool) -> List<Readi
         .filter(arm => language.can_take(fork.head, arm.label))
         .flat_map(arm => {
           step = Step.takes(fork.head, arm.label, arm.parts.all(inner => inner is :space(_)))
-          readings(arm.parts, language, is_n_counted)
-            .map(rest => [:offers(fork.head, fork.labels()), step] + rest)
+          start: Reading = [
+            :comes_to(fork.head, fork.placeholder()),
+            :offers(fork.head, fork.labels()),
+            step,
+          ]
+          readings(arm.parts, language, is_n_counted).map(rest => start + rest)
         })
     }
 
@@ -138,10 +143,16 @@ fn branch_problems(translation: [Reading], source: [Reading]) -> Set<Text> {
     )
   }
 
-  for value in Value.all {
-    if value is :count | :number and is_n_counted { continue }
-    if cases.any(((translated, original)) => is_lost(:shows(value), translated, original)) {
-      problems.add("lacks the placeholder {value.written} in some branches")
+  for step in theirs {
+    placeholder: Text = match step {
+      :shows(:count | :number) if is_n_counted => continue
+      :shows(value) => value.written
+      :comes_to(head, written) if not head.is_select() => written
+      else => continue
+    }
+
+    if cases.any(((translated, original)) => is_lost(step, translated, original)) {
+      problems.add("lacks the placeholder {placeholder} in some branches")
     }
   }
 
