@@ -6,10 +6,6 @@ ticket on unfinished branches said that every other translation has to go on shi
 1. Should it be enough to have a placeholder, a count or an `=N` only in a branch that's never
    shown? Japanese `{n, plural, one {# file} other {ファイル}}` never shows its count, and is refused
    only once the unused `one` is deleted. Suggested: count just the branches that can be shown.
-3. Should a branch be able to lose a whole plural, with its count and `=N`? The source may have one
-   for each gender, and French just `other {TODO}`. Suggested: a plural that the source always comes
-   to is needed in every reading. A `#` that's moved into a select also loses its count, and is
-   shown as "#".
 4. Should a blank ending in the source allow a blank message? French
    `{n, plural, one {} other {# fichiers}}` shows nothing for one file, and is allowed by
    `{n} file{n, plural, one {} other {s}}`. Suggested: refuse a translation that can show nothing at
@@ -22,8 +18,8 @@ ticket on unfinished branches said that every other translation has to go on shi
 ## Rules that must always hold
 1. Every bundle has exactly the source's keys.
 2. Nobody is shown a translation that has different placeholders or lacks a plural form. Whichever
-   branches are taken, nobody is shown one with a blank branch, a lost placeholder or a lost `=N`,
-   as README.md describes them.
+   branches are taken, nobody is shown one with a blank branch, a lost placeholder, a lost plural or
+   a lost `=N`, as README.md describes them.
 3. Each message comes from the first locale of the fallback chain that can supply it.
 4. The messages of one group always come from the same language.
 5. The test language leaves placeholders untouched.

@@ -66,6 +66,8 @@ It's also passed over if one of its branches is unfinished:
   - Each of the source's `=N`. A plural or selectordinal takes that branch, or any form if it has
     none.
   - Any other number. It may take any branch apart from the source's `=N`.
+- **A plural or selectordinal is lost from a branch.** It counts as a placeholder in those checks, so
+  if the source always comes to it, the translation has to. A select may be left out of a branch.
 - **An `=N` is lost from one choice.** If all of the source's choices of one name and type have it,
   all of the translation's have to. If only some do, one of that name and type is enough.
 
@@ -77,8 +79,8 @@ there.
 They can't know what a translator meant. A deliberate blank is refused where the source has none, so
 write `{n, plural, one {fichier} other {fichiers}}` and not `fichier{n, plural, one {} other {s}}`.
 And a count may still be left out of a branch, even by mistake: a placeholder whose name is also that
-of a plural or selectordinal needn't be in every branch, so that "un fichier" is right. So may a
-whole plural, with its `=N`. Either may even be left only in a branch that's never shown. NOTES.md
+of a plural or selectordinal needn't be in every branch, so that "un fichier" is right. It may
+even be left only in a branch that's never shown. NOTES.md
 has examples of what gets through.
 
 ## What it writes

@@ -81,13 +81,22 @@ spec fn keeps_exact_branches(choices: [read Choice], source_choices: [read Choic
   }
 }
 
-// A plural's count may be put in words, as in "un fichier".
 fn is_count(value: Placeholder, choices: [read Choice]) -> Bool {
-  choices.any(choice => choice.name == value.name and choice.counting is not none)
+  not value.is_plural()
+    and choices.any(choice => choice.name == value.name and choice.counting is not none)
 }
 
-// Whether the translation always shows what the source always shows, apart from counts. That goes
-// for each value that the app may pass, too.
+// A branch may put a count in words, as in "un fichier", and may have no need of a select.
+fn may_leave_out(
+  value: Placeholder,
+  choices: [read Choice],
+  source_choices: [read Choice],
+) -> Bool {
+  value.is_select() or is_count(value, source_choices) or is_count(value, choices)
+}
+
+// Whether the translation always comes to each value and plural that the source always comes to.
+// That goes for each label and number that the app may pass, too.
 spec fn keeps_values(
   translation: Message,
   source: Message,
@@ -97,13 +106,11 @@ spec fn keeps_values(
   choices = shown.choices(translation.content, grammar)
   source_choices = shown.choices(source.content, source_grammar)
   every value in source.placeholders {
-    is_count(value, source_choices)
-      or is_count(value, choices)
-      or every given in shown.givens(source_choices) {
-        if shown.always_has(source.content, value, source_grammar, given) {
-          shown.always_has(translation.content, value, grammar, given)
-        }
+    may_leave_out(value, choices, source_choices) or every given in shown.givens(source_choices) {
+      if shown.always_has(source.content, value, source_grammar, given) {
+        shown.always_has(translation.content, value, grammar, given)
       }
+    }
   }
 }
 
@@ -284,8 +291,7 @@ fn value_faults(
   var found = List<Fault>()
   for value in source.placeholders {
     if translation.placeholders.has(value)
-        and not is_count(value, source_choices)
-        and not is_count(value, choices)
+        and not may_leave_out(value, choices, source_choices)
         and givens.any(
           given => shown.always_has(source.content, value, source_grammar, given)
             and not shown.always_has(translation.content, value, grammar, given)

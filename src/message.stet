@@ -25,6 +25,12 @@ pub Placeholder is Shown {
   }
 }
 
+pub fn Placeholder.is_plural(self) -> Bool {
+  Counting.all.any(counting => @format.starts_with(counting.keyword))
+}
+
+pub fn Placeholder.is_select(self) -> Bool { @format.starts_with("select,") }
+
 // One choice by number, with the branches that it has. `exact` holds the N of each `=N`.
 pub data Plural { name: Text, counting: Counting, forms: List<Form>, exact: List<Int> }
 
@@ -47,6 +53,10 @@ pub data Choice {
 }
 
 pub type ChoiceFormat = Text where it.starts_with("plural") or it.starts_with("select")
+
+pub fn Choice.is_written_as(self, placeholder: Placeholder) -> Bool {
+  @name == placeholder.name and @format == placeholder.format
+}
 
 // What `#` shows. With an offset, that's a different number from `{name}`.
 fn count_of(name: Str, offset: Int) -> Placeholder {

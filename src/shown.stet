@@ -76,14 +76,16 @@ fn is_default(label: Label) -> Bool {
   }
 }
 
-// Whether the value is shown whichever of the allowed branches are taken. Each choice is made on
-// its own, so if none of them has it in all of those branches, there's a way past them all.
+// Whether a reader comes to the placeholder whichever of the allowed branches are taken. Each
+// choice is made on its own, so if none of them has it in all of those, there's a way past them
+// all.
 pub fn always_has(content: Content, value: Placeholder, grammar: Grammar, given: Given) -> Bool {
   content.values.has(value)
     or content.choices.any(
-      choice => choice.branches.all(
-        branch => not (given.allows(choice, branch) and can_take(branch, grammar))
-          or always_has(branch.content, value, grammar, given)
-      )
+      choice => choice.is_written_as(value)
+        or choice.branches.all(
+          branch => not (given.allows(choice, branch) and can_take(branch, grammar))
+            or always_has(branch.content, value, grammar, given)
+        )
     )
 }
