@@ -260,3 +260,26 @@ test "a whole plural that's lost from one branch is passed over and listed" with
     expect problems() == [lost_plural, lost_plural]
   })
 }
+
+test "a count or a name that's only where nobody sees it is passed over and listed" with scenarios {
+  sources: List<Text> = [files, `{n, plural, one {{who} sent a file} other {# files}}`]
+  with_project(`{"ja": "en", "fr": "en"}`, sources, () => {
+    translate("ja", sources, [
+      `{n, plural, one {# file} other {ファイル}}`,
+      `{n, plural, =1 {{who}が1件送信} other {#件}}`,
+    ])
+    translate("fr", sources, [
+      `{n, plural, one {un fichier} few {} other {# fichiers}}`,
+      `{n, plural, one {un fichier} few {{who}} other {# fichiers}}`,
+    ])
+    expect_summary([
+      "ja: 1 of 2 from its own translations, 1 broken",
+      "fr: 1 of 2 from its own translations, 1 broken",
+    ])
+    expect origin("ja", "m0") == "en" and origin("fr", "m1") == "en"
+    expect problems() == [
+      `has the placeholder {n} only where it's never shown`,
+      `has the placeholder {who} only where it's never shown`,
+    ]
+  })
+}

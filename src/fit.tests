@@ -132,7 +132,7 @@ test "a count may be left out of a branch, however it's written" {
 test "a value that's absent is reported once, and one that's never shown is lost" {
   expect verdict(`{who}` + files, files) == `lacks the placeholder {who}`
   expect verdict(`{who}` + files, `{n, plural, one {{who}} other {#}}`, japanese())
-    == `lacks the placeholder {who} in some branches`
+    == `has the placeholder {who} only where it's never shown`
 }
 
 test "a source's branch that's never shown doesn't excuse a lost value" {
@@ -174,11 +174,35 @@ test "a plural that's never shown neither needs an exact branch nor excuses its 
   expect verdict(hiding, with_none + files) == `lacks the branch =0 for {n}`
 }
 
-// NOTES.md asks whether these should go on shipping.
-test "what only some of the source's branches have may be anywhere in the translation" {
+test "what only some of the source's branches have has to be where it can be shown" {
   hidden = `{n, plural, one {#} few {{who}` + with_none + `} other {#}}`
-  expect verdict(`{n, plural, one {{who}} other {#}}`, hidden) == ""
-  expect verdict(`{n, plural, one {{who}} other {#}}` + with_none, hidden) == ""
+  expect verdict(`{n, plural, one {{who}} other {#}}`, hidden)
+    == `has the placeholder {who} only where it's never shown`
+  expect verdict(`{n, plural, one {{who}} other {#}}` + with_none, hidden)
+    == `lacks the branch =0 for {n}; has the placeholder {who} only where it's never shown`
+}
+
+test "so does a count, however it's written, and so does a choice" {
+  expect verdict(files, `{n, plural, one {{n, number}} other {ファイル}}`, japanese())
+    == `has the placeholder {n} only where it's never shown`
+
+  others = `{n, plural, offset:1 one {a} other {#}}`
+  expect verdict(others, `{n, plural, offset:1 one {#} other {a}}`, japanese())
+    == `has the placeholder {n, #} only where it's never shown`
+
+  gendered = `{n, plural, one {{g, select, female {a} other {b}}} other {#}}`
+  expect verdict(gendered, gendered, japanese())
+    == `has the placeholder {g, select, female other} only where it's never shown`
+}
+
+test "what the source never shows needn't be shown" {
+  hidden = `{n, plural, one {#} few {{who}` + with_none + `} other {#}}`
+  expect verdict(hidden, hidden) == ""
+}
+
+test "a form is checked even if an =N takes all of its numbers" {
+  source = `{n, plural, one {{who}} other {{who} #}}`
+  expect verdict(source, `{n, plural, =0 {{who}} =1 {{who}} one {a} other {{who} #}}`) == lost_who
 }
 
 const from_who = `{n, plural, =0 {No files} one {# from {who}} other {# from {who}}}`
@@ -241,10 +265,6 @@ test "a select may be left out of a branch, and a count may be moved into one" {
 }
 
 // NOTES.md asks about the rest of these too.
-test "a branch may lose its count" {
-  expect verdict(files, `{n, plural, one {# file} other {ファイル}}`, japanese()) == ""
-}
-
 test "a blank ending in the source allows a blank message" {
   source = `{n} file{n, plural, one {} other {s}}`
   expect verdict(source, `{n, plural, one {} other {# fichiers}}`) == ""
