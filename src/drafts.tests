@@ -156,15 +156,18 @@ pub fn Fork.placeholder(self) -> Text {
   "\{{@head.variable}, {@head.keyword}{details}}"
 }
 
+pub fn Fork.shows_count(self, arm: Arm) -> Bool { not @head.is_select() and arm.parts.has(:hash) }
+
+// What a # in the fork stands for, as the work list writes it.
+pub fn Fork.count(self) -> Text { "\{{@head.variable}{if @offset == 0 { "" } else { ", #" }}}" }
+
 // All of a whole message's placeholders, as the work list writes them.
 pub fn placeholders_in(parts: [Part]) -> Set<Text> {
   var found = Set<Text>()
   for value in values_in(parts) { found.add(value.spelling(counts_n(parts)).written) }
   for fork in forks_in(parts) {
     found.add(fork.placeholder())
-    if not fork.head.is_select() and fork.arms.any(arm => arm.parts.has(:hash)) {
-      found.add("\{{fork.head.variable}{if fork.offset == 0 { "" } else { ", #" }}}")
-    }
+    if fork.arms.any(arm => fork.shows_count(arm)) { found.add(fork.count()) }
   }
 
   found

@@ -40,6 +40,7 @@ type Step =
   | takes(head: Head, label: Text, is_blank: Bool)
   | offers(head: Head, labels: List<Text>)
   | shows(Value)
+  | shows_count(placeholder: Text)
   | comes_to(head: Head, placeholder: Text)
 
 type Reading = List<Step>
@@ -54,11 +55,12 @@ fn readings(parts: [Part], language: Language, is_n_counted: Bool) -> List<Readi
         .filter(arm => language.can_take(fork.head, arm.label))
         .flat_map(arm => {
           step = Step.takes(fork.head, arm.label, arm.parts.all(inner => inner is :space(_)))
-          start: Reading = [
+          var start: Reading = [
             :comes_to(fork.head, fork.placeholder()),
             :offers(fork.head, fork.labels()),
             step,
           ]
+          if fork.shows_count(arm) { start.push(:shows_count(fork.count())) }
           readings(arm.parts, language, is_n_counted).map(rest => start + rest)
         })
     }
@@ -70,6 +72,19 @@ fn readings(parts: [Part], language: Language, is_n_counted: Bool) -> List<Readi
 }
 
 fn steps_in(all: [Reading]) -> Set<Step> { Set.of(all.flat_map(reading => reading)) }
+
+fn placeholders_met(steps: Set<Step>) -> Set<Text> {
+  var found = Set<Text>()
+  for step in steps {
+    match step {
+      :shows(value) => found.add(value.written)
+      :shows_count(placeholder) | :comes_to(_, placeholder) => found.add(placeholder)
+      :takes(_, _, _) | :offers(_, _) => continue
+    }
+  }
+
+  found
+}
 
 fn is_met_with(steps: Set<Step>, head: Head, label: Str) -> Bool {
   steps.any(step => step is :offers(met, labels) and met == head and labels.has(label))
@@ -143,6 +158,11 @@ fn branch_problems(translation: [Reading], source: [Reading]) -> Set<Text> {
     )
   }
 
+  unseen = placeholders_met(theirs).difference(placeholders_met(ours))
+  for placeholder in unseen {
+    problems.add("has the placeholder {placeholder} only where it's never shown")
+  }
+
   for step in theirs {
     placeholder: Text = match step {
       :shows(:count | :number) if is_n_counted => continue
@@ -151,7 +171,8 @@ fn branch_problems(translation: [Reading], source: [Reading]) -> Set<Text> {
       else => continue
     }
 
-    if cases.any(((translated, original)) => is_lost(step, translated, original)) {
+    if not unseen.has(placeholder)
+        and cases.any(((translated, original)) => is_lost(step, translated, original)) {
       problems.add("lacks the placeholder {placeholder} in some branches")
     }
   }
@@ -160,7 +181,8 @@ fn branch_problems(translation: [Reading], source: [Reading]) -> Set<Text> {
     for exact in ["=0", "=1"] {
       is_always_offered = theirs.any(step => step is :offers(met, _) and met == head)
         and not is_met_without(theirs, head, exact)
-      if is_always_offered and is_met_without(ours, head, exact) {
+      if (is_always_offered and is_met_without(ours, head, exact))
+          or (is_met_with(theirs, head, exact) and not is_met_with(ours, head, exact)) {
         problems.add("lacks the branch {exact} for \{{head.variable}}")
       }
     }
@@ -223,7 +245,9 @@ pub fn expected_problems(
     problems.add(problem)
 
     // A placeholder that's absent altogether is listed just as lacking.
-    problems.swap_remove("{problem} in some branches")
+    if problem.strip_prefix("lacks the placeholder ") is some(placeholder) {
+      problems.swap_remove("has the placeholder {placeholder} only where it's never shown")
+    }
   }
 
   problems.keys().sorted()
@@ -301,19 +325,22 @@ test "a translation with slips is judged both as a whole and by its readings" (
 // Otherwise the test above could pass without trying one of the checks.
 test "the drawn slips give each kind of problem by itself" {
   var rng = random.new(1), alone = List<Text>()
-  for _ in 0..600 {
-    if try_translation(edit rng, :czech, :french) is [problem] { alone.push(problem) }
+  for language in [Language.czech, Language.japanese] {
+    for _ in 0..600 {
+      if try_translation(edit rng, language, :french) is [problem] { alone.push(problem) }
+    }
   }
 
-  for start in [
-    "lacks the placeholder",
-    "has the placeholder",
-    "lacks the plural form",
-    "lacks the branch =",
-    "has a blank branch",
+  for (start, end) in [
+    ("lacks the placeholder", "}"),
+    ("has the placeholder", "which the source doesn't"),
+    ("lacks the plural form", ""),
+    ("lacks the branch =", ""),
+    ("has a blank branch", ""),
+    (`lacks the placeholder {who}`, "in some branches"),
+    ("lacks the placeholder", "plural} in some branches"),
+    ("has the placeholder", "only where it's never shown"),
   ] {
-    expect alone.any(problem => problem.starts_with(start) and not problem.ends_with("branches"))
+    expect alone.any(problem => problem.starts_with(start) and problem.ends_with(end))
   }
-
-  expect alone.any(problem => problem.ends_with("in some branches"))
 }
