@@ -3,9 +3,6 @@
 ## Open questions
 In 1 to 5 the translation ships as finished, and isn't on the work list. They're left so because the
 ticket on unfinished branches said that every other translation has to go on shipping.
-1. Should it be enough to have a placeholder, a count or an `=N` only in a branch that's never
-   shown? Japanese `{n, plural, one {# file} other {ファイル}}` never shows its count, and is refused
-   only once the unused `one` is deleted. Suggested: count just the branches that can be shown.
 4. Should a blank ending in the source allow a blank message? French
    `{n, plural, one {} other {# fichiers}}` shows nothing for one file, and is allowed by
    `{n} file{n, plural, one {} other {s}}`. Suggested: refuse a translation that can show nothing at
@@ -44,8 +41,8 @@ ticket on unfinished branches said that every other translation has to go on shi
 - White space is Unicode's, so a no-break space is blank and a zero-width space isn't.
 - A blank branch is listed once for each name and label, and a lost placeholder once.
 - A label or an `=N` that the source has only in a form which it never shows isn't one of its values.
-- A placeholder that's absent altogether is listed just as lacking. One that the source always shows,
-  and the translation has only in a branch which is never shown, is lacking "in some branches".
+- A placeholder that's absent altogether is listed just as lacking. One that's only where it's never
+  shown is listed as that, and not as lacking "in some branches".
 - A name is a count if a plural or selectordinal that can be shown has it, in either message.
 - A translation with no `source`, which may be a bare string, is out of date.
 - A source message that can't be read or lacks a plural form stops the build. So does any file with

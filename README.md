@@ -70,18 +70,19 @@ It's also passed over if one of its branches is unfinished:
   if the source always comes to it, the translation has to. A select may be left out of a branch.
 - **An `=N` is lost from one choice.** If all of the source's choices of one name and type have it,
   all of the translation's have to. If only some do, one of that name and type is enough.
+- **A placeholder is only where it's never shown.** If the source has one where it can be shown, so
+  must the translation. That includes counts, choices and `=N` branches.
 
-These three checks skip a branch for a plural form that its language doesn't use, and all that's in
-it, in both the source and the translation. The checks on the whole message don't skip it. So a
-placeholder or an `=N` that the source has only in places may be anywhere in the translation, even
-there.
+These checks skip a branch for a plural form that its language doesn't use, and all that's in it, in
+both the source and the translation. The checks on the whole message don't skip it.
 
 They can't know what a translator meant. A deliberate blank is refused where the source has none, so
 write `{n, plural, one {fichier} other {fichiers}}` and not `fichier{n, plural, one {} other {s}}`.
-And a count may still be left out of a branch, even by mistake: a placeholder whose name is also that
-of a plural or selectordinal needn't be in every branch, so that "un fichier" is right. It may
-even be left only in a branch that's never shown. NOTES.md
-has examples of what gets through.
+These limits remain too:
+- A count may be left out of some branches, even by mistake, so that "un fichier" is right. That's
+  any value whose name is also that of a plural or selectordinal.
+- So may a placeholder that only some of the source's plural forms have.
+- A form is checked even if an `=N` takes all of its numbers.
 
 ## What it writes
 - **fr-CA.json** and so on, one for each locale and one for the source. Under `messages`, each key

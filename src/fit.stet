@@ -13,6 +13,7 @@ pub type Fault =
   | lacks_exact_branch(name: Text, number: Int)
   | has_blank_branch(name: Text, label: Text)
   | sometimes_lacks_placeholder(Placeholder)
+  | never_shows_placeholder(Placeholder)
 
 // Whether each of the message's plurals has every form that the language uses.
 pub spec fn has_all_forms(message: Message, grammar: Grammar) -> Bool {
@@ -70,12 +71,22 @@ fn all_have_exact(choices: [read Choice], like: Choice, number: Int) -> Bool {
   )
 }
 
-// Whether an `=N` that's in all of the source's choices of a name and type is in all of these.
+fn any_has_exact(choices: [read Choice], like: Choice, number: Int) -> Bool {
+  choices.any(
+    other => are_alike(like, other) and other.branches.any(branch => branch.label == :exact(number))
+  )
+}
+
+// Whether an `=N` that's in one of the source's choices of a name and type is in one of these, and
+// one that's in all of them is in all of these.
 spec fn keeps_exact_branches(choices: [read Choice], source_choices: [read Choice]) -> Bool {
   every choice in source_choices {
     every branch in choice.branches {
-      if branch.label is :exact(number) and all_have_exact(source_choices, choice, number) {
-        all_have_exact(choices, choice, number)
+      if branch.label is :exact(number) {
+        any_has_exact(choices, choice, number)
+          and if all_have_exact(source_choices, choice, number) {
+            all_have_exact(choices, choice, number)
+          }
       }
     }
   }
@@ -114,6 +125,20 @@ spec fn keeps_values(
   }
 }
 
+// Whether a reader can come to each placeholder that a reader of the source can.
+spec fn hides_no_placeholder(
+  translation: Message,
+  source: Message,
+  grammar: Grammar,
+  source_grammar: Grammar,
+) -> Bool {
+  every value in source.placeholders {
+    if shown.has(source.content, value, source_grammar) {
+      shown.has(translation.content, value, grammar)
+    }
+  }
+}
+
 pub spec fn fits(
   translation: Message,
   source: Message,
@@ -130,6 +155,7 @@ pub spec fn fits(
     and keeps_exact_branches(choices, source_choices)
     and has_only_source_blanks(choices, source_choices, grammar, source_grammar)
     and keeps_values(translation, source, grammar, source_grammar)
+    and hides_no_placeholder(translation, source, grammar, source_grammar)
 }
 
 // Some checks read a message's lists, but what they find is true of its tree. So no branch, however
@@ -239,8 +265,9 @@ fn dropped_exact_faults(choices: [read Choice], source_choices: [read Choice]) -
   for choice in source_choices {
     for branch in choice.branches {
       if branch.label is :exact(number)
-          and all_have_exact(source_choices, choice, number)
-          and not all_have_exact(choices, choice, number) {
+          and (not any_has_exact(choices, choice, number)
+            or (all_have_exact(source_choices, choice, number)
+              and not all_have_exact(choices, choice, number))) {
         found.push_unique(:lacks_exact_branch(choice.name, number))
       }
     }
@@ -282,7 +309,9 @@ fn value_faults(
   source_grammar: Grammar,
 ) -> List<Fault> {
   claim if translation.placeholders == source.placeholders {
-    result.is_empty() == keeps_values(translation, source, grammar, source_grammar)
+    result.is_empty()
+      == (keeps_values(translation, source, grammar, source_grammar)
+        and hides_no_placeholder(translation, source, grammar, source_grammar))
   }
 
   choices = shown.choices(translation.content, grammar)
@@ -290,8 +319,12 @@ fn value_faults(
   givens = shown.givens(source_choices)
   var found = List<Fault>()
   for value in source.placeholders {
-    if translation.placeholders.has(value)
-        and not may_leave_out(value, choices, source_choices)
+    if not translation.placeholders.has(value) { continue }
+
+    if not shown.has(translation.content, value, grammar)
+        and shown.has(source.content, value, source_grammar) {
+      found.push(:never_shows_placeholder(value))
+    } else if not may_leave_out(value, choices, source_choices)
         and givens.any(
           given => shown.always_has(source.content, value, source_grammar, given)
             and not shown.always_has(translation.content, value, grammar, given)
@@ -309,6 +342,7 @@ pub fn Fault.explain(self, grammar: Grammar) -> Text {
     :malformed(reason) => "can't be read: {reason}"
     :lacks_placeholder(placeholder) => "lacks the placeholder {placeholder}"
     :sometimes_lacks_placeholder(value) => "lacks the placeholder {value} in some branches"
+    :never_shows_placeholder(value) => "has the placeholder {value} only where it's never shown"
     :adds_placeholder(placeholder) => "has the placeholder {placeholder}, which the source doesn't"
     :lacks_exact_branch(name, number) => "lacks the branch ={number} for \{{name}}"
     :has_blank_branch(name, label) => "has a blank branch \"{label}\" for \{{name}}"

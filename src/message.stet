@@ -58,6 +58,8 @@ pub fn Choice.is_written_as(self, placeholder: Placeholder) -> Bool {
   @name == placeholder.name and @format == placeholder.format
 }
 
+pub fn Choice.count(self) -> Placeholder { count_of(@name, @offset) }
+
 // What `#` shows. With an offset, that's a different number from `{name}`.
 fn count_of(name: Str, offset: Int) -> Placeholder {
   Placeholder { name, format: if offset == 0 { "" } else { "#" } }

@@ -25,6 +25,20 @@ pub fn choices(content: Content, grammar: Grammar) -> List<read Choice> {
   found
 }
 
+// Whether a reader can come to the placeholder, which may be a count or a choice.
+pub fn has(content: Content, value: Placeholder, grammar: Grammar) -> Bool {
+  content.values.has(value) or content.choices.any(choice => choice_has(choice, value, grammar))
+}
+
+fn choice_has(choice: Choice, value: Placeholder, grammar: Grammar) -> Bool {
+  choice.is_written_as(value)
+    or choice.branches.any(
+      branch => can_take(branch, grammar)
+        and ((branch.content.shows_count and choice.count() == value)
+          or has(branch.content, value, grammar))
+    )
+}
+
 // The name and type that make choices alike.
 pub data Subject { name: Text, counting: Counting? }
 
