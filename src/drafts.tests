@@ -87,11 +87,16 @@ fn draw_fork(edit rng: Rng, language: Language, depth: Int) -> Fork {
     if rng.chance(0.3) { labels.push_unique(label) }
   }
 
+  // A real message often has the same plural, or the same name, in each of its branches.
+  common: List<Part> = if rng.chance(0.2) { draw_parts(edit rng, language, depth) } else { [] }
   rng.shuffle(edit labels)
   Fork {
     head,
     offset: if not head.is_select() and rng.chance(0.2) { 1 } else { 0 },
-    arms: labels.map(label => Arm { label, parts: draw_parts(edit rng, language, depth) }),
+    arms: labels.map(label => Arm {
+      label,
+      parts: if common.is_empty() { draw_parts(edit rng, language, depth) } else { common },
+    }),
   }
 }
 
