@@ -283,3 +283,23 @@ test "a count or a name that's only where nobody sees it is passed over and list
     ]
   })
 }
+
+test "a translation that can show nothing is passed over, unless its source can" with scenarios {
+  sources: List<Text> = [
+    `{n} file{n, plural, one {} other {s}}`,
+    `{n, plural, =0 {} one {# new} other {# new}}`,
+  ]
+  with_project(`{"fr": "en", "ja": "en"}`, sources, () => {
+    translate("fr", sources, [
+      `{n, plural, one {} other {# fichiers}}`,
+      `{n, plural, =0 {} one {# nouveau} other {# nouveaux}}`,
+    ])
+    translate("ja", sources, [`{n}件{n, plural, other {}}`, `{n, plural, =0 { } other {新着#件}}`])
+    expect_summary([
+      "fr: 1 of 2 from its own translations, 1 broken",
+      "ja: 2 of 2 from its own translations",
+    ])
+    expect origin("fr", "m0") == "en"
+    expect problems() == ["can show nothing at all"]
+  })
+}

@@ -265,9 +265,34 @@ test "a select may be left out of a branch, and a count may be moved into one" {
 }
 
 // NOTES.md asks about the rest of these too.
-test "a blank ending in the source allows a blank message" {
-  source = `{n} file{n, plural, one {} other {s}}`
-  expect verdict(source, `{n, plural, one {} other {# fichiers}}`) == ""
+const suffixed = `{n} file{n, plural, one {} other {s}}`
+
+test "a blank ending in the source doesn't allow a blank message" {
+  space = each("", " ", "\u{a0}")
+  expect verdict(suffixed, space + `{n, plural, one {} other {# fichiers}}` + space)
+    == "can show nothing at all"
+  expect verdict(suffixed, `{n, plural, one {{n, plural, one {a} other { }}} other {#}}`)
+    == "can show nothing at all"
+  expect verdict(suffixed, `{n, plural, one {} other {#}}{n, plural, one {#} other {}}`)
+    == "can show nothing at all"
+
+  filled = each(".", "''", "#", `{n}`, `{n, plural, one {#} other {a}}`)
+  expect verdict(suffixed, `{n, plural, one {} other {# fichiers}}` + filled) == ""
+}
+
+test "a translation may show nothing only if its source can, in its own language" {
+  blank_one = `{n, plural, one {} other {#}}`
+  expect verdict(`{n, plural, =0 {} one {#} other {#}}`, `{n, plural, =0 {a} one {} other {#}}`)
+    == ""
+  expect verdict(suffixed, blank_one, japanese()) == ""
+  expect verdict(`{n, plural, one {a} few {} other {` + suffixed + "}}", blank_one)
+    == "can show nothing at all"
+}
+
+test "showing nothing isn't listed beside a blank branch" {
+  other = `{m, plural, one {a} other {b}}`
+  expect verdict(suffixed + other, `{n, plural, one {} other {#}}{m, plural, one {} other {b}}`)
+    == `has a blank branch "one" for {m}`
 }
 
 test "printf's placeholders and markup may be lost" {
