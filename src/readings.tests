@@ -39,6 +39,7 @@ fn ending() -> Text {
 type Step =
   | takes(head: Head, label: Text, is_blank: Bool)
   | offers(head: Head, labels: List<Text>)
+  | shows_words
   | shows(Value)
   | shows_count(placeholder: Text)
   | comes_to(head: Head, placeholder: Text)
@@ -49,7 +50,8 @@ fn readings(parts: [Part], language: Language, is_n_counted: Bool) -> List<Readi
   var so_far: List<Reading> = [[]]
   for part in parts {
     endings: List<Reading> = match part {
-      :space(_) | :word(_) | :hash => [[]]
+      :space(_) => [[]]
+      :word(_) | :hash => [[:shows_words]]
       :value(value) => [[:shows(value.spelling(is_n_counted))]]
       :fork(fork) => fork.arms
         .filter(arm => language.can_take(fork.head, arm.label))
@@ -79,7 +81,7 @@ fn placeholders_met(steps: Set<Step>) -> Set<Text> {
     match step {
       :shows(value) => found.add(value.written)
       :shows_count(placeholder) | :comes_to(_, placeholder) => found.add(placeholder)
-      :takes(_, _, _) | :offers(_, _) => continue
+      :takes(_, _, _) | :offers(_, _) | :shows_words => continue
     }
   }
 
@@ -136,6 +138,10 @@ fn is_lost(step: Step, translation: [Reading], source: [Reading]) -> Bool {
   source.all(reading => reading.has(step)) and translation.any(reading => not reading.has(step))
 }
 
+fn shows_nothing(reading: Reading) -> Bool {
+  not reading.any(step => step is :shows_words | :shows(_))
+}
+
 fn branch_problems(translation: [Reading], source: [Reading]) -> Set<Text> {
   ours = steps_in(translation)
   theirs = steps_in(source)
@@ -145,6 +151,11 @@ fn branch_problems(translation: [Reading], source: [Reading]) -> Set<Text> {
         and not theirs.any(other => other is :takes(other_head, _, true) and other_head == head) {
       problems.add("has a blank branch \"{label}\" for \{{head.variable}}")
     }
+  }
+
+  // So far, only blank branches have been listed.
+  if problems.is_empty() and translation.any(shows_nothing) and not source.any(shows_nothing) {
+    problems.add("can show nothing at all")
   }
 
   is_n_counted = ours.union(theirs).any(step => step is :takes(:n_plural | :n_ordinal, _, _))
@@ -281,10 +292,10 @@ test "a translation ships unless some reading of it is unfinished, and then it's
     source = draw_parts(edit rng, source_language, depth: 2)
     translation = draw_parts(edit rng, language, depth: 2)
 
-    // The ending has a plural on n.
+    // The ending has a plural on n, and shows a full stop.
     problems = branch_problems(
-      readings(translation, language, is_n_counted: true),
-      readings(source, source_language, is_n_counted: true),
+      readings(translation + [:word(".")], language, is_n_counted: true),
+      readings(source + [:word(".")], source_language, is_n_counted: true),
     )
       .keys()
       .sorted()
@@ -297,11 +308,13 @@ test "a translation ships unless some reading of it is unfinished, and then it's
   }
 }
 
-// Draws a translation that's close to its source, checks what becomes of it, and returns its
-// problems.
-fn try_translation(edit rng: Rng, language: Language, source_language: Language) -> List<Text> {
-  source = draw_parts(edit rng, source_language, depth: 2)
-  translation = draw_translation(edit rng, source, language, risk: 0.08)
+// Checks what becomes of a translation, and returns its problems.
+fn check(
+  translation: [Part],
+  source: [Part],
+  language: Language,
+  source_language: Language,
+) -> List<Text> {
   problems = expected_problems(translation, source, language, source_language)
   expect outcome(
     text_of(translation, gap: " "),
@@ -313,6 +326,12 @@ fn try_translation(edit rng: Rng, language: Language, source_language: Language)
   problems
 }
 
+// Draws a translation that's close to its source, and checks it.
+fn try_translation(edit rng: Rng, language: Language, source_language: Language) -> List<Text> {
+  source = draw_parts(edit rng, source_language, depth: 2)
+  check(draw_translation(edit rng, source, language, risk: 0.08), source, language, source_language)
+}
+
 test "a translation with slips is judged both as a whole and by its readings" (
   seed: u64,
   language: Language,
@@ -322,12 +341,42 @@ test "a translation with slips is judged both as a whole and by its readings" (
   for _ in 0..10 { _ = try_translation(edit rng, language, source_language) }
 }
 
-// Otherwise the test above could pass without trying one of the checks.
+// The same parts, with some of the words and values rubbed out.
+fn thinned(edit rng: Rng, parts: [Part]) -> List<Part> {
+  var kept = List<Part>()
+  for part in parts {
+    if part is :fork(fork) {
+      arms = fork.arms.map(arm => Arm { ..arm, parts: thinned(edit rng, arm.parts) })
+      kept.push(:fork(Fork { ..fork, arms }))
+    } else if rng.chance(0.7) {
+      kept.push(part)
+    }
+  }
+
+  kept
+}
+
+// Draws a source and a translation that are blank in different places, and checks them.
+fn try_blanks(edit rng: Rng, language: Language) -> List<Text> {
+  parts = draw_parts(edit rng, language, depth: 2)
+  check(thinned(edit rng, parts), thinned(edit rng, parts), language, language)
+}
+
+test "a translation of a source with many blank branches is judged by its readings" (
+  seed: u64,
+  language: Language,
+) {
+  var rng = random.new(seed)
+  for _ in 0..10 { _ = try_blanks(edit rng, language) }
+}
+
+// Otherwise the tests above could pass without trying one of the checks.
 test "the drawn slips give each kind of problem by itself" {
   var rng = random.new(1), alone = List<Text>()
   for language in [Language.czech, Language.japanese] {
     for _ in 0..600 {
       if try_translation(edit rng, language, :french) is [problem] { alone.push(problem) }
+      if try_blanks(edit rng, language) is [problem] { alone.push(problem) }
     }
   }
 
@@ -337,6 +386,7 @@ test "the drawn slips give each kind of problem by itself" {
     ("lacks the plural form", ""),
     ("lacks the branch =", ""),
     ("has a blank branch", ""),
+    ("can show nothing at all", ""),
     (`lacks the placeholder {who}`, "in some branches"),
     ("lacks the placeholder", "plural} in some branches"),
     ("has the placeholder", "only where it's never shown"),
