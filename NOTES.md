@@ -1,22 +1,14 @@
 # Notes
 
 ## Open questions
-In 1 to 5 the translation ships as finished, and isn't on the work list. They're left so because the
-ticket on unfinished branches said that every other translation has to go on shipping.
-4. Should a blank ending in the source allow a blank message? French
-   `{n, plural, one {} other {# fichiers}}` shows nothing for one file, and is allowed by
-   `{n} file{n, plural, one {} other {s}}`. Suggested: refuse a translation that can show nothing at
-   all, unless its source can.
-5. Are `%s` and `<b>` placeholders? They're words, so a translation may lose them, and the test
-   language has `%š` and `<ƀ>`. That matters only to an app that uses them.
-6. Should `"group": ""` mean no group? It's a group like any other, so if a file has that on every
+1. Should `"group": ""` mean no group? It's a group like any other, so if a file has that on every
    message, one missing translation holds back all the rest. The work list does show it.
 
 ## Rules that must always hold
 1. Every bundle has exactly the source's keys.
 2. Nobody is shown a translation that has different placeholders or lacks a plural form. Whichever
    branches are taken, nobody is shown one with a blank branch, a lost placeholder, a lost plural or
-   a lost `=N`, as README.md describes them.
+   a lost `=N`, or one that shows nothing, as README.md describes them.
 3. Each message comes from the first locale of the fallback chain that can supply it.
 4. The messages of one group always come from the same language.
 5. The test language leaves placeholders untouched.
@@ -39,7 +31,8 @@ ticket on unfinished branches said that every other translation has to go on shi
 - Markup such as `<b>` and printf's `%s` are ordinary words, which the test language accents.
 - A blank or null translation is missing, unless it's blank and so is its source.
 - White space is Unicode's, so a no-break space is blank and a zero-width space isn't.
-- A blank branch is listed once for each name and label, and a lost placeholder once.
+- A blank branch is listed once for each name and label, and a lost placeholder once. If a blank
+  branch is listed, "can show nothing at all" isn't.
 - A label or an `=N` that the source has only in a form which it never shows isn't one of its values.
 - A placeholder that's absent altogether is listed just as lacking. One that's only where it's never
   shown is listed as that, and not as lacking "in some branches".

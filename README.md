@@ -58,6 +58,8 @@ or lacks one of its language's plural forms or one of the source's `=N` branches
 It's also passed over if one of its branches is unfinished:
 - **A branch is empty, or only white space.** That's allowed if the source has a blank branch too, in
   a choice of the same name and type, as in `file{n, plural, one {} other {s}}`.
+- **It can show nothing at all.** Some way through its branches shows only white space or nothing,
+  and that isn't true of its source. Choices count as independent.
 - **A placeholder is lost from a branch.** One that the source shows whichever branches are taken has
   to be shown by the translation whichever are taken, its own `=N` branches included. It may move
   into or out of the branches. Choices count as independent, even two of one name. The check is made

@@ -12,6 +12,7 @@ pub type Fault =
   | lacks_form(name: Text, counting: Counting, form: Form)
   | lacks_exact_branch(name: Text, number: Int)
   | has_blank_branch(name: Text, label: Text)
+  | can_show_nothing
   | sometimes_lacks_placeholder(Placeholder)
   | never_shows_placeholder(Placeholder)
 
@@ -41,7 +42,7 @@ spec fn has_exact_branches(translation: Message, source: Message) -> Bool {
 fn are_alike(a: Choice, b: Choice) -> Bool { a.name == b.name and a.counting == b.counting }
 
 fn shows_blank(branch: Branch, grammar: Grammar) -> Bool {
-  branch.content.is_blank and shown.can_take(branch, grammar)
+  branch.content.is_blank() and shown.can_take(branch, grammar)
 }
 
 // Whether a reader can meet a blank branch only where the source has one in a choice that's alike.
@@ -154,6 +155,8 @@ pub spec fn fits(
     and has_exact_branches(translation, source)
     and keeps_exact_branches(choices, source_choices)
     and has_only_source_blanks(choices, source_choices, grammar, source_grammar)
+    and (shown.can_be_blank(source.content, source_grammar)
+      or not shown.can_be_blank(translation.content, grammar))
     and keeps_values(translation, source, grammar, source_grammar)
     and hides_no_placeholder(translation, source, grammar, source_grammar)
 }
@@ -201,11 +204,19 @@ pub fn faults(
   absent = exact_branch_faults(translation, source)
   dropped = dropped_exact_faults(choices, source_choices).filter(fault => not absent.has(fault))
 
+  // If a blank branch is listed, that already tells the translator where to look.
+  var blanks = blank_faults(choices, source_choices, grammar, source_grammar)
+  if blanks.is_empty()
+      and shown.can_be_blank(translation.content, grammar)
+      and not shown.can_be_blank(source.content, source_grammar) {
+    blanks.push(:can_show_nothing)
+  }
+
   placeholder_faults(translation, source)
     + form_faults(translation, grammar)
     + absent
     + dropped
-    + blank_faults(choices, source_choices, grammar, source_grammar)
+    + blanks
     + value_faults(translation, source, grammar, source_grammar)
 }
 
@@ -346,6 +357,7 @@ pub fn Fault.explain(self, grammar: Grammar) -> Text {
     :adds_placeholder(placeholder) => "has the placeholder {placeholder}, which the source doesn't"
     :lacks_exact_branch(name, number) => "lacks the branch ={number} for \{{name}}"
     :has_blank_branch(name, label) => "has a blank branch \"{label}\" for \{{name}}"
+    :can_show_nothing => "can show nothing at all"
     :lacks_form(name, counting, form) => {
       examples = grammar.rules(counting).examples(form)
       hint = if examples.is_empty() { "" } else { ", as for {examples.join(", ")}" }

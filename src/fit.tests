@@ -71,7 +71,8 @@ test "a branch is blank if it has nothing but white space" {
 
 test "a blank is allowed if the source has one in a choice of that name and type" {
   suffix = `file{n, plural, one {} other {s}}`
-  expect verdict(suffix, `{n, plural, =0 {} one {a} other {}}`) == ""
+  expect verdict(suffix, `mot{n, plural, =0 {} one {a} other {}}`) == ""
+  expect verdict(suffix, `{n, plural, =0 {} one {a} other {}}`) == "can show nothing at all"
   expect verdict(
     suffix + `{m, plural, one {a} other {b}}{n, selectordinal, one {a} other {b}}`,
     suffix + `{m, plural, one {} other {b}}{n, selectordinal, one {a} other {}}`,

@@ -34,14 +34,19 @@ pub fn Placeholder.is_select(self) -> Bool { @format.starts_with("select,") }
 // One choice by number, with the branches that it has. `exact` holds the N of each `=N`.
 pub data Plural { name: Text, counting: Counting, forms: List<Form>, exact: List<Int> }
 
-// What a whole message or one branch holds. It's blank if that's nothing but white space.
+// What a whole message or one branch holds, outside its own branches. White space isn't words.
 // `values` are its own plain, number, date and time placeholders. `shows_count` is for `#`.
 pub data Content {
-  is_blank: Bool = true,
+  has_words: Bool = false,
   shows_count: Bool = false,
   values: List<Placeholder> = [],
   choices: List<Choice> = [],
 }
+
+// Whether it shows anything apart from what its choices do.
+pub fn Content.has_own_text(self) -> Bool { @has_words or @shows_count or not @values.is_empty() }
+
+pub fn Content.is_blank(self) -> Bool { not @has_own_text() and @choices.is_empty() }
 
 // A plural, a selectordinal or a select, which has no `counting`. `format` is as in a Placeholder.
 pub data Choice {

@@ -103,7 +103,9 @@ fn is_tree_of(content: Content, parts: [Part], is_n_counted: Bool) -> Bool {
     if part is :fork(fork) { forks.push(fork) }
   }
 
-  if content.is_blank != parts.all(part => part is :space(_))
+  has_words = parts.any(part => part is :word(_) or (part is :hash and not content.shows_count))
+  if content.is_blank() != parts.all(part => part is :space(_))
+      or content.has_words != has_words
       or content.values.map(value => "{value}") != values
       or content.choices.size != forks.size {
     return false

@@ -38,7 +38,7 @@ fn Parser.read_wording(edit self, count: Placeholder?) -> Content {
     invariant is_split_to(self, @input.offset())
     invariant has_listed_wording(self, old self, content, count)
 
-    @read_words(edit content.is_blank, is_in_plural: count is not none)
+    @read_words(edit content.has_words, is_in_plural: count is not none)
     if @input.peek_byte() == '{' {
       match @read_argument() {
         :value(value) => content.values.push(value)
@@ -51,8 +51,6 @@ fn Parser.read_wording(edit self, count: Placeholder?) -> Content {
     } else {
       return content
     }
-
-    content.is_blank = false
   }
 }
 
@@ -61,7 +59,7 @@ fn is_syntax(byte: u8?, is_in_plural: Bool) -> Bool {
 }
 
 // Two apostrophes show as one. A single one starts a quotation only if syntax follows it.
-fn Parser.read_words(edit self, edit is_all_blank: Bool, is_in_plural: Bool) {
+fn Parser.read_words(edit self, edit has_words: Bool, is_in_plural: Bool) {
   proved require is_split_to(self, @input.offset())
   claim if succeeds { is_split_to(self, @input.offset()) }
 
@@ -74,7 +72,7 @@ fn Parser.read_words(edit self, edit is_all_blank: Bool, is_in_plural: Bool) {
   }
 
   words = @text_since(start)
-  if not is_blank(words) { is_all_blank = false }
+  if not is_blank(words) { has_words = true }
   if not words.is_empty() { @pieces.push(:words(words)) }
 }
 

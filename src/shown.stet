@@ -39,6 +39,16 @@ fn choice_has(choice: Choice, value: Placeholder, grammar: Grammar) -> Bool {
     )
 }
 
+// Whether some way through the branches shows only white space, or nothing.
+pub fn can_be_blank(content: Content, grammar: Grammar) -> Bool {
+  not content.has_own_text()
+    and content.choices.all(
+      choice => choice.branches.any(
+        branch => can_take(branch, grammar) and can_be_blank(branch.content, grammar)
+      )
+    )
+}
+
 // The name and type that make choices alike.
 pub data Subject { name: Text, counting: Counting? }
 
