@@ -303,3 +303,23 @@ test "a translation that can show nothing is passed over, unless its source can"
     expect problems() == ["can show nothing at all"]
   })
 }
+
+test "a group that's empty or only white space holds nothing back" with scenarios {
+  with_project(`{"fr": "en"}`, [], () => {
+    write_file(
+      "app/messages.json",
+      `{"a": {"text": "Open", "group": ""}, "b": {"text": "Save", "group": ""}, `
+        + `"c": {"text": "Close", "group": " "}, "d": {"text": "Print", "group": " "}, `
+        + `"e": {"text": "Yes", "group": "ask"}, "f": {"text": "No", "group": "ask"}}`,
+    )
+    write_file(
+      "app/translations/fr.json",
+      `{"a": {"source": "Open", "text": "Ouvrir"}, "c": {"source": "Close", "text": "Fermer"}, `
+        + `"e": {"source": "Yes", "text": "Oui"}}`,
+    )
+    expect_summary(["fr: 2 of 6 from its own translations, 3 missing, 1 held back by its group"])
+    expect origin("fr", "a") == "fr" and origin("fr", "c") == "fr" and origin("fr", "e") == "en"
+    expect output("worklist.txt").lines().filter(line => line.starts_with("  group:"))
+      == [`  group:   "ask"`, `  group:   "ask"`]
+  })
+}
