@@ -25,7 +25,12 @@ const listed_rules = `"plurals": {"fr": {"one": "i = 0,1"}, "fr-CA": {"one": "i 
   + `}, `
   + `"ordinals": {"fr": {"one": "n = 1"}, "fr-HT": {}, "ja": {}, "cs": {}}`
 
-data Source { parts: List<Part>, group: Text?, note: Text? }
+// A message that has no group may be written with a `blank_group`.
+data Source { parts: List<Part>, group: Text?, blank_group: Text?, note: Text? }
+
+// White space around a name is part of it, and a zero-width space isn't white space.
+const groups: List<Text> = ["group", " group", "\u{200b}"]
+const blank_groups: List<Text> = ["", " ", "\t\n", "\u{a0}\u{3000}"]
 
 // `made_from` is the source's text as the translator saw it.
 data Version { parts: List<Part>, has_stray_brace: Bool, made_from: Text? }
@@ -53,11 +58,14 @@ fn shuffled<T: Copy>(edit rng: Rng, items: [T]) -> List<T> {
 fn draw_plan(edit rng: Rng) -> Plan {
   locales = shuffled(edit rng, Locale.all)
   var plan = Plan { source: locales[0], ships_out_of_date: rng.chance(0.5) }
+  names = shuffled(edit rng, groups)
+  blank = blank_groups[rng.below(blank_groups.size)]
   for key in shuffled(edit rng, keys) {
     if rng.chance(0.2) { continue }
     plan.sources[key] = Source {
       parts: draw_parts(edit rng, plan.source.language, depth: rng.below(3)),
-      group: if rng.chance(0.5) { "group {rng.below(2)}" } else { none },
+      group: if rng.chance(0.5) { names[rng.below(2)] } else { none },
+      blank_group: if rng.chance(0.6) { blank } else { none },
       note: if rng.chance(0.2) { "A \"note\"" } else { none },
     }
   }
@@ -115,7 +123,8 @@ fn Plan.write(self) {
   )
 
   sources = @sources.map((key, source) => {
-    (key, Member { text: text_of(source.parts), group: source.group, note: source.note }.written())
+    group = source.group else source.blank_group
+    (key, Member { text: text_of(source.parts), group, note: source.note }.written())
   })
 
   write_file("app/messages.json", object_of(sources))
