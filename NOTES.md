@@ -1,8 +1,7 @@
 # Notes
 
 ## Open questions
-1. Should `"group": ""` mean no group? It's a group like any other, so if a file has that on every
-   message, one missing translation holds back all the rest. The work list does show it.
+None.
 
 ## Rules that must always hold
 1. Every bundle has exactly the source's keys.
@@ -19,6 +18,7 @@
 - An out-of-date translation that still fits ships by default, and is on the work list.
 - For a group, fr-CA and fr are different languages. To change one message of a group, fr-CA has to
   give all of them.
+- White space around a group's name is part of the name.
 - `=1` doesn't stand in for the plural form `one`, even in English.
 - A placeholder's type, style and offset are part of it, and so are a select's labels. So a
   translation can't turn `{n}` into a plural. A plural's count may be `#`, `{n}` or `{n, number}`.

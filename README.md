@@ -33,7 +33,7 @@ out-of-date translations from shipping, add `"out_of_date": "pass_over"`.
 
 **messages.json** has the source messages, in ICU MessageFormat: `{name}`, `number`, `date`, `time`,
 `plural`, `selectordinal` and `select`. Messages with the same `group` always come from one locale.
-A `note` is shown in the work list.
+A group that's null, empty or only white space is no group. A `note` is shown in the work list.
 
 ```json
 {

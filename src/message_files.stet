@@ -28,7 +28,9 @@ pub fn parse_sources(contents: [u8]) -> Map<Text, Source> {
       fail bad_message(key, "can't be read: {e.reason}")
     }
 
-    sources[key] = Source { message: parsed, group: written.group, note: written.note }
+    // A spreadsheet's export gives an empty group to each message that has none.
+    group = if written.group is some(name) and is_blank(name) { none } else { written.group }
+    sources[key] = Source { message: parsed, group, note: written.note }
   })
 
   sources
