@@ -112,17 +112,18 @@ fn may_leave_out(
 spec fn keeps_values(
   translation: Message,
   source: Message,
+  choices: [read Choice],
+  source_choices: [read Choice],
   grammar: Grammar,
   source_grammar: Grammar,
 ) -> Bool {
-  choices = shown.choices(translation.content, grammar)
-  source_choices = shown.choices(source.content, source_grammar)
   every value in source.placeholders {
-    may_leave_out(value, choices, source_choices) or every given in shown.givens(source_choices) {
-      if shown.always_has(source.content, value, source_grammar, given) {
-        shown.always_has(translation.content, value, grammar, given)
+    may_leave_out(value, choices, source_choices)
+      or every given in shown.givens(source_choices, value, source_grammar) {
+        if shown.always_has(source.content, value, source_grammar, given) {
+          shown.always_has(translation.content, value, grammar, given)
+        }
       }
-    }
   }
 }
 
@@ -157,7 +158,7 @@ pub spec fn fits(
     and has_only_source_blanks(choices, source_choices, grammar, source_grammar)
     and (shown.can_be_blank(source.content, source_grammar)
       or not shown.can_be_blank(translation.content, grammar))
-    and keeps_values(translation, source, grammar, source_grammar)
+    and keeps_values(translation, source, choices, source_choices, grammar, source_grammar)
     and hides_no_placeholder(translation, source, grammar, source_grammar)
 }
 
@@ -217,7 +218,7 @@ pub fn faults(
     + absent
     + dropped
     + blanks
-    + value_faults(translation, source, grammar, source_grammar)
+    + value_faults(translation, source, choices, source_choices, grammar, source_grammar)
 }
 
 fn placeholder_faults(translation: Message, source: Message) -> List<Fault> {
@@ -316,18 +317,17 @@ fn blank_faults(
 fn value_faults(
   translation: Message,
   source: Message,
+  choices: [read Choice],
+  source_choices: [read Choice],
   grammar: Grammar,
   source_grammar: Grammar,
 ) -> List<Fault> {
   claim if translation.placeholders == source.placeholders {
     result.is_empty()
-      == (keeps_values(translation, source, grammar, source_grammar)
+      == (keeps_values(translation, source, choices, source_choices, grammar, source_grammar)
         and hides_no_placeholder(translation, source, grammar, source_grammar))
   }
 
-  choices = shown.choices(translation.content, grammar)
-  source_choices = shown.choices(source.content, source_grammar)
-  givens = shown.givens(source_choices)
   var found = List<Fault>()
   for value in source.placeholders {
     if not translation.placeholders.has(value) { continue }
@@ -335,8 +335,9 @@ fn value_faults(
     if not shown.has(translation.content, value, grammar)
         and shown.has(source.content, value, source_grammar) {
       found.push(:never_shows_placeholder(value))
-    } else if not may_leave_out(value, choices, source_choices)
-        and givens.any(
+    } else if not shown.always_has(translation.content, value, grammar, :nothing)
+        and not may_leave_out(value, choices, source_choices)
+        and shown.givens(source_choices, value, source_grammar).any(
           given => shown.always_has(source.content, value, source_grammar, given)
             and not shown.always_has(translation.content, value, grammar, given)
         ) {

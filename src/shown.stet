@@ -52,6 +52,10 @@ pub fn can_be_blank(content: Content, grammar: Grammar) -> Bool {
 // The name and type that make choices alike.
 pub data Subject { name: Text, counting: Counting? }
 
+fn subject_of(choice: Choice) -> Subject {
+  Subject { name: choice.name, counting: choice.counting }
+}
+
 fn Subject.decides(self, choice: Choice) -> Bool {
   @name == choice.name and @counting == choice.counting
 }
@@ -62,12 +66,16 @@ pub type Given =
   | label(Subject, Label)              // a select's label, or an `=N`
   | other_number(Subject, Set<Label>)  // a number that's none of these
 
-// Nothing, and then each value that these choices tell apart.
-pub fn givens(source_choices: [read Choice]) -> List<Given> {
+// Nothing, and then each label and number that the source's choices tell apart. A subject is left
+// out if none of its choices has the placeholder, since it can't affect whether that's shown.
+pub fn givens(source_choices: [read Choice], value: Placeholder, grammar: Grammar) -> List<Given> {
   var labels_of = Map<Subject, Set<Label>>()
   for choice in source_choices {
-    edit labels =
-      labels_of.get_or_insert(Subject { name: choice.name, counting: choice.counting }, Set())
+    if choice_has(choice, value, grammar) { labels_of[subject_of(choice)] = Set() }
+  }
+
+  for choice in source_choices {
+    edit labels = labels_of.get(subject_of(choice)) else continue
     for branch in choice.branches {
       if branch.label is :exact(_) | :selected(_) { labels.add(branch.label) }
     }
@@ -104,6 +112,9 @@ fn is_default(label: Label) -> Bool {
 // choice is made on its own, so if none of them has it in all of those, there's a way past them
 // all.
 pub fn always_has(content: Content, value: Placeholder, grammar: Grammar, given: Given) -> Bool {
+  // Knowing more only rules branches out.
+  claim if always_has(content, value, grammar, :nothing) { result }
+
   content.values.has(value)
     or content.choices.any(
       choice => choice.is_written_as(value)
