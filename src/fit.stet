@@ -118,7 +118,8 @@ spec fn keeps_values(
   source_grammar: Grammar,
 ) -> Bool {
   every value in source.placeholders {
-    may_leave_out(value, choices, source_choices)
+    shown.always_has(translation.content, value, grammar, :nothing)
+      or may_leave_out(value, choices, source_choices)
       or every given in shown.givens(source_choices, value, source_grammar) {
         if shown.always_has(source.content, value, source_grammar, given) {
           shown.always_has(translation.content, value, grammar, given)

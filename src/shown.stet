@@ -112,9 +112,6 @@ fn is_default(label: Label) -> Bool {
 // choice is made on its own, so if none of them has it in all of those, there's a way past them
 // all.
 pub fn always_has(content: Content, value: Placeholder, grammar: Grammar, given: Given) -> Bool {
-  // Knowing more only rules branches out.
-  claim if always_has(content, value, grammar, :nothing) { result }
-
   content.values.has(value)
     or content.choices.any(
       choice => choice.is_written_as(value)
