@@ -28,7 +28,6 @@ None.
   leading zero.
 - As in ICU, `#` is the count only directly inside a plural, and an apostrophe before a brace starts
   a quotation. One that never ends, as in `l'{name}`, makes the message unreadable.
-- Markup such as `<b>` and printf's `%s` are ordinary words, which the test language accents.
 - A blank or null translation is missing, unless it's blank and so is its source.
 - White space is Unicode's, so a no-break space is blank and a zero-width space isn't.
 - A blank branch is listed once for each name and label, and a lost placeholder once. If a blank

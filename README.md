@@ -84,7 +84,9 @@ These limits remain too:
 - A count may be left out of some branches, even by mistake, so that "un fichier" is right. That's
   any value whose name is also that of a plural or selectordinal.
 - So may a placeholder that only some of the source's plural forms have.
+- So may one that the source shows only for two values together, such as `female` with `=0`.
 - A form is checked even if an `=N` takes all of its numbers.
+- `%s` and `<b>` are words, so they may be lost, and the test language accents them.
 
 ## What it writes
 - **fr-CA.json** and so on, one for each locale and one for the source. Under `messages`, each key
@@ -103,8 +105,8 @@ test language, each under its own name. This is proved of the JSON in those file
 - Every bundle has exactly the source's keys.
 - Each message comes from the first locale of its chain that has a usable translation of it and of
   the rest of its group, or else from the source. Usable means that it has the source's placeholders
-  and `=N` branches, and its language's plural forms, that none of the three checks finds an
-  unfinished branch, and that it's up to date if the project asks for that.
+  and `=N` branches, and its language's plural forms, that none of the checks on its branches finds
+  one unfinished, and that it's up to date if the project asks for that.
 - The messages of a group all come from one locale.
 - A bundle has the plural conditions of the source and of each locale of its chain, each under its
   own tag. It has their ordinal conditions too if a source message uses `selectordinal`.
@@ -128,14 +130,16 @@ test language, each under its own name. This is proved of the JSON in those file
   its pieces and its tree agree on that. Messages are drawn as trees, written out and read back. The
   test language is read back by this parser and by a second one. Mistyped messages that are accepted
   have to fit ICU's grammar.
-- What the three checks look at: which branches a language can show, which choices have one name and
-  type or a given `=N`, and whether a placeholder is a count or is always shown. Drawn translations
-  are compared with a model that goes through every way to read them, and that also makes the checks
-  on the whole message.
-- Reading the files, finding which language's rules a locale has, giving each locale the chain and
-  the translations that were read for it, telling missing from inherited, and the summary's counts
-  and the work list's text. Whole runs on drawn projects are compared with a plain model, which has
-  every bundle, the summary and each line of the work list.
+- What the checks on branches look at: which branches a language can show, which choices have one
+  name and type or a given `=N`, which labels and numbers are tried and which branches each allows,
+  and whether a message can show nothing. So is whether a placeholder is a count, a plural or a
+  select, and whether it can be shown or always is. Drawn translations are compared with a model that
+  goes through every way to read them, and that also makes the checks on the whole message.
+- Reading the files, taking a blank group as none, finding which language's rules a locale has,
+  giving each locale the chain and the translations that were read for it, telling missing from
+  inherited, and the summary's counts and the work list's text, with its reasons. Whole runs on drawn
+  projects are compared with a plain model, which has every bundle, the summary and each line of the
+  work list.
 - The test language's accents and the length of its padding.
 - That a project with no mistake is accepted, and that `{n, number}` counts as a plural's `{n}`.
 - Telling a build's file from someone else's, and what's left after damaged input, disk faults or

@@ -265,7 +265,6 @@ test "a select may be left out of a branch, and a count may be moved into one" {
   expect verdict(for_each_gender, `{n, plural, =0 {0} one {#} other {` + inner + "}}") == ""
 }
 
-// NOTES.md asks about the rest of these too.
 const suffixed = `{n} file{n, plural, one {} other {s}}`
 
 test "a blank ending in the source doesn't allow a blank message" {

@@ -66,8 +66,8 @@ pub type Given =
   | label(Subject, Label)              // a select's label, or an `=N`
   | other_number(Subject, Set<Label>)  // a number that's none of these
 
-// Nothing, and then each label and number that the source's choices tell apart. A subject is left
-// out if none of its choices has the placeholder, since it can't affect whether that's shown.
+// The cases to check a placeholder in: with nothing given, and with each label and number that the
+// source tells apart. A subject can't affect the placeholder unless one of its choices has it.
 pub fn givens(source_choices: [read Choice], value: Placeholder, grammar: Grammar) -> List<Given> {
   var labels_of = Map<Subject, Set<Label>>()
   for choice in source_choices {
