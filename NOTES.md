@@ -1,7 +1,10 @@
 # Notes
 
 ## Open questions
-None.
+- Should a sheet guard its cells against formulas? They're written exactly, as the ticket asks, so a
+  spreadsheet may run or rewrite one that starts with `=`, `+`, `-` or `@`.
+- How should a translator confirm a blank message? A blank `translation` always means "unchanged", so
+  a source that's blank stays on each sheet until its entry is written by hand.
 
 ## Rules that must always hold
 1. Every bundle has exactly the source's keys.
@@ -12,7 +15,12 @@ None.
 4. The messages of one group always come from the same language.
 5. The test language leaves placeholders untouched.
 6. Whatever is missing, broken or out of date is on the work list, a broken one with its reasons.
-7. A run never destroys a file that it didn't write, and a mistake in the project changes nothing.
+7. A build never destroys a file that it didn't write. An import replaces only its own locale's
+   translations, and only if a row is saved. A mistake in the project or the sheet changes nothing.
+8. After an import, no message of any bundle comes from further down its chain than before.
+9. A translation is saved as made from the text that its translator saw.
+10. An import never loses a translation that its sheet didn't show, even if it's cut short or two run
+    at once.
 
 ## Other rules that a user would notice
 - An out-of-date translation that still fits ships by default, and is on the work list.
@@ -51,3 +59,12 @@ None.
 - A file in the output folder is replaced or removed only if it reads as that locale's bundle, or
   starts as a work list does. The folder can't be in translations/.
 - Each file is replaced whole. A run that's cut short may leave some old, until the next run.
+- A mistake in the project is reported before one in LOCALE or the sheet.
+- A sheet with a header and no rows imports nothing, and exits with 0.
+- A row of empty cells is skipped whatever its length, even above the header. A column that an
+  import ignores may be repeated.
+- A quote in a cell that isn't quoted isn't CSV, and nor is a CR there with no LF after it. Line
+  breaks in a quoted cell are kept as they are, so a `source` whose LF became CRLF isn't today's.
+- An import won't save a file of translations that's a link, or that another locale's file links to.
+  It exits with 3.
+- An export that can't print its sheet exits with 3.
