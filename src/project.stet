@@ -28,6 +28,11 @@ pub spec fn has_distinct_tags(project: Project) -> Bool {
   }
 }
 
+// Returns none unless the tag is in `fallbacks`.
+pub fn Project.chain_of(self, tag: Str) -> read List<Frozen<Locale>>? {
+  @chains.first_where(chain => chain[0].tag == tag)
+}
+
 // `file` is relative to the project's folder.
 pub data Mistake { file: Text, reason: Text }
 

@@ -2,6 +2,8 @@
 import json { quote }
 import printf
 import ./catalog { Catalog, Locale, Source }
+import ./fit { Fault }
+import ./plural_rules { Grammar }
 import ./selection { Entry }
 import ./work { Need }
 
@@ -60,10 +62,15 @@ fn describe(
 
   item += field("text", quote(translation.written()))
   for fault in translation.faults(source, locale.grammar, catalog.grammar) {
-    item += field("problem", printf.replace_control_chars(fault.explain(locale.grammar)))
+    item += field("problem", problem(fault, locale.grammar))
   }
 
   item
+}
+
+// The fault in words, on one line.
+pub fn problem(fault: Fault, grammar: Grammar) -> Text {
+  printf.replace_control_chars(fault.explain(grammar))
 }
 
 fn field(name: Str, value: Str) -> Text { "  {(name + ":").pad_end(9)}{value}\n" }
