@@ -10,13 +10,13 @@ import ./readings { expected_problems }
 const czech = `{"one":"i = 1 and v = 0","few":"i = 2..4 and v = 0","many":"v != 0"}`
 
 // The conditions that each locale should end up with, whether they're its own or its language's.
-table Locale | tag: Str | language: Language | plurals: Str         | ordinals: Str {
-  fr         | "fr"     | :french            | `{"one":"i = 0,1"}`  | `{"one":"n = 1"}`
-  fr_be      | "fr-BE"  | :french            | `{"one":"i = 0,1"}`  | `{"one":"n = 1"}`
-  fr_ca      | "fr-CA"  | :french            | `{"one":"i = 0..1"}` | `{"one":"n = 1"}`
-  fr_ht      | "fr-HT"  | :japanese          | `{}`                 | `{}`
-  cs         | "cs"     | :czech             | czech                | `{}`
-  ja_jp      | "ja-JP"  | :japanese          | `{}`                 | `{}`
+pub table Locale | tag: Str | language: Language | plurals: Str         | ordinals: Str {
+  fr             | "fr"     | :french            | `{"one":"i = 0,1"}`  | `{"one":"n = 1"}`
+  fr_be          | "fr-BE"  | :french            | `{"one":"i = 0,1"}`  | `{"one":"n = 1"}`
+  fr_ca          | "fr-CA"  | :french            | `{"one":"i = 0..1"}` | `{"one":"n = 1"}`
+  fr_ht          | "fr-HT"  | :japanese          | `{}`                 | `{}`
+  cs             | "cs"     | :czech             | czech                | `{}`
+  ja_jp          | "ja-JP"  | :japanese          | `{}`                 | `{}`
 }
 
 const listed_rules = `"plurals": {"fr": {"one": "i = 0,1"}, "fr-CA": {"one": "i = 0..1"}, `
@@ -26,20 +26,20 @@ const listed_rules = `"plurals": {"fr": {"one": "i = 0,1"}, "fr-CA": {"one": "i 
   + `"ordinals": {"fr": {"one": "n = 1"}, "fr-HT": {}, "ja": {}, "cs": {}}`
 
 // A message that has no group may be written with a `blank_group`.
-data Source { parts: List<Part>, group: Text?, blank_group: Text?, note: Text? }
+pub data Source { parts: List<Part>, group: Text?, blank_group: Text?, note: Text? }
 
 // White space around a name is part of it, and a zero-width space isn't white space.
 const groups: List<Text> = ["group", " group", "\u{200b}"]
 const blank_groups: List<Text> = ["", " ", "\t\n", "\u{a0}\u{3000}"]
 
 // `made_from` is the source's text as the translator saw it.
-data Version { parts: List<Part>, has_stray_brace: Bool, made_from: Text? }
+pub data Version { parts: List<Part>, has_stray_brace: Bool, made_from: Text? }
 
-fn Version.text(self) -> Text {
+pub fn Version.text(self) -> Text {
   text_of(@parts, gap: " ") + if @has_stray_brace { "}" } else { "" }
 }
 
-data Plan {
+pub data Plan {
   source: Locale,
   fallbacks: Map<Locale, Locale> = Map(),
   ships_out_of_date: Bool,
@@ -144,7 +144,7 @@ fn Plan.chain(self, locale: Locale) -> List<Locale> {
 fn is_blank(parts: [Part]) -> Bool { parts.all(part => part is :space(_)) }
 
 // A blank isn't a translation, unless its source is blank too.
-fn Plan.version(self, locale: Locale, key: Str) -> Version? {
+pub fn Plan.version(self, locale: Locale, key: Str) -> Version? {
   version = try @versions[locale].get(key)
   is_source_blank = @sources.get(key) is some(source) and is_blank(source.parts)
   if is_blank(version.parts) and not version.has_stray_brace and not is_source_blank {
@@ -154,7 +154,7 @@ fn Plan.version(self, locale: Locale, key: Str) -> Version? {
   }
 }
 
-fn Plan.problems(self, locale: Locale, key: Str, version: Version) -> List<Text> {
+pub fn Plan.problems(self, locale: Locale, key: Str, version: Version) -> List<Text> {
   if version.has_stray_brace {
     return [
       "can't be read: this } has nothing to close, at character {version.text().char_count()}",
@@ -164,12 +164,12 @@ fn Plan.problems(self, locale: Locale, key: Str, version: Version) -> List<Text>
   expected_problems(version.parts, @sources[key].parts, locale.language, @source.language)
 }
 
-fn Plan.is_current(self, key: Str, version: Version) -> Bool {
+pub fn Plan.is_current(self, key: Str, version: Version) -> Bool {
   version.made_from == text_of(@sources[key].parts)
 }
 
 // The message's key, and those of the rest of its group.
-fn Plan.together(self, key: Str) -> List<Text> {
+pub fn Plan.together(self, key: Str) -> List<Text> {
   group = @sources[key].group
   @sources.keys()
     .filter(other => other == key or (group is not none and @sources[other].group == group))
@@ -240,7 +240,7 @@ fn Plan.expect_test_language(self) {
     == object_of([("locale", quote(tag))] + @rules(@source) + [("messages", object_of(messages))])
 }
 
-fn with_drawn_project(seed: u64, check: fn(Plan, CommandResult)) {
+pub fn with_drawn_project(seed: u64, check: fn(Plan, CommandResult)) {
   var rng = random.new(seed)
   plan = draw_plan(edit rng)
   scenarios.run(main.main, autostart: false, () => {
@@ -262,7 +262,7 @@ test "a drawn project's bundles have the model's messages and conditions" (seed:
 }
 
 // What's left to do for a message, or none if it's finished and shipped.
-fn Plan.need(self, locale: Locale, key: Str) -> Text? {
+pub fn Plan.need(self, locale: Locale, key: Str) -> Text? {
   from = @origin(locale, key)
   version = @version(locale, key) else {
     is_started = @together(key).any(each => @version(locale, each) is not none)
