@@ -1,0 +1,94 @@
+// Decides which rows of a sheet are saved, and words the answer.
+import json { quote }
+import ./catalog { Catalog, Locale, Translation }
+import ./fit { Fault }
+import ./message { is_blank }
+import ./plural_rules { Grammar }
+import ./sheet_reader { Row }
+import ./worklist
+
+pub type Refusal = key_gone | broken(List<Fault>) | text_changed | other_source
+
+pub type Verdict = unchanged | refused(Refusal) | saved(is_out_of_date: Bool)
+
+// Both are by key, in the sheet's order.
+pub data Outcome { verdicts: Map<Text, Verdict> = Map(), saved: Map<Text, Translation> = Map() }
+
+pub fn settle(catalog: Catalog, locale: Locale, rows: Map<Text, Row>) -> Outcome {
+  var outcome = Outcome {}
+  for key, row in rows {
+    offered = Translation(row.translation, made_from: row.source)
+    verdict = verdict_on(catalog, locale, key, offered, row.current)
+    if verdict is :saved(_) { outcome.saved[key] = offered }
+    outcome.verdicts[key] = verdict
+  }
+
+  outcome
+}
+
+// `shown` is the locale's text as the sheet gave it.
+fn verdict_on(
+  catalog: Catalog,
+  locale: Locale,
+  key: Str,
+  offered: Translation,
+  shown: Str,
+) -> Verdict {
+  if is_blank(offered.written()) { return :unchanged }
+
+  source = catalog.sources.get(key) else return :refused(:key_gone)
+  faults = offered.faults(source, locale.grammar, catalog.grammar)
+  if not faults.is_empty() { return :refused(:broken(faults)) }
+
+  is_out_of_date = offered.is_out_of_date(source)
+  existing = locale.translations.get(key) else {
+    return if shown.is_empty() { :saved(is_out_of_date) } else { :refused(:text_changed) }
+  }
+
+  if existing.written() == offered.written() and existing.made_from == offered.made_from {
+    return :unchanged
+  }
+
+  if existing.written() != shown { return :refused(:text_changed) }
+  if is_out_of_date
+      and not existing.is_out_of_date(source)
+      and existing.faults(source, locale.grammar, catalog.grammar).is_empty() {
+    return :refused(:other_source)
+  }
+
+  :saved(is_out_of_date)
+}
+
+pub fn Outcome.refused_count(self) -> Int {
+  @verdicts.count((_, verdict) => verdict is :refused(_))
+}
+
+// A line for each thing that the importer should know about a row.
+pub fn Outcome.remarks(self, grammar: Grammar) -> List<Text> {
+  var lines = List<Text>()
+  for key, verdict in @verdicts {
+    match verdict {
+      :refused(refusal) => for reason in refusal.reasons(grammar) {
+        lines.push("{quote(key)}: refused: {reason}")
+      }
+      :saved(true) => lines.push("{quote(key)}: saved, but out of date")
+      :saved(false) | :unchanged => {}
+    }
+  }
+
+  lines
+}
+
+fn Refusal.reasons(self, grammar: Grammar) -> List<Text> {
+  match self {
+    :key_gone => ["no longer in the source"]
+    :broken(faults) => faults.map(fault => worklist.problem(fault, grammar))
+    :text_changed => ["changed since the sheet was made"]
+    :other_source => ["made from another source text"]
+  }
+}
+
+pub fn Outcome.summary(self) -> Text {
+  unchanged = @verdicts.count((_, verdict) => verdict is :unchanged)
+  "{@saved.size} saved, {@refused_count()} refused, {unchanged} unchanged"
+}
