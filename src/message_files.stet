@@ -1,5 +1,5 @@
-// Reads messages.json and the files of translations. Each is an object with a member for each key,
-// whose value is a text, or an object that has `text` and says more about it.
+// Reads messages.json, and reads and rewrites the files of translations. Each is an object with a
+// member for each key, whose value is a text, or an object that has `text` and says more about it.
 import json { Json }
 import ./catalog { Source, Translation }
 import ./fit
@@ -64,6 +64,19 @@ pub fn parse_translations(contents: [u8], sources: Map<Text, Source>) -> Map<Tex
   })
 
   translations
+}
+
+// Returns a file of translations with these put in, each in its key's place or else last. Other
+// values keep their layout, so that a review shows just what has changed.
+pub fn with_translations(contents: [u8], changes: Map<Text, Translation>) -> Text {
+  var values = Map<Text, Text>()
+  for_each_member(contents, (key, value) => values[key] = value.raw().text())
+  for key, translation in changes {
+    source = json.encode(translation.made_from)
+    values[key] = "\{ \"source\": {source}, \"text\": {json.quote(translation.written())} }"
+  }
+
+  "\{" + values.map((key, value) => "\n  {json.quote(key)}: {value}").join(",") + "\n}\n"
 }
 
 fn for_each_member(contents: [u8], visit: fn(Str, json.Node) fails json.Error | BadFile) {

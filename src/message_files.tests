@@ -62,3 +62,40 @@ test "a damaged file is refused" {
 test "a repeated key is named" {
   expect mistake_in_translations(`{"a": "x", "b": "y", "a": "z"}`) == `"a" appears twice`
 }
+
+test "rewriting keeps the other entries as they were, and puts new ones last" {
+  before = `{"gone": "\u00e9", "b": null, "none": null, "half": {"source": "H"}, "tall": {`
+    + "\n    \"text\": \" \"\n  }, \"a\": \"Old\"}"
+  keys: List<Text> = ["z", "a", "y", "b"]
+  changes = Map.of(keys, key => (key, Translation("T{key}", "S")))
+  expect with_translations(before, changes).lines() == [
+    `{`,
+    `  "gone": "é",`,
+    `  "b": { "source": "S", "text": "Tb" },`,
+    `  "none": null,`,
+    `  "half": {"source": "H"},`,
+    `  "tall": {`,
+    `    "text": " "`,
+    `  },`,
+    `  "a": { "source": "S", "text": "Ta" },`,
+    `  "z": { "source": "S", "text": "Tz" },`,
+    `  "y": { "source": "S", "text": "Ty" }`,
+    `}`,
+  ]
+}
+
+fn expect_read_back(key: Text, text: Text, made_from: Text) {
+  changes = Map.of_pairs([(key, Translation("x{text}", made_from))])
+  written = with_translations(`{}`, changes)
+  expect parse_translations(written, Map()) == changes
+  expect with_translations(written, Map()) == written
+}
+
+test "any translation that's written reads back" (key: Text, text: Text, made_from: Text) {
+  expect_read_back(key, text, made_from)
+}
+
+test "so does one that looks like JSON's escapes, or needs them" {
+  odd: Text = each(`\ud83d`, `\\ud83d"`, "\u{0}\u{1b}\r\n", "\u{feff}\u{2028}\u{ffff}😀")
+  expect_read_back(odd, odd, odd)
+}
