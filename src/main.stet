@@ -1,5 +1,6 @@
 // bundles PROJECT OUT
 // bundles --export LOCALE [--all] PROJECT
+// bundles --import SHEET PROJECT
 import cli
 import io
 import json { quote }
@@ -8,6 +9,8 @@ import ./build { Build }
 import ./output
 import ./project { Project, has_distinct_tags }
 import ./sheet_export
+import ./sheet_import { Outcome }
+import ./sheet_reader
 
 // Builds a complete message bundle for each locale from partial translations.
 data Options {
@@ -15,12 +18,18 @@ data Options {
   out: cli.File?,      // the folder to build into
   export_tag: Text?,   // don't build, but print a CSV sheet of what LOCALE has left to translate
   has_all_rows: Bool,  // export every message
+  sheet: cli.File?,    // don't build, but save the translations in a sheet that has been filled in
 }
-  where (out is none) != (export_tag is none), "give either OUT or --export",
+  where [out is not none, export_tag is not none, sheet is not none].count(is_given => is_given)
+      == 1, "give just one of OUT, --export and --import",
     export_tag is not none or not has_all_rows, "--all is only for --export"
 
 Options is cli.Cli {
-  project as "PROJECT", out as "OUT", export_tag as "--export LOCALE", has_all_rows as "--all"
+  project as "PROJECT",
+  out as "OUT",
+  export_tag as "--export LOCALE",
+  has_all_rows as "--all",
+  sheet as "--import SHEET"
 }
 
 // All that's written is made from a project that was loaded without a mistake.
@@ -28,17 +37,22 @@ claim before output.write(_, build) {
   any project.load(_) returned loaded { build.has_bundles_of(loaded) }
 }
 
-claim never uses files except [files.read, output.write]
+claim never uses files except [files.read, output.write, output.import_rows]
 
 table Failure | exit_code: u8 {
   mistake     | 1
   misuse      | 2
   unreadable  | 2
   unwritable  | 3
+  refused_row | 4
 }
 
 fn report(failure: Failure, message: Str) -> u8 {
   io.report(failure.exit_code, "bundles: {system.unquoted_line(message)}")
+}
+
+fn report_mistake(mistake: project.Mistake) -> u8 {
+  report(:mistake, "{mistake.file}: {mistake.reason}")
 }
 
 fn build_bundles(loaded: Project, project_folder: Path, out_folder: Path) -> u8 {
@@ -80,12 +94,35 @@ fn export_sheet(loaded: Project, tag: Str, has_all_rows: Bool) -> u8 {
   0
 }
 
+fn import_sheet(loaded: Project, project_folder: Path, sheet_file: Path) -> u8 {
+  contents = io.read(sheet_file) catch e { return report(:unreadable, "{e}") }
+  sheet = sheet_reader.parse(contents) catch e { return report(:mistake, "the sheet: {e.reason}") }
+  tag = sheet.tag else {
+    Console.print(Outcome {}.summary())
+    return 0
+  }
+
+  chain =
+    loaded.chain_of(tag) else return report(:mistake, "the sheet: {quote(tag)} isn't in fallbacks")
+  locale = chain[0]
+  outcome = output.import_rows(project_folder, loaded, locale, sheet.rows) catch e {
+    return match e {
+      project.Mistake(mistake) => report_mistake(mistake)
+      io.Error(error) => report(:unwritable, "{error}")
+    }
+  }
+
+  for line in outcome.remarks(locale.grammar) { Console.print(line) }
+  Console.print(outcome.summary())
+  if outcome.refused_count() > 0 { Failure.refused_row.exit_code } else { 0 }
+}
+
 fn main() -> u8 {
   options = cli.read<Options>("bundles") catch e { return cli.report(e) }
   project_folder = options.project.path()
   loaded = project.load(project_folder) catch e {
     return match e {
-      project.Mistake(mistake) => report(:mistake, "{mistake.file}: {mistake.reason}")
+      project.Mistake(mistake) => report_mistake(mistake)
       io.Error(error) => report(:unreadable, "{error}")
     }
   }
@@ -95,6 +132,7 @@ fn main() -> u8 {
   }
 
   if options.export_tag is some(tag) { return export_sheet(loaded, tag, options.has_all_rows) }
+  if options.sheet is some(sheet) { return import_sheet(loaded, project_folder, sheet.path()) }
 
   out = options.out else panic("Options has a job")
   build_bundles(loaded, project_folder, out.path())

@@ -210,6 +210,17 @@ test "so does a link to a folder of translations that has gone" with scenarios {
   })
 }
 
+test "no command follows translations/ out of the project" with scenarios {
+  command = each("app out", "--export fr app", "--import sheet.csv app")
+  with_example(() => {
+    write_file("sheet.csv", "locale,key,source,current,translation\npl,inbox.send,Send now,,Wyślij")
+    io.rename("app/translations", "far")
+    file_details.make_symlink("../far", at: "app/translations")
+    expect run_command(command)
+      == CommandResult { exit_code: 2, stderr: "bundles: \"app/translations\": access is denied\n" }
+  })
+}
+
 test "a link to nothing in the output folder is someone else's" with scenarios {
   name = each("pl.json", "worklist.txt")
   with_example(() => {

@@ -1,9 +1,14 @@
-// Writes the output folder. No other module changes a file.
+// Writes the output folder, and the translations that are imported. No other module changes a file.
 import io
 import json
 import ./build { Build }
 import ./bundle { Bundle }
+import ./catalog { Locale }
 import ./config
+import ./message_files
+import ./project { Project }
+import ./sheet_import { Outcome }
+import ./sheet_reader { Row }
 import ./worklist
 
 const worklist_file = "worklist.txt"
@@ -105,4 +110,30 @@ fn owner_of(file: Path, is_ours: fn([u8]) -> Bool) -> Owner {
   // No build makes a link, and this is one that leads nowhere.
   contents = io.read(file) catch io.Error { reason: :missing, .. } { return :someone_else }
   if is_ours(contents) { :a_build } else { :someone_else }
+}
+
+data NothingToSave {}
+
+// Saves the rows that can be, in one step, and returns what became of each.
+pub fn import_rows(folder: Path, loaded: Project, locale: Locale, rows: Map<Text, Row>) -> Outcome {
+  var outcome = sheet_import.settle(loaded.catalog, locale, rows)
+  if outcome.saved.is_empty() { return outcome }
+
+  // Another import may have saved since the project was loaded. So the rows are settled again, on
+  // the very contents that are replaced, while other imports wait.
+  io.make_folders(project.translations_folder(folder))
+  io.update(project.translations_file(folder, locale.tag), found => {
+    contents = found else `{}`.bytes
+    translations = project.parse_translations(contents, locale.tag, loaded.catalog.sources)
+    outcome = sheet_import.settle(loaded.catalog, Locale { ..locale, translations }, rows)
+    if outcome.saved.is_empty() { fail NothingToSave {} }
+
+    text = message_files.with_translations(contents, outcome.saved) catch _ {
+      panic("these contents have just been parsed")
+    }
+
+    text.into_bytes()
+  }) catch NothingToSave(_) {}
+
+  outcome
 }

@@ -41,6 +41,10 @@ const sources_file = "messages.json"
 
 pub fn translations_folder(folder: Path) -> Path { "{folder}/translations" }
 
+pub fn translations_file(folder: Path, tag: Str) -> Path {
+  "{translations_folder(folder)}/{tag}.json"
+}
+
 pub fn load(folder: Path) -> Project {
   claim if succeeds { has_distinct_tags(result) }
   claim if succeeds {
@@ -64,6 +68,11 @@ pub fn load(folder: Path) -> Project {
 
   message_files.check_forms(sources, settings.source_grammar) catch e {
     fail Mistake { file: sources_file, reason: e.reason }
+  }
+
+  // The limits in package.stet name this folder, so they'd let a link there lead anywhere.
+  if not io.is_within(translations_folder(folder), folder) {
+    fail io.error(translations_folder(folder), :denied)
   }
 
   var locales = Map<Text, Frozen<Locale>>()
@@ -99,10 +108,17 @@ fn find_unread_files(folder: Path, tags: [Text]) -> List<Text> {
 
 // A damaged file stops the build. Skipping it would ship a whole locale in the wrong language.
 fn load_translations(folder: Path, tag: Str, sources: Map<Text, Source>) -> Map<Text, Translation> {
-  file: Path = "{translations_folder(folder)}/{tag}.json"
+  file = translations_file(folder, tag)
   if not io.exists(file) { return Map() }  // A link to nothing exists, and fails when it's read.
 
-  contents = io.read(file)
+  parse_translations(io.read(file), tag, sources)
+}
+
+pub fn parse_translations(
+  contents: [u8],
+  tag: Str,
+  sources: Map<Text, Source>,
+) -> Map<Text, Translation> {
   message_files.parse_translations(contents, sources) catch e {
     fail Mistake { file: "translations/{tag}.json", reason: e.reason }
   }

@@ -1,0 +1,185 @@
+// Whole runs of --import.
+import io
+import server/scenarios { CommandResult, read_file, run_command, write_file }
+import ./sheet_samples { Sample, french, header, lines, polish, with_sample }
+
+const short_header = "locale,key,source,current,translation"
+
+fn import_sheet(contents: [u8]) -> CommandResult {
+  write_file("sheet.csv", contents)
+  run_command("--import sheet.csv app")
+}
+
+fn import_rows(rows: [Text]) -> CommandResult { import_sheet("{short_header}\n{lines(rows)}") }
+
+fn saved(tag: Str) -> Text? { read_file("app/translations/{tag}.json") }
+
+test "the rows that fit are saved, and the next build ships them" with scenarios {
+  sheet = lines([
+    header,
+    `pl,files,missing,,,plural: one few many other,"{n, plural, one {# file} other {# files}}",,,,`
+      + `"{n, plural, one {# plik} other {# pliku}}"`,
+    `pl,hello,broken,,,,"Hello, {name}!",,"lacks the placeholder {name}`,
+    `has the placeholder {imie}, which the source doesn't",Witaj {imie}!,"Witaj, {name}!"`,
+    `pl,send,out of date,,"The ""big"" button",,Send now,Send,,Wyślij,Wyślij teraz`,
+    `pl,ask,held back by its group,delete,,,Delete it?,,,Usunąć?, `,
+    `pl,keep,missing,delete,,,Keep it,,,,Zachowaj`,
+    `pl,on,done,switch,,,On,,,Wł.,`,
+    `pl,off,out of date,switch,,,Off,,,Wył.,Wył.`,
+  ])
+  with_sample(polish, () => {
+    expect import_sheet(sheet) == CommandResult {
+      exit_code: 4,
+      stdout: lines([
+        `"files": refused: lacks the plural form "few" for {n}, as for 2, 3, 4, 22, 23`,
+        `"files": refused: lacks the plural form "many" for {n}, as for 0, 5, 6, 7, 8`,
+        "4 saved, 1 refused, 2 unchanged",
+      ]),
+    }
+
+    expect saved("pl") == lines([
+      `{`,
+      `  "old": "Stare",`,
+      `  "title": {"source": "Inbox", "text": "Odebrane"},`,
+      `  "hello": { "source": "Hello, {name}!", "text": "Witaj, {name}!" },`,
+      `  "send": { "source": "Send now", "text": "Wyślij teraz" },`,
+      `  "ask": {"source": "Delete it?", "text": "Usunąć?"},`,
+      `  "keep": { "source": "Keep it", "text": "Zachowaj" },`,
+      `  "on": {"source": "On", "text": "Wł."},`,
+      `  "off": { "source": "Off", "text": "Wył." }`,
+      `}`,
+    ])
+    expect run_command("app out") == CommandResult {
+      stdout: "pl: 7 of 8 from its own translations, 1 missing\nWrote 3 bundles and a work list.\n",
+    }
+  })
+}
+
+test "a spreadsheet's own layout is read, and the locale's file and folder are made"
+    with scenarios {
+  sheet = "\u{feff}translation;key;my comment;current;source;locale\r\n"
+    + "Envoyer un e-mail;mail;;;Send mail;fr\r\n;;;;;\r\nNom, prénom : ;label;ok?;;Name: ;fr\r\n"
+    + "\"Désolé ;\nréessayez \"\"vite\"\".\";two;;;\"Sorry.\nTry \"\"again\"\".\";fr\r\n"
+  place = `place,missing,,,"plural: one other`
+    + "\n"
+    + `selectordinal: one other",`
+    + `"{p, selectordinal, one {#st} other {#th}} of {n, plural, one {# runner} other {# runners}}",,,,`
+  with_sample(french, () => {
+    expect import_sheet(sheet) == CommandResult {
+      stdout: "\"mail\": saved, but out of date\n3 saved, 0 refused, 0 unchanged\n",
+    }
+
+    expect io.list_names("app/translations") == ["fr.json"]
+    expect run_command("--export fr --all app") == CommandResult {
+      stdout: lines([
+        header,
+        `fr,mail,out of date,,,,Send email,Send mail,,Envoyer un e-mail,`,
+        `fr,label,done,,,,Name: ,,,"Nom, prénom : ",`,
+        `fr,two,done,,,,"Sorry.`,
+        `Try ""again"".",,,"Désolé ;`,
+        `réessayez ""vite"".",`,
+        "fr,{place}",
+      ]),
+    }
+
+    expect run_command("--export fr-CA app")
+      == CommandResult { stdout: lines([header, "fr-CA,{place}"]) }
+  })
+}
+
+const begun_file = `{"save": {"source": "Save", "text": "Enregistrer"}, `
+  + `"open": {"source": "Open", "text": "Ouvrir"}, "send": {"source": "Send now", "text": "Envoyer"}}`
+
+const begun = Sample {
+  locales: `{"source": "en", "fallbacks": {"fr": "en"}, "out_of_date": "pass_over", `
+    + `"plurals": {"en": {"one": "i = 1 and v = 0"}, "fr": {"one": "i = 0,1"}}}`,
+  messages: `{"save": "Save", "open": "Open", "send": "Send now", "bye": "Bye, {who}", "help": "Help"}`,
+  translations: [("fr", begun_file)],
+}
+
+test "refusals are printed in the sheet's order" with scenarios {
+  with_sample(begun, () => {
+    result = import_rows([
+      "fr,gone,Archive,,Archiver",
+      "fr,save,Save,,Sauver",
+      "fr,open,Open,,Ouvrir",
+      "fr,send,Send,Envoyer,Expédier",
+      "fr,bye,Bye,,Au revoir",
+      "fr,help,Help,,Aide",
+      "fr,lost,Lost,,",
+    ])
+    expect result == CommandResult {
+      exit_code: 4,
+      stdout: lines([
+        `"gone": refused: no longer in the source`,
+        `"save": refused: changed since the sheet was made`,
+        `"send": refused: made from another source text`,
+        `"bye": refused: lacks the placeholder {who}`,
+        "1 saved, 4 refused, 2 unchanged",
+      ]),
+    }
+  })
+}
+
+test "a sheet with a mistake changes nothing, even with a good row" with scenarios {
+  (rows, reason) = each<(List<Text>, Text)>(
+    (["fr,help,Help,,Aide", "fr,help,Help,,Secours"], `row 3 repeats the key "help"`),
+    (["en,help,Help,,Aide"], `"en" isn't in fallbacks`),
+    (["../messages,help,Help,,Aide"], `"../messages" isn't in fallbacks`),
+    (["de,help,Help,,"], `"de" isn't in fallbacks`),
+  )
+  with_sample(begun, () => {
+    expect import_rows(rows)
+      == CommandResult { exit_code: 1, stderr: "bundles: the sheet: {reason}\n" }
+    expect saved("fr") == begun_file and io.list_names("app/translations") == ["fr.json"]
+  })
+}
+
+test "a mistake in another locale's file stops an import" with scenarios {
+  with_sample(Sample { ..french, translations: [("fr-CA", "[]")] }, () => {
+    expect import_rows(["fr,mail,Send email,,Envoyer"]) == CommandResult {
+      exit_code: 1,
+      stderr: "bundles: translations/fr-CA.json: must be an object\n",
+    }
+
+    expect saved("fr") is none
+  })
+}
+
+test "unless a row is saved, no file is rewritten and no folder is made" with scenarios {
+  with_sample(begun, () => {
+    expect import_rows(["fr,open,Open,,Ouvrir", "fr,save,Save,,Sauver"]).exit_code == 4
+    expect saved("fr") == begun_file
+
+    io.remove_tree("app/translations")
+    expect import_rows([]) == CommandResult { stdout: "0 saved, 0 refused, 0 unchanged\n" }
+    expect import_rows(["fr,open,Open,,", "fr,gone,Gone,,Parti"]).exit_code == 4
+    expect not io.exists("app/translations")
+  })
+}
+
+test "an unreadable sheet or a wrong command line exits with 2" with scenarios {
+  arguments = each(
+    "nowhere.csv app",
+    "app app",
+    "sheet.csv app out",
+    "sheet.csv --all app",
+    "sheet.csv --export fr app",
+  )
+  with_sample(begun, () => {
+    write_file("sheet.csv", "{short_header}\nfr,help,Help,,Aide\n")
+    result = run_command("--import {arguments}")
+    expect result.exit_code == 2 and result.stdout == ""
+    expect saved("fr") == begun_file
+  })
+}
+
+test "a full disk exits with 3, and doesn't say that anything was saved" with scenarios {
+  with_sample(begun, () => {
+    write_file("sheet.csv", "{short_header}\nfr,help,Help,,Aide\n")
+    scenarios.main_host().edit_disk(disk => disk.free_bytes = 0)
+    result = run_command("--import sheet.csv app")
+    expect result.exit_code == 3 and result.stdout == ""
+    expect saved("fr") == begun_file
+  })
+}
