@@ -1,4 +1,5 @@
 // Whole runs of --import.
+import file_details
 import io
 import server/scenarios { CommandResult, read_file, run_command, write_file }
 import ./sheet_samples { Sample, french, header, lines, polish, with_sample }
@@ -181,5 +182,26 @@ test "a full disk exits with 3, and doesn't say that anything was saved" with sc
     result = run_command("--import sheet.csv app")
     expect result.exit_code == 3 and result.stdout == ""
     expect saved("fr") == begun_file
+  })
+}
+
+test "a file that two locales share through a link is never saved" with scenarios {
+  (tag, other) = each(("fr", "fr-CA"), ("fr-CA", "fr"))
+  with_sample(Sample { ..french, translations: [("fr", `{}`)] }, () => {
+    file_details.make_symlink("fr.json", at: "app/translations/fr-CA.json")
+    expect import_rows(["{tag},mail,Send email,,Envoyer"]) == CommandResult {
+      exit_code: 3,
+      stderr: "bundles: {tag} and {other} share a file of translations, so give each its own\n",
+    }
+
+    expect saved("fr") == `{}`
+  })
+}
+
+test "nor is one that's a link to any other file" with scenarios {
+  with_sample(Sample { ..french, translations: [("draft", `{}`)] }, () => {
+    file_details.make_symlink("draft.json", at: "app/translations/fr.json")
+    expect import_rows(["fr,mail,Send email,,Envoyer"]).exit_code == 3
+    expect saved("draft") == `{}`
   })
 }

@@ -108,6 +108,10 @@ fn import_sheet(loaded: Project, project_folder: Path, sheet_file: Path) -> u8 {
   outcome = output.import_rows(project_folder, loaded, locale, sheet.rows) catch e {
     return match e {
       project.Mistake(mistake) => report_mistake(mistake)
+      output.SharedFile(other) => report(
+        :unwritable,
+        "{tag} and {other.tag} share a file of translations, so give each its own",
+      )
       io.Error(error) => report(:unwritable, "{error}")
     }
   }

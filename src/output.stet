@@ -112,6 +112,9 @@ fn owner_of(file: Path, is_ours: fn([u8]) -> Bool) -> Owner {
   if is_ours(contents) { :a_build } else { :someone_else }
 }
 
+// A link makes the locale's file that of the locale `tag` too.
+pub data SharedFile { tag: Text }
+
 data NothingToSave {}
 
 // Saves the rows that can be, in one step, and returns what became of each.
@@ -119,10 +122,19 @@ pub fn import_rows(folder: Path, loaded: Project, locale: Locale, rows: Map<Text
   var outcome = sheet_import.settle(loaded.catalog, locale, rows)
   if outcome.saved.is_empty() { return outcome }
 
+  // Saving it would change the other locale's translations, and might break them by its rules.
+  file = project.translations_file(folder, locale.tag)
+  for chain in loaded.chains {
+    tag = chain[0].tag
+    if tag != locale.tag and io.is_within(project.translations_file(folder, tag), file) {
+      fail SharedFile { tag }
+    }
+  }
+
   // Another import may have saved since the project was loaded. So the rows are settled again, on
   // the very contents that are replaced, while other imports wait.
   io.make_folders(project.translations_folder(folder))
-  io.update(project.translations_file(folder, locale.tag), found => {
+  io.update(file, found => {
     contents = found else `{}`.bytes
     translations = project.parse_translations(contents, locale.tag, loaded.catalog.sources)
     outcome = sheet_import.settle(loaded.catalog, Locale { ..locale, translations }, rows)
