@@ -1,7 +1,9 @@
 // Whole runs of --import.
 import file_details
 import io
-import server/scenarios { CommandResult, read_file, run_command, write_file }
+import server/scenarios {
+  CommandResult, check_all_or_nothing, check_concurrent, read_file, run_command, write_file,
+}
 import ./sheet_samples { Sample, french, header, lines, polish, with_sample }
 
 const short_header = "locale,key,source,current,translation"
@@ -203,5 +205,28 @@ test "nor is one that's a link to any other file" with scenarios {
     file_details.make_symlink("draft.json", at: "app/translations/fr.json")
     expect import_rows(["fr,mail,Send email,,Envoyer"]).exit_code == 3
     expect saved("draft") == `{}`
+  })
+}
+
+// In one case the second sheet has just the key that they both have, so it may save nothing.
+test "two imports at once act as if one ran after the other" with scenarios {
+  sample = each(begun, Sample { ..begun, translations: [] })
+  own_row = each("fr,bye,\"Bye, \{who}\",,Salut \{who}", "")
+  with_sample(sample, () => {
+    write_file("a.csv", lines([
+      short_header,
+      "fr,help,Help,,Aide",
+      "fr,save,Save,Enregistrer,Sauver",
+    ]))
+    write_file("b.csv", lines([short_header, "fr,help,Help,,Secours", own_row]))
+    (first, second) = each(("a.csv", "b.csv"), ("b.csv", "a.csv"))
+    check_concurrent("--import {first} app", "--import {second} app")
+  })
+}
+
+test "an import that's cut short saves all of its rows or none" with scenarios {
+  with_sample(each(begun, Sample { ..begun, translations: [] }), () => {
+    write_file("sheet.csv", lines([short_header, "fr,help,Help,,Aide", "fr,open,Open,,Ouvrir"]))
+    check_all_or_nothing("--import sheet.csv app", reads: ["--export fr --all app"])
   })
 }

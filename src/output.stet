@@ -119,11 +119,15 @@ data NothingToSave {}
 
 // Saves the rows that can be, in one step, and returns what became of each.
 pub fn import_rows(folder: Path, loaded: Project, locale: Locale, rows: Map<Text, Row>) -> Outcome {
+  file = project.translations_file(folder, locale.tag)
   var outcome = sheet_import.settle(loaded.catalog, locale, rows)
-  if outcome.saved.is_empty() { return outcome }
+  if outcome.saved.is_empty() {
+    // The rows may be unchanged only because an import that was cut short has just saved them.
+    if io.exists(file) { io.sync_parent(file) }
+    return outcome
+  }
 
   // Saving it would change the other locale's translations, and might break them by its rules.
-  file = project.translations_file(folder, locale.tag)
   for chain in loaded.chains {
     tag = chain[0].tag
     if tag != locale.tag and io.is_within(project.translations_file(folder, tag), file) {
