@@ -47,15 +47,15 @@ pub data Plan {
   versions: Map<Locale, Map<Text, Version>> = Map(),
 }
 
-const keys: List<Text> = ["a", "b.c", "B", `"é"\`, "", "two\nlines"]
+pub const keys: List<Text> = ["a", "b.c", "B", `"é"\`, "", "two\nlines"]
 
-fn shuffled<T: Copy>(edit rng: Rng, items: [T]) -> List<T> {
+pub fn shuffled<T: Copy>(edit rng: Rng, items: [T]) -> List<T> {
   var mixed = copy items
   rng.shuffle(edit mixed)
   mixed
 }
 
-fn draw_plan(edit rng: Rng) -> Plan {
+pub fn draw_plan(edit rng: Rng) -> Plan {
   locales = shuffled(edit rng, Locale.all)
   var plan = Plan { source: locales[0], ships_out_of_date: rng.chance(0.5) }
   names = shuffled(edit rng, groups)
@@ -137,11 +137,11 @@ fn Plan.write(self) {
 }
 
 // The locale, its fallbacks, and last the source.
-fn Plan.chain(self, locale: Locale) -> List<Locale> {
+pub fn Plan.chain(self, locale: Locale) -> List<Locale> {
   if locale == @source { [locale] } else { [locale] + @chain(@fallbacks[locale]) }
 }
 
-fn is_blank(parts: [Part]) -> Bool { parts.all(part => part is :space(_)) }
+pub fn is_blank(parts: [Part]) -> Bool { parts.all(part => part is :space(_)) }
 
 // A blank isn't a translation, unless its source is blank too.
 pub fn Plan.version(self, locale: Locale, key: Str) -> Version? {
