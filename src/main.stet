@@ -7,7 +7,7 @@ import json { quote }
 import system
 import ./build { Build }
 import ./output
-import ./project { Project, has_distinct_tags }
+import ./project { Project }
 import ./sheet_export
 import ./sheet_import { Outcome }
 import ./sheet_reader
@@ -37,6 +37,13 @@ claim before output.write(_, build) {
   any project.load(_) returned loaded { build.has_bundles_of(loaded) }
 }
 
+claim before output.import_rows(_, loaded, locale, rows) {
+  (any project.load(_) returned found { identical(loaded, found) })
+    and any sheet_reader.parse(_) returned sheet {
+      sheet.tag == locale.tag and identical(rows, sheet.rows)
+    }
+}
+
 claim never uses files except [files.read, output.write, output.import_rows]
 
 table Failure | exit_code: u8 {
@@ -55,8 +62,8 @@ fn report_mistake(mistake: project.Mistake) -> u8 {
   report(:mistake, "{mistake.file}: {mistake.reason}")
 }
 
-fn build_bundles(loaded: Project, project_folder: Path, out_folder: Path) -> u8 {
-  proved require has_distinct_tags(loaded)
+fn write_build(build: Build, project_folder: Path, out_folder: Path) -> u8 {
+  proved require build.bundles.all_distinct(each => each.locale)
   claim if result == 0 { output.write(folder: out_folder) returned _ }
 
   is_among_inputs = io.is_within(out_folder, project.translations_folder(project_folder)) catch e {
@@ -67,7 +74,6 @@ fn build_bundles(loaded: Project, project_folder: Path, out_folder: Path) -> u8 
     return report(:unwritable, "OUT can't be in the folder of translations")
   }
 
-  build = Build(loaded)
   removed = output.write(out_folder, build) catch e {
     return match e {
       output.InTheWay(file) =>
@@ -121,8 +127,11 @@ fn import_sheet(loaded: Project, project_folder: Path, sheet_file: Path) -> u8 {
   if outcome.refused_count() > 0 { Failure.refused_row.exit_code } else { 0 }
 }
 
-fn main() -> u8 {
-  options = cli.read<Options>("bundles") catch e { return cli.report(e) }
+fn run(options: Options) -> u8 {
+  claim if result == 0 and options.export_tag is none and options.sheet is none {
+    options.out is some(out) and output.write(folder: out.path()) returned _
+  }
+
   project_folder = options.project.path()
   loaded = project.load(project_folder) catch e {
     return match e {
@@ -138,6 +147,12 @@ fn main() -> u8 {
   if options.export_tag is some(tag) { return export_sheet(loaded, tag, options.has_all_rows) }
   if options.sheet is some(sheet) { return import_sheet(loaded, project_folder, sheet.path()) }
 
-  out = options.out else panic("Options has a job")
-  build_bundles(loaded, project_folder, out.path())
+  out = options.out else panic("Options requires OUT if there's no other command")
+  build = Build(loaded)  // Made here, so that the project is freed before the bundles are written.
+  write_build(build, project_folder, out.path())
+}
+
+fn main() -> u8 {
+  options = cli.read<Options>("bundles") catch e { return cli.report(e) }
+  run(options)
 }

@@ -119,6 +119,14 @@ data NothingToSave {}
 
 // Saves the rows that can be, in one step, and returns what became of each.
 pub fn import_rows(folder: Path, loaded: Project, locale: Locale, rows: Map<Text, Row>) -> Outcome {
+  // All that's replaced is this locale's file, and only if a row can be saved.
+  claim before io.update(path) {
+    path == project.translations_file(folder, locale.tag)
+      and any sheet_import.settle(_, _, _) returned found { not found.saved.is_empty() }
+  }
+
+  claim never uses files except [files.read, io.make_folders, io.sync_parent, io.update]
+
   file = project.translations_file(folder, locale.tag)
   var outcome = sheet_import.settle(loaded.catalog, locale, rows)
   if outcome.saved.is_empty() {

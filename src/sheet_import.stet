@@ -1,9 +1,12 @@
 // Decides which rows of a sheet are saved, and words the answer.
+part sheet_import_proofs
+
 import json { quote }
-import ./catalog { Catalog, Locale, Translation }
+import ./catalog { Catalog, Locale, Source, Translation, is_chain, is_usable }
 import ./fit { Fault }
 import ./message { is_blank }
 import ./plural_rules { Grammar }
+import ./selection { Entry, can_supply, has_first_choices }
 import ./sheet_reader { Row }
 import ./worklist
 
@@ -14,7 +17,61 @@ pub type Verdict = unchanged | refused(Refusal) | saved(is_out_of_date: Bool)
 // Both are by key, in the sheet's order.
 pub data Outcome { verdicts: Map<Text, Verdict> = Map(), saved: Map<Text, Translation> = Map() }
 
+spec fn text_in(locale: Locale, key: Str) -> Str { locale.translations.get(key)?.written() else "" }
+
+spec fn does_fit(
+  catalog: Catalog,
+  locale: Locale,
+  translation: Translation,
+  source: Source,
+) -> Bool {
+  translation.wording is :parsed(parsed)
+    and fit.fits(parsed, source.message, locale.grammar, catalog.grammar)
+}
+
+// Whether the translation fits, and could be shipped if the one that it replaces could.
+spec fn is_no_worse(catalog: Catalog, locale: Locale, key: Str, translation: Translation) -> Bool {
+  catalog.sources.get(key) is some(source)
+    and does_fit(catalog, locale, translation, source)
+    and if is_usable(catalog, locale, key, source) {
+      catalog.out_of_date == :ship or translation.made_from == source.message.text
+    }
+}
+
+// Whether it's a new text that fits, from a translator who saw the project as it is today.
+spec fn is_good_work(
+  catalog: Catalog,
+  locale: Locale,
+  key: Str,
+  offered: Translation,
+  shown: Str,
+) -> Bool {
+  catalog.sources.get(key) is some(source)
+    and offered.made_from == source.message.text
+    and shown == text_in(locale, key)
+    and offered.written() != shown
+    and not is_blank(offered.written())
+    and does_fit(catalog, locale, offered, source)
+}
+
 pub fn settle(catalog: Catalog, locale: Locale, rows: Map<Text, Row>) -> Outcome {
+  // A translation is saved as made from the text that its translator saw, and replaces only a text
+  // that they saw. A blank would read back as no translation at all.
+  claim every key, translation in result.saved {
+    rows.get(key) is some(row)
+      and translation.written() == row.translation
+      and translation.made_from == row.source
+      and text_in(locale, key) == row.current
+      and not is_blank(row.translation)
+  }
+
+  claim every key, translation in result.saved { is_no_worse(catalog, locale, key, translation) }
+  claim every key, row in rows {
+    if is_good_work(catalog, locale, key, Translation(row.translation, row.source), row.current) {
+      result.saved.has(key)
+    }
+  }
+
   var outcome = Outcome {}
   for key, row in rows {
     offered = Translation(row.translation, made_from: row.source)
@@ -34,6 +91,14 @@ fn verdict_on(
   offered: Translation,
   shown: Str,
 ) -> Verdict {
+  claim if result is :saved(_) {
+    is_no_worse(catalog, locale, key, offered)
+      and text_in(locale, key) == shown
+      and not is_blank(offered.written())
+  }
+
+  claim if is_good_work(catalog, locale, key, offered, shown) { result is :saved(_) }
+
   if is_blank(offered.written()) { return :unchanged }
 
   source = catalog.sources.get(key) else return :refused(:key_gone)
