@@ -41,10 +41,6 @@ pub proof fn no_message_falls_further(
   claim depth_of(shipped_after[key].locale, after) <= depth_of(shipped_before[key].locale, before)
 
   still_supplies(catalog, before[at], settle(catalog, before[at], rows).saved, after[at], key)
-  prove every other in 0..before.size { after[other].tag == before[other].tag }
-  prove is_chain(catalog, after)
-  depth_is_first_supplier(catalog, before, shipped_before, key)
-  depth_is_first_supplier(catalog, after, shipped_after, key)
 }
 
 proof fn still_supplies(
@@ -64,20 +60,4 @@ proof fn still_supplies(
   prove every each, source in catalog.sources {
     if is_usable(catalog, before, each, source) { is_usable(catalog, after, each, source) }
   }
-}
-
-proof fn depth_is_first_supplier(
-  catalog: Catalog,
-  chain: [Frozen<Locale>],
-  shipped: Map<Text, Entry>,
-  key: Text,
-) {
-  require is_chain(catalog, chain),
-    catalog.sources.has(key),
-    has_first_choices(shipped, catalog, chain)
-
-  claim shipped.has(key)
-    and depth_of(shipped[key].locale, chain)
-      == (chain.find_where(locale => can_supply(catalog, locale, key, catalog.sources[key]))
-        else chain.size)
 }
