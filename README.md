@@ -1,7 +1,8 @@
 # bundles
 
 Builds a complete message bundle for each locale from partial translations. It also writes a padded,
-accented test language, and a work list that shows translators what's missing or out of date.
+accented test language, and a work list that shows translators what's missing or out of date. It
+can send translators their work as [a spreadsheet](#sheets-for-translators), and take it back.
 
     stet build
     tmp/main example tmp/bundles
@@ -97,10 +98,59 @@ These limits remain too:
 
 Give each project an output folder of its own, since bundles there for other locales are removed.
 
+## Sheets for translators
+    tmp/main --export pl example > pl.csv
+    tmp/main --import pl.csv example
+
+A mistake in the project stops these as it does a build.
+
+**`--export LOCALE`** prints a CSV sheet, in UTF-8 with a byte order mark. It has a row, in the
+source's order, for each message that's missing, broken or out of date, and for the rest of its
+group. With `--all`, every message has one. A LOCALE that isn't in `fallbacks` exits with 2.
+
+| Column | What it has |
+|-|-|
+| `locale`, `key` | Which translation the row is for |
+| `status` | The work list's label, `inherited` or `done` |
+| `group`, `note` | As in the work list |
+| `forms` | The locale's forms for the source's `plural` and `selectordinal`, if it has them |
+| `source`, `was`, `problems` | As in the work list, with one problem to a line |
+| `current` | The locale's own text |
+| `translation` | Nothing. The translator fills it in, or copies `current` there to confirm it |
+
+Cells are written exactly, so open the sheet with its columns as text. Otherwise a spreadsheet may
+take one that starts with `=`, `+`, `-` or `@` as a formula.
+
+**`--import SHEET`** finds `locale`, `key`, `source`, `current` and `translation` by the header, and
+ignores other columns. It accepts CRLF, and semicolons as separators if the first line has one and no
+comma. It skips rows of empty cells, and trims nothing. The first of these that applies settles a row:
+1. Its `translation` is blank: unchanged.
+2. Its key has gone: refused, `no longer in the source`.
+3. It would be broken, against today's source: refused, with each of the work list's problems.
+4. The project already has this very text and `source`: unchanged.
+5. The project's text (empty if missing) isn't `current`: refused, `changed since the sheet was made`.
+6. Its `source` isn't today's, and the project's translation is up to date and unbroken: refused,
+   `made from another source text`.
+7. Otherwise it's saved, with the row's `source`.
+
+It prints each reason for a refusal, and each row that's saved but out of date:
+
+    "greeting": refused: changed since the sheet was made
+    "inbox.send": saved, but out of date
+    2 saved, 1 refused, 1 unchanged
+
+If a row is saved, the locale's file is replaced in one step, or made. Its other entries keep their
+values and order, new keys go last, and each entry starts a line.
+
+It exits with 4 if a row was refused, though the others are saved, with 2 if it can't read a file,
+and with 3 if it can't write one. It exits with 1, and changes nothing, if the sheet isn't UTF-8 or
+CSV, lacks or repeats one of those five columns, has a row of another length, repeats a key, or has
+two locales or one that isn't in `fallbacks`.
+
 ## What's proved, and what's tested
 The proofs hold for every project, once its files have been read. They don't rule out a crash.
 
-**Bundles.** A run that exits with 0 has saved a bundle for the source, for each locale and for the
+**Bundles.** A build that exits with 0 has saved a bundle for the source, for each locale and for the
 test language, each under its own name. This is proved of the JSON in those files:
 - Every bundle has exactly the source's keys.
 - Each message comes from the first locale of its chain that has a usable translation of it and of
@@ -114,6 +164,15 @@ test language, each under its own name. This is proved of the JSON in those file
 - The test language changes only words. It keeps placeholders and branch labels as they're written,
   and neither adds nor removes a brace, a `#` or an apostrophe.
 
+**Imports.** This is proved of the translations that are chosen to be saved. That the file then has
+just those changes is only tested.
+- With them in place, no message of any bundle comes from further down its chain than before.
+- Each is its row's text, isn't blank, fits today's source, and is marked as made from its row's
+  `source`.
+- Each replaces only the text that its row gave as `current`.
+- A row is always chosen if it has today's `source`, the project's text as `current`, and a new text
+  that fits and isn't blank.
+
 **Steps on the way.** These are proved too:
 - A message's pieces add up to its text. Its lists of placeholders and plurals have just what's in
   its tree of branches, so a check on those lists covers every branch.
@@ -122,8 +181,10 @@ test language, each under its own name. This is proved of the JSON in those file
 - A message is found to need work unless its translation fits, is up to date and is the one shipped.
   It's rightly labeled as broken, out of date or held back, or else as having no translation. The
   keys that are found to be no longer in the source are the right ones.
-- Nothing is written unless the project has loaded without a mistake or a failed read. No file is
-  replaced or removed until it has been checked, and not taken for someone else's.
+- Nothing is written unless the project has loaded without a mistake or a failed read. A build
+  replaces or removes no file until it has been checked, and not taken for someone else's.
+- An import writes only to the name of its sheet's locale's file, and only once the whole sheet has
+  been read without a mistake and a row has been found to save.
 
 **Where the proofs stop.** The rest is only tested:
 - That the parser reads a text as ICU does: what's a word, a placeholder or a blank branch, and that
@@ -144,7 +205,13 @@ test language, each under its own name. This is proved of the JSON in those file
 - That a project with no mistake is accepted, and that `{n, number}` counts as a plural's `{n}`.
 - Telling a build's file from someone else's, and what's left after damaged input, disk faults or
   two builds at once.
+- A sheet's rows and cells, reading one back, the rest of the rules that settle a row, and what an
+  import prints. Exports and imports on drawn projects are compared with a plain model.
+- That an import loses nothing if it's cut short or two run at once, and that it saves nothing
+  through a link. Kills, power cuts, disk faults and races are simulated, and eight real imports are
+  run at once.
 
 That a message's branches are balanced is checked at run time, as the test language is made.
 
-10,000 messages in 30 locales take about 1.5 seconds and 580 MB.
+10,000 messages in 30 locales take about 1.5 seconds and 580 MB. Exporting or importing all of
+one locale's takes under a second.

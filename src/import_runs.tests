@@ -1,6 +1,7 @@
 // Whole runs of --import.
 import file_details
 import io
+import json
 import server/scenarios {
   CommandResult, check_all_or_nothing, check_concurrent, read_file, run_command, write_file,
 }
@@ -228,5 +229,15 @@ test "an import that's cut short saves all of its rows or none" with scenarios {
   with_sample(each(begun, Sample { ..begun, translations: [] }), () => {
     write_file("sheet.csv", lines([short_header, "fr,help,Help,,Aide", "fr,open,Open,,Ouvrir"]))
     check_all_or_nothing("--import sheet.csv app", reads: ["--export fr --all app"])
+  })
+}
+
+test "a problem has no control characters, in a refusal or in a sheet" with scenarios {
+  text = "\{n, number, a\n\u{1b}b}"
+  problem = "has the placeholder \{n, number, a\u{fffd}\u{fffd}b}, which the source doesn't"
+  with_sample(Sample { ..begun, translations: [("fr", "\{\"help\": {json.quote(text)}}")] }, () => {
+    expect run_command("--export fr app").stdout.contains("Help,,\"{problem}\",\"{text}\",\n")
+    expect import_rows(["fr,help,Help,,\"{text}\""]).stdout
+      == "\"help\": refused: {problem}\n0 saved, 1 refused, 0 unchanged\n"
   })
 }
