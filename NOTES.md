@@ -1,10 +1,11 @@
 # Notes
 
 ## Open questions
-- Should a sheet guard its cells against formulas? They're written exactly, as the ticket asks, so a
-  spreadsheet may run or rewrite one that starts with `=`, `+`, `-` or `@`.
-- How should a translator confirm a blank message? A blank `translation` always means "unchanged", so
-  a source that's blank stays on each sheet until its entry is written by hand.
+- Should a message marked `"translate": false` hold back its group? The ticket gives it the source's
+  `locale` and doesn't mention groups, and SPEC.md says that a group always comes from one language
+  (rule 4). To keep both, its whole group ships from the source, so the others' translations are
+  asked for but never shown. Taking the marked message out of the group avoids that. The other
+  choices are to exempt it from rule 4, or to call such a group a mistake in the project.
 
 ## Rules that must always hold
 1. Every bundle has exactly the source's keys.
@@ -15,12 +16,15 @@
 4. The messages of one group always come from the same language.
 5. The test language leaves placeholders untouched.
 6. Whatever is missing, broken or out of date is on the work list, a broken one with its reasons.
+   A message that's marked as not to be translated is never any of those.
 7. A build never destroys a file that it didn't write. An import replaces only its own locale's
    translations, and only if a row is saved. A mistake in the project or the sheet changes nothing.
 8. After an import, no message of any bundle comes from further down its chain than before.
 9. A translation is saved as made from the text that its translator saw.
 10. An import never loses a translation that its sheet didn't show, even if it's cut short or two run
     at once.
+11. A message that's marked as not to be translated reads the same in every bundle, whatever the
+    translations hold.
 
 ## Other rules that a user would notice
 - An out-of-date translation that still fits ships by default, and is on the work list.
@@ -53,6 +57,9 @@
 - A tag has to be spelled the usual way, as in fr-CA or zh-Hant-TW.
 - A message that's taken from another locale of the same language is "inherited", and the work list
   gives just its key. It's "missing" if the locale has translated others in its group.
+- A marked message's translation is ignored, so it doesn't count as one of those others. Its entry
+  still has to be valid, so an unknown field there stops the build.
+- The test language stretches the rest of a marked message's group as usual.
 - A translation of a key that the source no longer has is left out, and is on the work list.
 - The test language doubles text of up to 10 characters, and adds 10 or 40% to the rest, whichever is
   more. Each branch is padded for its own words. Its messages have the source's `locale`.
