@@ -4,7 +4,9 @@ import ./catalog { Catalog, Locale, is_chain, uses_ordinals }
 import ./fit
 import ./message { Counting, Message }
 import ./pseudo
-import ./selection { Entry, can_supply, has_first_choices, has_source_keys, keeps_groups_whole }
+import ./selection {
+  Entry, can_supply, has_first_choices, has_source_keys, keeps_groups_whole, keeps_verbatim,
+}
 
 // For each locale, each plural form's condition.
 type RulesByLocale = Map<Text, Map<Text, Text>>
@@ -53,6 +55,7 @@ pub spec fn Bundle.is_for(self, catalog: Catalog, chain: [Frozen<Locale>]) -> Bo
     and has_source_keys(@messages, catalog)
     and has_first_choices(@messages, catalog, chain)
     and keeps_groups_whole(@messages, catalog)
+    and keeps_verbatim(@messages, catalog)
     and @has_rules_of(catalog, chain)
 }
 
@@ -119,11 +122,12 @@ pub spec fn Bundle.is_test_language(self, catalog: Catalog, tag: Str) -> Bool {
 
   @locale == tag
     and has_source_keys(@messages, catalog)
+    and keeps_verbatim(@messages, catalog)
     and @has_rules_of(catalog, [])
     and every key, source in catalog.sources {
       @messages.get(key) is some(entry)
         and entry.locale == catalog.tag
-        and pseudo.is_stretched(entry.text, source.message)
+        and (source.is_verbatim or pseudo.is_stretched(entry.text, source.message))
     }
 }
 
@@ -132,7 +136,8 @@ pub fn for_test_language(catalog: Catalog, tag: Str) -> Bundle {
 
   var messages = Map<Text, Entry>()
   for key, source in catalog.sources {
-    messages[key] = Entry { text: pseudo.stretch(source.message), locale: catalog.tag }
+    text = if source.is_verbatim { source.message.text } else { pseudo.stretch(source.message) }
+    messages[key] = Entry { text, locale: catalog.tag }
   }
 
   Bundle.with_rules(tag, messages, catalog, chain: [])

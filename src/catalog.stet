@@ -4,7 +4,13 @@ import ./message { Message }
 import ./plural_rules { Grammar }
 
 // Messages that have the same `group` always come from the same locale. `note` is for translators.
-pub data Source { message: Message, group: Text? = none, note: Text? = none }
+// A verbatim message is one that's marked as not to be translated.
+pub data Source {
+  message: Message,
+  group: Text? = none,
+  note: Text? = none,
+  is_verbatim: Bool = false,
+}
 
 pub fn uses_ordinals(sources: Map<Text, Source>) -> Bool {
   sources.any((_, source) => source.message.plurals.any(plural => plural.counting == :ordinal))
@@ -61,7 +67,8 @@ pub spec fn is_chain(catalog: Catalog, chain: [Frozen<Locale>]) -> Bool {
 
 // Whether the locale has a translation of this message that's good enough to ship.
 pub spec fn is_usable(catalog: Catalog, locale: Locale, key: Str, source: Source) -> Bool {
-  locale.translations.get(key) is some(translation)
+  not source.is_verbatim
+    and locale.translations.get(key) is some(translation)
     and translation.wording is :parsed(parsed)
     and fit.fits(parsed, source.message, locale.grammar, catalog.grammar)
     and (catalog.out_of_date == :ship or translation.made_from == source.message.text)
@@ -69,6 +76,8 @@ pub spec fn is_usable(catalog: Catalog, locale: Locale, key: Str, source: Source
 
 pub fn Catalog.can_use(self, locale: Locale, key: Str, source: Source) -> Bool {
   claim result == is_usable(self, locale, key, source)
+
+  if source.is_verbatim { return false }
 
   translation = locale.translations.get(key) else return false
   if @out_of_date == :pass_over and translation.is_out_of_date(source) { return false }

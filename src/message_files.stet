@@ -6,7 +6,13 @@ import ./fit
 import ./message { is_blank }
 import ./plural_rules { Grammar }
 
-data WrittenSource is Json { text: Text, group: Text? = none, note: Text? = none }
+data WrittenSource is Json {
+  text: Text,
+  group: Text? = none,
+  note: Text? = none,
+  translate: Bool? = none,
+}
+
 data WrittenTranslation is Json { text: Text? = none, source: Text? = none }
 
 pub data BadFile { reason: Text }
@@ -30,7 +36,8 @@ pub fn parse_sources(contents: [u8]) -> Map<Text, Source> {
 
     // A spreadsheet's export gives an empty group to each message that has none.
     group = if written.group is some(name) and is_blank(name) { none } else { written.group }
-    sources[key] = Source { message: parsed, group, note: written.note }
+    is_verbatim = written.translate == false
+    sources[key] = Source { message: parsed, group, note: written.note, is_verbatim }
   })
 
   sources

@@ -54,6 +54,17 @@ pub spec fn keeps_groups_whole(entries: Map<Text, Entry>, catalog: Catalog) -> B
   }
 }
 
+// Whether each message that's not to be translated is just as the source has it.
+pub spec fn keeps_verbatim(entries: Map<Text, Entry>, catalog: Catalog) -> Bool {
+  every key, source in catalog.sources {
+    if source.is_verbatim {
+      entries.get(key) is some(entry)
+        and entry.text == source.message.text
+        and entry.locale == catalog.tag
+    }
+  }
+}
+
 // The groups in which the locale has a message that's missing or unusable.
 pub fn unfinished_groups(catalog: Catalog, locale: Locale) -> Set<Text> {
   claim every group: Text {
@@ -93,6 +104,7 @@ pub fn select(catalog: Catalog, chain: [Frozen<Locale>]) -> Map<Text, Entry> {
   claim has_source_keys(result, catalog)
   claim has_first_choices(result, catalog, chain)
   claim keeps_groups_whole(result, catalog)
+  claim keeps_verbatim(result, catalog)
 
   supplies = chain.map(locale => supply_of(catalog, locale))
   var entries = Map<Text, Entry>()

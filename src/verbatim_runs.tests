@@ -1,0 +1,113 @@
+// Whole runs on projects with messages that are marked as not to be translated.
+import json
+import server/scenarios { CommandResult, read_file, run_command, write_file }
+import ./bundle { Bundle }
+import ./selection { Entry }
+import ./sheet_samples { Sample, french, with_sample }
+
+fn shipped(tag: Str) -> Map<Text, Entry> {
+  contents = read_file("out/{tag}.json") else panic("there's no bundle")
+  json.decode_strict<Bundle>(contents).messages
+}
+
+fn run_build() { expect run_command("app out").exit_code == 0 }
+
+const help = `https://example.com/help?v={version}`
+
+// Its marked messages have no translations.
+const untouched = Sample {
+  ..french,
+  messages: `{"name": {"text": "Postbox", "translate": false}, "hello": "Hello, {name}!", `
+    + `"help": {"text": "https://example.com/help?v={version}", "translate": false}, "send": "Send"}`,
+  translations: [("fr", `{"hello": {"source": "Hello, {name}!", "text": "Bonjour, {name} !"}}`)],
+}
+
+const translated_file = `{"name": {"source": "Postbox", "text": "Boîte"}, `
+  + `"version": {"source": "v{version}", "text": "v{numero}"}, `
+  + `"plan": {"source": "Postbox Plus", "text": "Boîte Plus"}, "yes": {"source": "Yes", "text": "Oui"}}`
+
+// Its marked messages have a good translation, a broken one and one that's out of date.
+const translated = Sample {
+  locales: `{"source": "en", "fallbacks": {"fr": "en"}, `
+    + `"plurals": {"en": {"one": "i = 1 and v = 0"}, "fr": {"one": "i = 0,1"}}}`,
+  messages: `{"name": {"text": "Postbox", "translate": false}, `
+    + `"version": {"text": "v{version}", "translate": false}, `
+    + `"plan": {"text": "Postbox Pro", "translate": false}, `
+    + `"yes": {"text": "Yes", "translate": true}, "no": {"text": "No", "translate": null}}`,
+  translations: [("fr", translated_file)],
+}
+
+// One message of its group is marked, and fr has translated both. en-GB has only the marked one.
+const grouped = Sample {
+  locales: `{"source": "en", "fallbacks": {"fr": "en", "en-GB": "en"}, `
+    + `"plurals": {"en": {}, "fr": {}}}`,
+  messages: `{"name": {"text": "Postbox", "group": "about", "translate": false}, `
+    + `"motto": {"text": "Fast mail", "group": "about"}}`,
+  translations: [
+    (
+      "fr",
+      `{"name": {"source": "Postbox", "text": "Boîte"}, `
+        + `"motto": {"source": "Fast mail", "text": "Courrier rapide"}}`,
+    ),
+    ("en-GB", `{"name": {"source": "Postbox", "text": "Pillar box"}}`),
+  ],
+}
+
+test "every bundle has a marked message just as the source does" with scenarios {
+  with_sample(untouched, () => {
+    run_build()
+    for tag in ["en", "fr", "fr-CA", "en-XA"] {
+      expect shipped(tag)["name"] == Entry { text: "Postbox", locale: "en" }
+      expect shipped(tag)["help"] == Entry { text: help, locale: "en" }
+    }
+
+    expect shipped("en-XA")["hello"].text == `[Ĥéļļó, {name}! ~~~~~ ~]`
+  })
+}
+
+test "its translation stays in its file, and ships only once the mark is removed" with scenarios {
+  with_sample(translated, () => {
+    run_build()
+    expect shipped("fr").map((_, entry) => "{entry.locale} {entry.text}")
+      == ["en Postbox", `en v{version}`, "en Postbox Pro", "fr Oui", "en No"]
+    expect read_file("app/translations/fr.json") == translated_file
+
+    write_file("app/messages.json", translated.messages.replace("false", "true"))
+    run_build()
+    expect shipped("fr")["name"] == Entry { text: "Boîte", locale: "fr" }
+  })
+}
+
+test "its group still comes from one language, which is the source's" with scenarios {
+  with_sample(grouped, () => {
+    run_build()
+    expect shipped("fr") == shipped("en") and shipped("en-GB") == shipped("en")
+    expect shipped("en-XA").map((_, entry) => entry.text) == ["Postbox", "[Ƒášţ ɱáíļ ~~~~~ ~~]"]
+  })
+}
+
+fn expect_mistake(messages: Text, reason: Str) {
+  with_sample(Sample { ..french, messages }, () => {
+    expect run_command("app out")
+      == CommandResult { exit_code: 1, stderr: "bundles: messages.json: {reason}\n" }
+  })
+}
+
+test "a mark that isn't true, false or null is a mistake" with scenarios {
+  value = each(`"no"`, `"false"`, `""`, "0", "[]", `{}`)
+  expect_mistake(
+    `{"name": {"text": "Postbox", "translate": ` + value + "}}",
+    `"name.translate": must be true or false`,
+  )
+}
+
+test "a marked text is checked as any source's is" with scenarios {
+  expect_mistake(
+    `{"version": {"text": "v{version", "translate": false}}`,
+    `"version" can't be read: expected }, at character 10`,
+  )
+  expect_mistake(
+    `{"size": {"text": "{n, plural, other {# MB}}", "translate": false}}`,
+    `"size" lacks the plural form "one" for {n}, as for 1`,
+  )
+}
