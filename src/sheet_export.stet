@@ -22,6 +22,8 @@ pub fn text(catalog: Catalog, chain: [Frozen<Locale>], has_all_rows: Bool) -> Te
 
   var sheet: Text = header
   for key, source in catalog.sources {
+    if source.is_verbatim { continue }
+
     need = needs.get(key)
     is_in_open_group = source.group is some(group) and open_groups.has(group)
     if has_all_rows or is_to_do(need) or is_in_open_group {

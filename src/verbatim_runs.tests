@@ -3,7 +3,7 @@ import json
 import server/scenarios { CommandResult, read_file, run_command, write_file }
 import ./bundle { Bundle }
 import ./selection { Entry }
-import ./sheet_samples { Sample, french, with_sample }
+import ./sheet_samples { Sample, french, header, lines, with_sample }
 
 fn shipped(tag: Str) -> Map<Text, Entry> {
   contents = read_file("out/{tag}.json") else panic("there's no bundle")
@@ -110,4 +110,86 @@ test "a marked text is checked as any source's is" with scenarios {
     `{"size": {"text": "{n, plural, other {# MB}}", "translate": false}}`,
     `"size" lacks the plural form "one" for {n}, as for 1`,
   )
+}
+
+test "a summary leaves a marked message out of every count" with scenarios {
+  with_sample(untouched, () => {
+    expect run_command("app out") == CommandResult {
+      stdout: lines([
+        "fr: 1 of 2 from its own translations, 1 missing",
+        "fr-CA: 0 of 2 from its own translations, 1 missing, 1 inherited",
+        "Wrote 4 bundles and a work list.",
+      ]),
+    }
+  })
+}
+
+fn listed() -> Text {
+  worklist = read_file("out/worklist.txt") else panic("there's no work list")
+  worklist.cut_text("\n\n").1 else ""
+}
+
+test "it's nowhere on the work list, whatever its translation is like" with scenarios {
+  with_sample(translated, () => {
+    expect run_command("app out") == CommandResult {
+      stdout: "fr: 1 of 2 from its own translations, 1 missing\nWrote 3 bundles and a work list.\n",
+    }
+
+    expect listed() == lines([
+      "== fr: 1 of 2 from its own translations, 1 missing",
+      "",
+      `"no": missing (en is shown instead)`,
+      `  source:  "No"`,
+    ])
+  })
+}
+
+test "the rest of its group is held back, and its translation doesn't start the group"
+    with scenarios {
+  with_sample(grouped, () => {
+    run_build()
+    expect listed() == lines([
+      "== fr: 0 of 1 from its own translations, 1 held back by its group",
+      "",
+      `"motto": held back by its group (en is shown instead)`,
+      `  source:  "Fast mail"`,
+      `  group:   "about"`,
+      `  text:    "Courrier rapide"`,
+      "",
+      "== en-GB: 0 of 1 from its own translations, 1 inherited",
+      "",
+      "Taken from another locale of the same language, which may be enough:",
+      `  "motto"`,
+    ])
+  })
+}
+
+fn expect_rows(arguments: Str, rows: [Text]) {
+  expect run_command(arguments) == CommandResult { stdout: "{header}\n{lines(rows)}" }
+}
+
+test "it has no row on a sheet, even with --all" with scenarios {
+  with_sample(untouched, () => {
+    expect_rows("--export fr --all app", [
+      `fr,hello,done,,,,"Hello, {name}!",,,"Bonjour, {name} !",`,
+      "fr,send,missing,,,,Send,,,,",
+    ])
+  })
+}
+
+test "nor is it sent with the rest of its group" with scenarios {
+  with_sample(Sample { ..grouped, translations: [] }, () => {
+    expect_rows("--export fr app", ["fr,motto,missing,about,,,Fast mail,,,,"])
+  })
+}
+
+test "a blank message can be marked, and so can every message" with scenarios {
+  messages = `{"spacer": {"text": "", "translate": false}, `
+    + `"name": {"text": "Postbox", "translate": false}}`
+  with_sample(Sample { ..translated, messages, translations: [] }, () => {
+    expect_rows("--export fr app", [])
+    expect run_command("app out") == CommandResult {
+      stdout: "fr: 0 of 0 from its own translations\nWrote 3 bundles and a work list.\n",
+    }
+  })
 }

@@ -38,10 +38,10 @@ spec fn is_right_need(
 
 // `shipped` is the messages of the locale's bundle.
 pub fn needs(catalog: Catalog, locale: Locale, shipped: Map<Text, Entry>) -> Map<Text, Need> {
-  // A message is left off the list only if its translation is finished and in use.
+  // A message is left off the list only if it's verbatim, or is finished and in use.
   claim every key, source in catalog.sources {
-    result.has(key)
-      == not (is_finished(catalog, locale, key, source) and shipped[key].locale == locale.tag)
+    is_done = is_finished(catalog, locale, key, source) and shipped[key].locale == locale.tag
+    result.has(key) == not (source.is_verbatim or is_done)
   }
 
   claim every key, need in result {
@@ -51,6 +51,7 @@ pub fn needs(catalog: Catalog, locale: Locale, shipped: Map<Text, Entry>) -> Map
   started = started_groups(catalog, locale)
   var found = Map<Text, Need>()
   for key, source in catalog.sources {
+    if source.is_verbatim { continue }
     if need_of(catalog, locale, key, source, shipped[key].locale, started) is some(need) {
       found[key] = need
     }
@@ -62,6 +63,7 @@ pub fn needs(catalog: Catalog, locale: Locale, shipped: Map<Text, Entry>) -> Map
 fn started_groups(catalog: Catalog, locale: Locale) -> Set<Text> {
   var groups = Set<Text>()
   for key, source in catalog.sources {
+    if source.is_verbatim { continue }
     if source.group is some(group) and locale.translations.has(key) { groups.add(group) }
   }
 

@@ -27,12 +27,18 @@ pub fn section(catalog: Catalog, locale: Locale, shipped: Map<Text, Entry>) -> S
     inherited,
   )
   details += key_list("No longer in the source", work.obsolete_keys(catalog, locale))
-  Section { summary: summarize(locale, shipped, needs), details }
+  Section { summary: summarize(catalog, locale, shipped, needs), details }
 }
 
-fn summarize(locale: Locale, shipped: Map<Text, Entry>, needs: Map<Text, Need>) -> Text {
+fn summarize(
+  catalog: Catalog,
+  locale: Locale,
+  shipped: Map<Text, Entry>,
+  needs: Map<Text, Need>,
+) -> Text {
   own = shipped.count((_, entry) => entry.locale == locale.tag)
-  var summary = "{locale.tag}: {own} of {shipped.size} from its own translations"
+  total = catalog.sources.count((_, source) => not source.is_verbatim)
+  var summary = "{locale.tag}: {own} of {total} from its own translations"
   for need in Need.all {
     count = needs.count((_, each) => each == need)
     if count > 0 { summary += ", {count} {need.label}" }
