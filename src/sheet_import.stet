@@ -10,7 +10,7 @@ import ./selection { Entry, can_supply, has_first_choices }
 import ./sheet_reader { Row }
 import ./worklist
 
-pub type Refusal = key_gone | broken(List<Fault>) | text_changed | other_source
+pub type Refusal = key_gone | verbatim | broken(List<Fault>) | text_changed | other_source
 
 pub type Verdict = unchanged | refused(Refusal) | saved(is_out_of_date: Bool)
 
@@ -47,6 +47,7 @@ spec fn is_good_work(
   shown: Str,
 ) -> Bool {
   catalog.sources.get(key) is some(source)
+    and not source.is_verbatim
     and offered.made_from == source.message.text
     and shown == text_in(locale, key)
     and offered.written() != shown
@@ -66,6 +67,10 @@ pub fn settle(catalog: Catalog, locale: Locale, rows: Map<Text, Row>) -> Outcome
   }
 
   claim every key, translation in result.saved { is_no_worse(catalog, locale, key, translation) }
+  claim every key, source in catalog.sources {
+    if source.is_verbatim { not result.saved.has(key) }
+  }
+
   claim every key, row in rows {
     if is_good_work(catalog, locale, key, Translation(row.translation, row.source), row.current) {
       result.saved.has(key)
@@ -93,6 +98,7 @@ fn verdict_on(
 ) -> Verdict {
   claim if result is :saved(_) {
     is_no_worse(catalog, locale, key, offered)
+      and not catalog.sources[key].is_verbatim
       and text_in(locale, key) == shown
       and not is_blank(offered.written())
   }
@@ -102,6 +108,8 @@ fn verdict_on(
   if is_blank(offered.written()) { return :unchanged }
 
   source = catalog.sources.get(key) else return :refused(:key_gone)
+  if source.is_verbatim { return :refused(:verbatim) }
+
   faults = offered.faults(source, locale.grammar, catalog.grammar)
   if not faults.is_empty() { return :refused(:broken(faults)) }
 
@@ -147,6 +155,7 @@ pub fn Outcome.remarks(self, grammar: Grammar) -> List<Text> {
 fn Refusal.reasons(self, grammar: Grammar) -> List<Text> {
   match self {
     :key_gone => ["no longer in the source"]
+    :verbatim => ["not to be translated"]
     :broken(faults) => faults.map(fault => worklist.problem(fault, grammar))
     :text_changed => ["changed since the sheet was made"]
     :other_source => ["made from another source text"]

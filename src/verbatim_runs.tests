@@ -193,3 +193,40 @@ test "a blank message can be marked, and so can every message" with scenarios {
     }
   })
 }
+
+fn import_rows(rows: [Text]) -> CommandResult {
+  write_file("fr.csv", "locale,key,source,current,translation\n{lines(rows)}")
+  run_command("--import fr.csv app")
+}
+
+test "an import refuses its row for that reason alone, unless the row is blank" with scenarios {
+  with_sample(translated, () => {
+    result = import_rows([
+      "fr,name,Postbox,Boîte,Boîte",
+      `fr,version,v{version},v{numero},v{`,
+      "fr,plan,Postbox Pro,Boîte Plus,",
+      "fr,no,No,,Non",
+    ])
+    expect result == CommandResult {
+      exit_code: 4,
+      stdout: lines([
+        `"name": refused: not to be translated`,
+        `"version": refused: not to be translated`,
+        "1 saved, 2 refused, 1 unchanged",
+      ]),
+    }
+
+    expect read_file("app/translations/fr.json") == lines([
+      `{`,
+      `  "name": {"source": "Postbox", "text": "Boîte"},`,
+      `  "version": {"source": "v{version}", "text": "v{numero}"},`,
+      `  "plan": {"source": "Postbox Plus", "text": "Boîte Plus"},`,
+      `  "yes": {"source": "Yes", "text": "Oui"},`,
+      `  "no": { "source": "No", "text": "Non" }`,
+      `}`,
+    ])
+    expect run_command("app out") == CommandResult {
+      stdout: "fr: 2 of 2 from its own translations\nWrote 3 bundles and a work list.\n",
+    }
+  })
+}
