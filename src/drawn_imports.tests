@@ -69,22 +69,24 @@ fn rule_for(plan: Plan, locale: Locale, row: Row) -> Int {
   own = plan.version(locale, key)
   if is_blank(version.parts) and not version.has_stray_brace { return 1 }
   if not plan.sources.has(key) { return 2 }
-  if not plan.problems(locale, key, version).is_empty() { return 3 }
-  if own?.text() == version.text() and own?.made_from == version.made_from { return 4 }
-  if (own?.text() else "") != current { return 5 }
+  if plan.is_marked(key) { return 3 }
+  if not plan.problems(locale, key, version).is_empty() { return 4 }
+  if own?.text() == version.text() and own?.made_from == version.made_from { return 5 }
+  if (own?.text() else "") != current { return 6 }
 
   is_finished =
     own is some(had) and plan.is_current(key, had) and plan.problems(locale, key, had).is_empty()
-  if is_finished and not plan.is_current(key, version) { 6 } else { 7 }
+  if is_finished and not plan.is_current(key, version) { 7 } else { 8 }
 }
 
 fn remarks_on(plan: Plan, locale: Locale, row: Row) -> List<Text> {
   match rule_for(plan, locale, row) {
     2 => ["refused: no longer in the source"]
-    3 => plan.problems(locale, row.key, row.version).map(problem => "refused: {problem}")
-    5 => ["refused: changed since the sheet was made"]
-    6 => ["refused: made from another source text"]
-    7 if not plan.is_current(row.key, row.version) => ["saved, but out of date"]
+    3 => ["refused: not to be translated"]
+    4 => plan.problems(locale, row.key, row.version).map(problem => "refused: {problem}")
+    6 => ["refused: changed since the sheet was made"]
+    7 => ["refused: made from another source text"]
+    8 if not plan.is_current(row.key, row.version) => ["saved, but out of date"]
     else => []
   }
 }
@@ -107,8 +109,8 @@ test "a drawn import prints and saves what the model does" (seed: u64, sheet_see
     for row in sheet.rows {
       printed += remarks_on(plan, sheet.locale, row).map(remark => "{quote(row.key)}: {remark}")
       match rule_for(plan, sheet.locale, row) {
-        1 | 4 => unchanged += 1
-        7 => {
+        1 | 5 => unchanged += 1
+        8 => {
           saved += 1
           files[sheet.locale][row.key] = json.object()
             .put("source", row.version.made_from)
@@ -162,6 +164,10 @@ test "a drawn import makes no message fall further, and loses no text that it di
       if plan.version(sheet.locale, row.key) is some(own) and own.text() != row.current {
         expect entries_after[row.key] == entries_before[row.key]
       }
+
+      if plan.is_marked(row.key) {
+        expect entries_after.get(row.key) == entries_before.get(row.key)
+      }
     }
   })
 }
@@ -175,5 +181,5 @@ test "each of the rules settles some drawn row" {
     for row in sheet.rows { rules.add(rule_for(plan, sheet.locale, row)) }
   }
 
-  expect rules.keys().sorted() == [1, 2, 3, 4, 5, 6, 7]
+  expect rules.keys().sorted() == [1, 2, 3, 4, 5, 6, 7, 8]
 }

@@ -26,7 +26,13 @@ const listed_rules = `"plurals": {"fr": {"one": "i = 0,1"}, "fr-CA": {"one": "i 
   + `"ordinals": {"fr": {"one": "n = 1"}, "fr-HT": {}, "ja": {}, "cs": {}}`
 
 // A message that has no group may be written with a `blank_group`.
-pub data Source { parts: List<Part>, group: Text?, blank_group: Text?, note: Text? }
+pub data Source {
+  parts: List<Part>,
+  group: Text?,
+  blank_group: Text?,
+  note: Text?,
+  translate: Bool? = none,
+}
 
 // White space around a name is part of it, and a zero-width space isn't white space.
 const groups: List<Text> = ["group", " group", "\u{200b}"]
@@ -76,8 +82,20 @@ pub fn draw_plan(edit rng: Rng) -> Plan {
     plan.versions[locales[at]] = draw_versions(edit rng, plan.sources, locales[at].language)
   }
 
+  // Half of the projects have no marks.
+  if rng.chance(0.5) {
+    for key in plan.sources.keys() {
+      if rng.chance(0.5) { plan.sources[key].translate = rng.chance(0.4) }
+    }
+  }
+
   plan
 }
+
+pub fn Plan.is_marked(self, key: Str) -> Bool { @sources.get(key)?.translate == false }
+
+// The keys of the messages that are to be translated.
+pub fn Plan.unmarked(self) -> List<Text> { @sources.keys().filter(key => not @is_marked(key)) }
 
 // Some of these are for keys that the source doesn't have.
 fn draw_versions(
@@ -103,7 +121,13 @@ fn draw_versions(
   versions
 }
 
-data Member is Json { text: Text, source: Text? = none, group: Text? = none, note: Text? = none }
+data Member is Json {
+  text: Text,
+  source: Text? = none,
+  group: Text? = none,
+  note: Text? = none,
+  translate: Bool? = none,
+}
 
 fn Member.written(self) -> Text {
   if self == Member { text: @text } { quote(@text) } else { json.encode(self) }
@@ -124,7 +148,8 @@ fn Plan.write(self) {
 
   sources = @sources.map((key, source) => {
     group = source.group else source.blank_group
-    (key, Member { text: text_of(source.parts), group, note: source.note }.written())
+    text = text_of(source.parts)
+    (key, Member { text, group, note: source.note, translate: source.translate }.written())
   })
 
   write_file("app/messages.json", object_of(sources))
@@ -143,8 +168,10 @@ pub fn Plan.chain(self, locale: Locale) -> List<Locale> {
 
 pub fn is_blank(parts: [Part]) -> Bool { parts.all(part => part is :space(_)) }
 
-// A blank isn't a translation, unless its source is blank too.
+// A blank isn't a translation, unless its source is blank too. A marked message's is ignored.
 pub fn Plan.version(self, locale: Locale, key: Str) -> Version? {
+  if @is_marked(key) { return none }
+
   version = try @versions[locale].get(key)
   is_source_blank = @sources.get(key) is some(source) and is_blank(source.parts)
   if is_blank(version.parts) and not version.has_stray_brace and not is_source_blank {
@@ -232,7 +259,12 @@ fn Plan.expect_test_language(self) {
   written = json.parse(output("{tag}.json"))
   messages = @sources.map((key, source) => {
     text = written.at("messages").at(key).at("text").text()
-    expect unstretched(text) == unstretched(text_of(without_letters(source.parts)))
+    if @is_marked(key) {
+      expect text == text_of(source.parts)
+    } else {
+      expect unstretched(text) == unstretched(text_of(without_letters(source.parts)))
+    }
+
     (key, object_of([("text", quote(text)), ("locale", quote(@source.tag))]))
   })
 
@@ -261,8 +293,10 @@ test "a drawn project's bundles have the model's messages and conditions" (seed:
   })
 }
 
-// What's left to do for a message, or none if it's finished and shipped.
+// What's left to do for a message, or none if it's marked, or finished and shipped.
 pub fn Plan.need(self, locale: Locale, key: Str) -> Text? {
+  if @is_marked(key) { return none }
+
   from = @origin(locale, key)
   version = @version(locale, key) else {
     is_started = @together(key).any(each => @version(locale, each) is not none)
@@ -284,8 +318,8 @@ const needs: List<Text> = [
 ]
 
 fn Plan.summary(self, locale: Locale) -> Text {
-  own = @sources.count((key, _) => @origin(locale, key) == locale)
-  var line = "{locale.tag}: {own} of {@sources.size} from its own translations"
+  own = @unmarked().count(key => @origin(locale, key) == locale)
+  var line = "{locale.tag}: {own} of {@unmarked().size} from its own translations"
   for need in needs {
     count = @sources.count((key, _) => @need(locale, key) == need)
     if count > 0 { line += ", {count} {need}" }
@@ -382,4 +416,16 @@ test "the drawn projects have every need, and ship every kind of message from a 
   for text in ["select ,", "selectordinal", "=0", "offset:"] {
     expect from_fallbacks.contains(text)
   }
+}
+
+test "some drawn marks are on a translated message that shares its group with an unmarked one" {
+  var rng = random.new(1)
+  plans = List.filled_by(40, _ => draw_plan(edit rng))
+  expect plans.any(
+    plan => plan.sources.keys().any(
+      key => plan.is_marked(key)
+        and plan.versions.any((_, versions) => versions.has(key))
+        and plan.together(key).any(other => not plan.is_marked(other))
+    )
+  )
 }

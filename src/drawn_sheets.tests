@@ -61,7 +61,7 @@ fn exported_rows(arguments: Str) -> List<List<Text>> {
 test "a drawn project's sheets are the model's" (seed: u64) with scenarios {
   with_drawn_project(seed, (plan, _) => {
     for locale, _ in plan.fallbacks {
-      keys = plan.sources.keys()
+      keys = plan.unmarked()
       expect exported_rows("{locale.tag} --all")
         == keys.map(key => expected_cells(plan, locale, key))
       expect exported_rows(locale.tag) == keys
