@@ -89,6 +89,25 @@ These limits remain too:
 - A form is checked even if an `=N` takes all of its numbers.
 - `%s` and `<b>` are words, so they may be lost, and the test language accents them.
 
+## Messages that aren't translated
+Mark a message that has to read the same everywhere, such as a product's name or an address, with
+`"translate": false`. With `true` or `null` it's an ordinary message, and any other value is a mistake.
+
+```json
+{
+  "app.name": { "text": "Postbox", "translate": false }
+}
+```
+
+- Every bundle, the test language's too, has the source's text exactly, with the source's `locale`.
+  That text has to pass the same checks as any source's.
+- It's nowhere on the work list or a sheet, and a summary leaves it out of every count and the total.
+- A translation of it is ignored, good or broken. That stays in its file, and counts again if the
+  mark is removed.
+
+**Keep a marked message out of any group that you want translated.** A group always comes from one
+locale, so the rest of its group ships from the source too, even where it has been translated.
+
 ## What it writes
 - **fr-CA.json** and so on, one for each locale and one for the source. Under `messages`, each key
   has a `text` and the `locale` that it came from. Format the text by that locale's plural rules, or
@@ -106,7 +125,8 @@ A mistake in the project stops these as it does a build.
 
 **`--export LOCALE`** prints a CSV sheet, in UTF-8 with a byte order mark. It has a row, in the
 source's order, for each message that's missing, broken or out of date, and for the rest of its
-group. With `--all`, every message has one. A LOCALE that isn't in `fallbacks` exits with 2.
+group. With `--all`, every message has one. A message that's marked `"translate": false` never does.
+A LOCALE that isn't in `fallbacks` exits with 2.
 
 | Column | What it has |
 |-|-|
@@ -126,12 +146,13 @@ ignores other columns. It accepts CRLF, and semicolons as separators if the firs
 comma. It skips rows of empty cells, and trims nothing. The first of these that applies settles a row:
 1. Its `translation` is blank: unchanged.
 2. Its key has gone: refused, `no longer in the source`.
-3. It would be broken, against today's source: refused, with each of the work list's problems.
-4. The project already has this very text and `source`: unchanged.
-5. The project's text (empty if missing) isn't `current`: refused, `changed since the sheet was made`.
-6. Its `source` isn't today's, and the project's translation is up to date and unbroken: refused,
+3. Its message is marked `"translate": false`: refused, `not to be translated`.
+4. It would be broken, against today's source: refused, with each of the work list's problems.
+5. The project already has this very text and `source`: unchanged.
+6. The project's text (empty if missing) isn't `current`: refused, `changed since the sheet was made`.
+7. Its `source` isn't today's, and the project's translation is up to date and unbroken: refused,
    `made from another source text`.
-7. Otherwise it's saved, with the row's `source`.
+8. Otherwise it's saved, with the row's `source`.
 
 It prints each reason for a refusal, and each row that's saved but out of date:
 
