@@ -1,6 +1,6 @@
 // The file that an app loads for one locale.
 import json { Json }
-import ./catalog { Catalog, Locale, is_chain, uses_ordinals }
+import ./catalog { Catalog, Locale, Source, is_chain, uses_ordinals }
 import ./fit
 import ./message { Counting, Message }
 import ./pseudo
@@ -136,11 +136,20 @@ pub fn for_test_language(catalog: Catalog, tag: Str) -> Bundle {
 
   var messages = Map<Text, Entry>()
   for key, source in catalog.sources {
-    text = if source.is_verbatim { source.message.text } else { pseudo.stretch(source.message) }
-    messages[key] = Entry { text, locale: catalog.tag }
+    messages[key] = Entry { text: test_text(source), locale: catalog.tag }
   }
 
   Bundle.with_rules(tag, messages, catalog, chain: [])
+}
+
+fn test_text(source: Source) -> Text {
+  claim if source.is_verbatim {
+    result == source.message.text
+  } else {
+    pseudo.is_stretched(result, source.message)
+  }
+
+  if source.is_verbatim { source.message.text } else { pseudo.stretch(source.message) }
 }
 
 fn Bundle.with_rules(

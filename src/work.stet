@@ -40,8 +40,9 @@ spec fn is_right_need(
 pub fn needs(catalog: Catalog, locale: Locale, shipped: Map<Text, Entry>) -> Map<Text, Need> {
   // A message is left off the list only if it's verbatim, or is finished and in use.
   claim every key, source in catalog.sources {
-    is_done = is_finished(catalog, locale, key, source) and shipped[key].locale == locale.tag
-    result.has(key) == not (source.is_verbatim or is_done)
+    result.has(key)
+      == not (source.is_verbatim
+        or (is_finished(catalog, locale, key, source) and shipped.get(key)?.locale == locale.tag))
   }
 
   claim every key, need in result {
