@@ -42,3 +42,12 @@ for tag in [*fallbacks, "en", "en-XA"]:
             expected = tag if n >= 5000 and n % 2 == 0 else tag[:2]
             assert messages[key]["locale"] == expected, (tag, key)
             assert messages[key]["text"].startswith(expected + ":"), (tag, key)
+
+# Once every message is marked as not to be translated, all of those translations are ignored.
+save("app/messages.json", {key: {"text": SOURCE, "translate": False} for key in KEYS})
+subprocess.run([os.environ["PROGRAM"], "app", "out"], check=True, stdout=subprocess.DEVNULL)
+
+for tag in [*fallbacks, "en", "en-XA"]:
+    with open(f"out/{tag}.json", encoding="utf-8") as file:
+        messages = json.load(file)["messages"]
+    assert messages == {key: {"text": SOURCE, "locale": "en"} for key in KEYS}, tag
