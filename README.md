@@ -177,8 +177,11 @@ test language, each under its own name. This is proved of the JSON in those file
 - Each message comes from the first locale of its chain that has a usable translation of it and of
   the rest of its group, or else from the source. Usable means that it has the source's placeholders
   and `=N` branches, and its language's plural forms, that none of the checks on its branches finds
-  one unfinished, and that it's up to date if the project asks for that.
+  one unfinished, and that it's up to date if the project asks for that. No translation of a marked
+  message is usable.
 - The messages of a group all come from one locale.
+- A message that's marked as not to be translated has the source's text and `locale` in every bundle,
+  the test language's too.
 - A bundle has the plural conditions of the source and of each locale of its chain, each under its
   own tag. It has their ordinal conditions too if a source message uses `selectordinal`.
 - Whichever form those conditions pick, each plural that's shipped has a branch for it.
@@ -191,17 +194,18 @@ just those changes is only tested.
 - Each is its row's text, isn't blank, fits today's source, and is marked as made from its row's
   `source`.
 - Each replaces only the text that its row gave as `current`.
-- A row is always chosen if it has today's `source`, the project's text as `current`, and a new text
-  that fits and isn't blank.
+- None is for a message that's marked as not to be translated.
+- A row for any other message is always chosen if it has today's `source`, the project's text as
+  `current`, and a new text that fits and isn't blank.
 
 **Steps on the way.** These are proved too:
 - A message's pieces add up to its text. Its lists of placeholders and plurals have just what's in
   its tree of branches, so a check on those lists covers every branch.
 - A chain follows the fallbacks to the source, and has no locale twice.
 - A language's rules are for just the forms that it lists, each with its own condition.
-- A message is found to need work unless its translation fits, is up to date and is the one shipped.
-  It's rightly labeled as broken, out of date or held back, or else as having no translation. The
-  keys that are found to be no longer in the source are the right ones.
+- A marked message is never found to need work. Any other is, unless its translation fits, is up to
+  date and is the one shipped. It's rightly labeled as broken, out of date or held back, or else as
+  having no translation. The keys that are found to be no longer in the source are the right ones.
 - Nothing is written unless the project has loaded without a mistake or a failed read. A build
   replaces or removes no file until it has been checked, and not taken for someone else's.
 - An import writes only to the name of its sheet's locale's file, and only once the whole sheet has
@@ -217,11 +221,11 @@ just those changes is only tested.
   and whether a message can show nothing. So is whether a placeholder is a count, a plural or a
   select, and whether it can be shown or always is. Drawn translations are compared with a model that
   goes through every way to read them, and that also makes the checks on the whole message.
-- Reading the files, taking a blank group as none, finding which language's rules a locale has,
-  giving each locale the chain and the translations that were read for it, telling missing from
-  inherited, and the summary's counts and the work list's text, with its reasons. Whole runs on drawn
-  projects are compared with a plain model, which has every bundle, the summary and each line of the
-  work list.
+- Reading the files and which messages they mark, taking a blank group as none, finding which
+  language's rules a locale has, giving each locale the chain and the translations that were read for
+  it, telling missing from inherited, and the summary's counts and the work list's text, with its
+  reasons. Whole runs on drawn projects are compared with a plain model, which has every bundle, the
+  summary and each line of the work list.
 - The test language's accents and the length of its padding.
 - That a project with no mistake is accepted, and that `{n, number}` counts as a plural's `{n}`.
 - Telling a build's file from someone else's, and what's left after damaged input, disk faults or
