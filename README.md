@@ -169,74 +169,79 @@ CSV, lacks or repeats one of those five columns, has a row of another length, re
 two locales or one that isn't in `fallbacks`.
 
 ## What's proved, and what's tested
-The proofs hold for every project, once its files have been read. They don't rule out a crash.
+The proofs hold for every project and sheet, as they were read. Reading them is only tested, and the
+proofs don't rule out a crash.
 
 **Bundles.** A build that exits with 0 has saved a bundle for the source, for each locale and for the
 test language, each under its own name. This is proved of the JSON in those files:
 - Every bundle has exactly the source's keys.
 - Each message comes from the first locale of its chain that has a usable translation of it and of
-  the rest of its group, or else from the source. Usable means that it has the source's placeholders
-  and `=N` branches, and its language's plural forms, that none of the checks on its branches finds
-  one unfinished, and that it's up to date if the project asks for that. No translation of a marked
-  message is usable.
+  the rest of its group, or else from the source.
+- A translation is usable if it fits, its message isn't marked `"translate": false`, and it's up to
+  date where the project asks for that. It fits if it has just the source's placeholders, has the
+  source's `=N` branches and its language's plural forms, and passes the checks for unfinished
+  branches. That those checks find every unfinished branch is only tested.
 - The messages of a group all come from one locale.
-- A message that's marked as not to be translated has the source's text and `locale` in every bundle,
-  the test language's too.
-- A bundle has the plural conditions of the source and of each locale of its chain, each under its
-  own tag. It has their ordinal conditions too if a source message uses `selectordinal`.
-- Whichever form those conditions pick, each plural that's shipped has a branch for it.
+- A marked message has the source's text and `locale` in every bundle, the test language's too.
+- A bundle has the plural rules of the source and of each locale of its chain, each under its own
+  tag. It has their ordinal rules too if a source message uses `selectordinal`.
+- Whichever form those rules pick, each plural that's shipped has a branch for it.
 - The test language changes only words. It keeps placeholders and branch labels as they're written,
   and neither adds nor removes a brace, a `#` or an apostrophe.
 
 **Imports.** This is proved of the translations that are chosen to be saved. That the file then has
 just those changes is only tested.
 - With them in place, no message of any bundle comes from further down its chain than before.
-- Each is its row's text, isn't blank, fits today's source, and is marked as made from its row's
+- Each is its row's text, isn't blank, fits today's source, and is recorded as made from its row's
   `source`.
 - Each replaces only the text that its row gave as `current`.
-- None is for a message that's marked as not to be translated.
+- None is for a marked message.
 - A row for any other message is always chosen if it has today's `source`, the project's text as
   `current`, and a new text that fits and isn't blank.
 
-**Steps on the way.** These are proved too:
-- A message's pieces add up to its text. Its lists of placeholders and plurals have just what's in
-  its tree of branches, so a check on those lists covers every branch.
+**The work list.** This is proved of the work that's found. That worklist.txt, the summary and the
+sheets then show it is only tested.
+- A marked message never needs work. Any other does, unless its translation fits, is up to date and
+  is the one shipped.
+- Each gets the right label: broken, out of date or held back, or else one of missing and inherited.
+- A translation is found to be no longer in the source just when its key has gone.
+
+**Your files.** This is proved too:
+- Nothing is written if a mistake was found in the project or the sheet, or a read of the project
+  failed.
+- A build looks at each file before it replaces or removes it, and leaves any that it takes for
+  someone else's.
+- An import saves only to its sheet's locale's file name, and only if it has found a row to save.
+
+**Steps on the way.** So are these:
+- Splitting a message into words and placeholders loses, repeats and moves none of its text.
+- The checks on placeholders and plural forms cover every branch, however deep.
 - A chain follows the fallbacks to the source, and has no locale twice.
 - A language's rules are for just the forms that it lists, each with its own condition.
-- A marked message is never found to need work. Any other is, unless its translation fits, is up to
-  date and is the one shipped. It's rightly labeled as broken, out of date or held back, or else as
-  having no translation. The keys that are found to be no longer in the source are the right ones.
-- Nothing is written unless the project has loaded without a mistake or a failed read. A build
-  replaces or removes no file until it has been checked, and not taken for someone else's.
-- An import writes only to the name of its sheet's locale's file, and only once the whole sheet has
-  been read without a mistake and a row has been found to save.
 
 **Where the proofs stop.** The rest is only tested:
-- That the parser reads a text as ICU does: what's a word, a placeholder or a blank branch, and that
-  its pieces and its tree agree on that. Messages are drawn as trees, written out and read back. The
-  test language is read back by this parser and by a second one. Mistyped messages that are accepted
-  have to fit ICU's grammar.
-- What the checks on branches look at: which branches a language can show, which choices have one
-  name and type or a given `=N`, which labels and numbers are tried and which branches each allows,
-  and whether a message can show nothing. So is whether a placeholder is a count, a plural or a
-  select, and whether it can be shown or always is. Drawn translations are compared with a model that
-  goes through every way to read them, and that also makes the checks on the whole message.
-- Reading the files and which messages they mark, taking a blank group as none, finding which
-  language's rules a locale has, giving each locale the chain and the translations that were read for
-  it, telling missing from inherited, and the summary's counts and the work list's text, with its
-  reasons. Whole runs on drawn projects are compared with a plain model, which has every bundle, the
-  summary and each line of the work list.
+- Reading the project: its locales, messages, groups and marks, and which rules, chain and
+  translations go with each locale. So is that every mistake is found, and nothing else is taken for
+  one.
+- Reading a message as ICU does: what's a word, a placeholder or a blank branch, and when two
+  placeholders are the same, as `{n, number}` and a plural's `{n}` are. Random messages are written
+  out and read back, and the test language is also read by a second parser. Mistyped messages that
+  are accepted have to fit ICU's grammar.
+- Finding a blank branch, a message that can show nothing, or a placeholder, plural or `=N` that's
+  lost from some branches or never shown. Random translations are compared with a plain model that
+  goes through every way to read them.
+- Telling missing from inherited, and the reasons that the work list gives. Whole runs on random
+  projects are compared with a plain model of every bundle, the summary and each line of the list.
 - The test language's accents and the length of its padding.
-- That a project with no mistake is accepted, and that `{n, number}` counts as a plural's `{n}`.
 - Telling a build's file from someone else's, and what's left after damaged input, disk faults or
   two builds at once.
-- A sheet's rows and cells, reading one back, the rest of the rules that settle a row, and what an
-  import prints. Exports and imports on drawn projects are compared with a plain model.
+- A sheet's rows and cells, reading all of one back, the rest of the rules that settle a row, and
+  what an import prints. Exports and imports on random projects are compared with a plain model.
 - That an import loses nothing if it's cut short or two run at once, and that it saves nothing
   through a link. Kills, power cuts, disk faults and races are simulated, and eight real imports are
   run at once.
 
-That a message's branches are balanced is checked at run time, as the test language is made.
+That each branch that opens also closes is checked at run time, as the test language is made.
 
 10,000 messages in 30 locales take about 1.5 seconds and 580 MB. Exporting or importing all of
 one locale's takes under a second.
