@@ -130,6 +130,15 @@ pub fn forks_in(parts: [Part]) -> List<Fork> {
   found
 }
 
+// Whether any branch has an apostrophe before a brace, or before a # that would be the count.
+pub fn has_quotation(parts: [Part], is_in_plural: Bool = false) -> Bool {
+  parts.any(part => match part {
+    :word(text) => text.starts_with("'\{") or (is_in_plural and text.starts_with("'#"))
+    :fork(fork) => fork.arms.any(arm => has_quotation(arm.parts, not fork.head.is_select()))
+    else => false
+  })
+}
+
 // Whether the message has a plural or selectordinal on n, which makes `{n, number}` another way to
 // write `{n}`.
 pub fn counts_n(parts: [Part]) -> Bool {
@@ -195,7 +204,7 @@ pub fn draw_translation(
     parts.push(match part {
       :fork(fork) => :fork(translate_fork(edit rng, fork, language, risk))
       :value(:number) if rng.chance(0.3) => :value(:count)
-      :word(_) => :word("mot")
+      :word(_) if rng.chance(0.7) => :word("mot")
       else => part
     })
   }

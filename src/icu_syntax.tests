@@ -1,7 +1,8 @@
 // A message that's accepted gets shipped, so an app has to be able to read it. This follows the
 // grammar of ICU's MessagePattern, and uses none of the program's parser.
-import random
+import random { Rng }
 import scan { Scanner }
+import ./catalog { Source, Translation }
 import ./drafts { Language, draw_parts, text_of }
 import ./message
 
@@ -16,15 +17,16 @@ fn need(is_met: Bool) {
 }
 
 // Each rule skips white space just where ICU does.
-fn read_wording(edit input: Scanner, is_in_plural: Bool) {
+fn read_wording(edit input: Scanner, edit quotations: Int, is_in_plural: Bool) {
   while input.peek_byte() is some(byte) and byte != '}' {
     if input.eat("''") { continue }
     if input.eat("'\{") or input.eat("'}") or (is_in_plural and input.eat("'#")) {
+      quotations += 1
       _ = input.eat_until('\'')
       while input.eat("''") { _ = input.eat_until('\'') }
       _ = input.eat("'")
     } else if input.next() == '{' {
-      read_argument(edit input)
+      read_argument(edit input, edit quotations)
     }
   }
 }
@@ -37,7 +39,7 @@ fn read_word(edit input: Scanner) -> Text {
   word
 }
 
-fn read_argument(edit input: Scanner) {
+fn read_argument(edit input: Scanner, edit quotations: Int) {
   name = read_word(edit input)
   if name.bytes.all(byte => byte.is_digit()) {
     need(name == "0" or (not name.starts_with("0") and name.size <= 5))
@@ -48,7 +50,7 @@ fn read_argument(edit input: Scanner) {
     keyword = read_word(edit input)
     if keyword is "plural" | "selectordinal" | "select" {
       need(input.eat(","))
-      read_branches(edit input, is_plural: keyword != "select")
+      read_branches(edit input, edit quotations, is_plural: keyword != "select")
     } else if input.eat(",") {
       _ = input.eat_until('}')
     }
@@ -57,7 +59,7 @@ fn read_argument(edit input: Scanner) {
   need(input.eat("}"))
 }
 
-fn read_branches(edit input: Scanner, is_plural: Bool) {
+fn read_branches(edit input: Scanner, edit quotations: Int, is_plural: Bool) {
   input.skip_while(spaces)
   if is_plural and input.eat("offset:") {
     input.skip_while(spaces)
@@ -75,7 +77,7 @@ fn read_branches(edit input: Scanner, is_plural: Bool) {
     }
 
     need(input.eat("\{"))
-    read_wording(edit input, is_plural)
+    read_wording(edit input, edit quotations, is_plural)
     need(input.eat("}"))
     input.skip_while(spaces)
   }
@@ -83,11 +85,14 @@ fn read_branches(edit input: Scanner, is_plural: Bool) {
   need(has_other)
 }
 
-fn is_icu(text: Str) -> Bool {
-  var input = scan.new(text)
-  read_wording(edit input, is_in_plural: false) catch _ { return false }
-  input.is_at_end()
+// Returns none if ICU can't read the text.
+fn quotations_in(text: Str) -> Int? {
+  var input = scan.new(text), quotations = 0
+  read_wording(edit input, edit quotations, is_in_plural: false) catch _ { return none }
+  if input.is_at_end() { quotations } else { none }
 }
+
+fn is_icu(text: Str) -> Bool { quotations_in(text) is not none }
 
 fn is_accepted(text: Str) -> Bool {
   _ = message.parse(text) catch _ { return false }
@@ -124,5 +129,37 @@ test "nor does a slip in a drawn message" (seed: u64, language: Language) {
   for _ in 0..5 {
     at = rng.below(text.char_count())
     expect mistyped(text, at).filter(typed => is_accepted(typed) and not is_icu(typed)) == []
+  }
+}
+
+// The text with apostrophes put in anywhere, but mostly before a brace or a #.
+fn with_apostrophes(edit rng: Rng, text: Str) -> Text {
+  var typed = ""
+  for c in text.chars {
+    if rng.chance(if c is '{' | '}' | '#' { 0.1 } else { 0.005 }) { typed.add("'") }
+    typed.push_char(c)
+  }
+
+  typed + if rng.chance(0.5) { " d'hier" } else { "" }
+}
+
+test "wherever its apostrophes are, a translation quotes only if its source does" (
+  seed: u64,
+  language: Language,
+) {
+  var rng = random.new(seed)
+  grammar = language.grammar()
+  for _ in 0..10 {
+    original = text_of(draw_parts(edit rng, language, depth: rng.below(3)))
+    source = Source { message: message.parse(original) }
+    typed = with_apostrophes(edit rng, original.repeat(rng.between(1, 2)))
+    if not is_accepted(typed) { continue }
+
+    is_garbled = quotations_in(typed) != 0 and quotations_in(original) == 0
+    problems = Translation(typed, made_from: original)
+      .faults(source, grammar, source_grammar: grammar)
+      .map(fault => fault.explain(grammar))
+    expect problems.find("has an apostrophe that hides a brace or # (write '')")
+      == if is_garbled { problems.size - 1 } else { none }
   }
 }

@@ -4,7 +4,7 @@ import random { Rng }
 import ./catalog { Catalog, Locale, Source, Translation }
 import ./drafts {
   Arm, Fork, Head, Language, Part, Value, counts_n, draw_parts, draw_translation, forks_in,
-  placeholders_in, text_of,
+  has_quotation, placeholders_in, text_of,
 }
 import ./message
 import ./plural_rules { Grammar }
@@ -211,6 +211,12 @@ table examples(language: Language, keyword: Str, form: Str) -> Str {
   _       | _               | _      => ""
 }
 
+fn quotation_problems(translation: [Part], source: [Part]) -> List<Text> {
+  if has_quotation(source) or not has_quotation(translation) { return [] }
+
+  ["has an apostrophe that hides a brace or # (write '')"]
+}
+
 // The checks on the whole message, which count every branch, even one that's never shown.
 fn whole_problems(translation: [Part], source: [Part], language: Language) -> List<Text> {
   ours = placeholders_in(translation)
@@ -237,7 +243,7 @@ fn whole_problems(translation: [Part], source: [Part], language: Language) -> Li
     }
   }
 
-  problems
+  problems + quotation_problems(translation, source)
 }
 
 // All that the work list should say is wrong with a translation, in alphabetical order.
@@ -293,12 +299,11 @@ test "a translation ships unless some reading of it is unfinished, and then it's
     translation = draw_parts(edit rng, language, depth: 2)
 
     // The ending has a plural on n, and shows a full stop.
-    problems = branch_problems(
+    unfinished = branch_problems(
       readings(translation + [:word(".")], language, is_n_counted: true),
       readings(source + [:word(".")], source_language, is_n_counted: true),
     )
-      .keys()
-      .sorted()
+    problems = (unfinished.keys() + quotation_problems(translation, source)).sorted()
     expect outcome(
       text_of(translation) + ending(),
       text_of(source) + ending(),
@@ -390,6 +395,7 @@ test "the drawn slips give each kind of problem by itself" {
     (`lacks the placeholder {who}`, "in some branches"),
     ("lacks the placeholder", "plural} in some branches"),
     ("has the placeholder", "only where it's never shown"),
+    ("has an apostrophe", ""),
   ] {
     expect alone.any(problem => problem.starts_with(start) and problem.ends_with(end))
   }
