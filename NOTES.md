@@ -25,6 +25,7 @@
     at once.
 11. A message that's marked as not to be translated reads the same in every bundle, whatever the
     translations hold.
+12. Nobody is shown a translation that has a quotation if its source has none.
 
 ## Other rules that a user would notice
 - An out-of-date translation that still fits ships by default, and is on the work list.
@@ -38,8 +39,10 @@
 - Names and labels are ASCII letters, digits and underscores. Choices nest up to 99 levels.
 - As in ICU, `=0` has no space in it, and a numbered placeholder is from `{0}` to `{32767}`, with no
   leading zero.
-- As in ICU, `#` is the count only directly inside a plural, and an apostrophe before a brace starts
-  a quotation. One that never ends, as in `l'{name}`, makes the message unreadable.
+- As in ICU, `#` is the count only directly inside a plural.
+- A quotation that never ends, as in `l'{name}`, makes the message unreadable.
+- A source's quotation counts even in a branch that's never shown. A translation's is listed once,
+  after its other problems.
 - A blank or null translation is missing, unless it's blank and so is its source.
 - White space is Unicode's, so a no-break space is blank and a zero-width space isn't.
 - A blank branch is listed once for each name and label, and a lost placeholder once. If a blank

@@ -56,6 +56,11 @@ and the translation is out of date once that differs from messages.json.
 A translation is passed over for the next fallback if it can't be read, has different placeholders,
 or lacks one of its language's plural forms or one of the source's `=N` branches.
 
+It's passed over if it has a **quotation**, in any branch, and its source has none. That's what an
+apostrophe starts before a brace, or before a `#` that would be the count. So `l'{a} aujourd'hui`
+would be shown as "l{a} aujourdhui", and has to be `l''{a}` or `l’{a}`. A deliberate quotation is
+refused too where the source has none, and a slip can pass where it has one.
+
 It's also passed over if one of its branches is unfinished:
 - **A branch is empty, or only white space.** That's allowed if the source has a blank branch too, in
   a choice of the same name and type, as in `file{n, plural, one {} other {s}}`.

@@ -191,7 +191,8 @@ test "a name that's lost beside an =0 is passed over and listed" with scenarios 
         + `other {# fichiers de {who}}}`,
     ])
     expect_summary(["fr: 0 of 3 from its own translations, 3 broken"])
-    expect problems() == [lost_who, lost_who, lost_who]
+    expect problems()
+      == [lost_who, lost_who, "has an apostrophe that hides a brace or # (write '')", lost_who]
   })
 }
 

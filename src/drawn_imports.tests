@@ -121,7 +121,7 @@ test "a drawn import prints and saves what the model does" (seed: u64, sheet_see
       }
     }
 
-    // No rule gives the order of one row's problems, so they're compared in alphabetical order.
+    // No rule gives the order of most problems, so a row's are compared in alphabetical order.
     result = import_sheet(edit rng, sheet)
     lines = result.stdout.lines().map(line => "{line}")
     expect lines.chunks_by(line => line.cut(':').0).flat_map(run => run.sorted())

@@ -373,7 +373,7 @@ fn Plan.worklist(self) -> List<Text> {
   lines
 }
 
-// No rule gives the order of a translation's problems, so they're compared in alphabetical order.
+// No rule gives the order of most problems, so they're compared in alphabetical order.
 fn with_problems_sorted(worklist: Str) -> List<Text> {
   lines = worklist.lines().map(line => "{line}")
   lines

@@ -45,7 +45,7 @@ fn is_sent(plan: Plan, locale: Locale, key: Str) -> Bool {
 
 const problems_column = 8
 
-// No rule gives the order of a translation's problems, so they're compared in alphabetical order.
+// No rule gives the order of most problems, so they're compared in alphabetical order.
 fn exported_rows(arguments: Str) -> List<List<Text>> {
   result = run_command("--export {arguments} app")
   expect result.exit_code == 0 and result.stdout.starts_with("{header}\n")

@@ -15,6 +15,7 @@ pub type Fault =
   | can_show_nothing
   | sometimes_lacks_placeholder(Placeholder)
   | never_shows_placeholder(Placeholder)
+  | adds_quotation
 
 // Whether each of the message's plurals has every form that the language uses.
 pub spec fn has_all_forms(message: Message, grammar: Grammar) -> Bool {
@@ -161,6 +162,7 @@ pub spec fn fits(
       or not shown.can_be_blank(translation.content, grammar))
     and keeps_values(translation, source, choices, source_choices, grammar, source_grammar)
     and hides_no_placeholder(translation, source, grammar, source_grammar)
+    and (source.has_quotation or not translation.has_quotation)
 }
 
 // Some checks read a message's lists, but what they find is true of its tree. So no branch, however
@@ -220,6 +222,12 @@ pub fn faults(
     + dropped
     + blanks
     + value_faults(translation, source, choices, source_choices, grammar, source_grammar)
+    + quotation_faults(translation, source)
+}
+
+// Where the source has no need of a quotation, one is most likely a slip, as in `l'{a} d'hier`.
+fn quotation_faults(translation: Message, source: Message) -> List<Fault> {
+  if translation.has_quotation and not source.has_quotation { [:adds_quotation] } else { [] }
 }
 
 fn placeholder_faults(translation: Message, source: Message) -> List<Fault> {
@@ -360,6 +368,7 @@ pub fn Fault.explain(self, grammar: Grammar) -> Text {
     :lacks_exact_branch(name, number) => "lacks the branch ={number} for \{{name}}"
     :has_blank_branch(name, label) => "has a blank branch \"{label}\" for \{{name}}"
     :can_show_nothing => "can show nothing at all"
+    :adds_quotation => "has an apostrophe that hides a brace or # (write '')"
     :lacks_form(name, counting, form) => {
       examples = grammar.rules(counting).examples(form)
       hint = if examples.is_empty() { "" } else { ", as for {examples.join(", ")}" }

@@ -7,6 +7,7 @@ fn verdict(source: Str, translation: Str, grammar: Grammar = french()) -> Text {
 }
 
 const files = `{n, plural, one {# file} other {# files}}`
+const hides = "has an apostrophe that hides a brace or # (write '')"
 
 test "placeholders may be moved and repeated" {
   expect verdict(`{a} to {b}`, `{b} de { a }, {b}`) == ""
@@ -18,7 +19,7 @@ test "placeholders may not be lost, added, renamed or given another format" {
   expect verdict(`{name}`, `{Name}`)
     == `lacks the placeholder {name}; has the placeholder {Name}, which the source doesn't`
   expect verdict(`{p, number, percent}`, `{p, number}`).starts_with("lacks the placeholder")
-  expect verdict(`{name}`, `'{name}'`) == `lacks the placeholder {name}`
+  expect verdict(`{name}`, `'{name}'`) == `lacks the placeholder {name}; ` + hides
 }
 
 test "a plural has to keep its choice, its count and its offset" {
@@ -65,8 +66,9 @@ test "a branch is blank if it has nothing but white space" {
   expect verdict(files, `{n, plural, =00 {` + blank + `} one {#} other {#}}`)
     == `has a blank branch "=0" for {n}`
 
-  filled = each(".", " # ", `{n}`, "''", "'#'", `{n, plural, one {#} other {#}}`)
+  filled = each(".", " # ", `{n}`, "''", `{n, plural, one {#} other {#}}`)
   expect verdict(files, `{n, plural, one {` + filled + `} other {#}}`) == ""
+  expect verdict(files, `{n, plural, one {'#'} other {#}}`) == hides
 }
 
 test "a blank is allowed if the source has one in a choice of that name and type" {
@@ -210,9 +212,10 @@ const from_who = `{n, plural, =0 {No files} one {# from {who}} other {# from {wh
 const lost_who = `lacks the placeholder {who} in some branches`
 
 test "a value that the source has in all but its =0 can't be lost from a form, or quoted" {
-  rest = each("# fichiers", `# d'{who} qu'on a`)
+  (rest, problems) =
+    each<(Text, Text)>(("# fichiers", lost_who), (`# d'{who} qu'on a`, "{lost_who}; {hides}"))
   expect verdict(from_who, `{n, plural, =0 {Aucun} one {# de {who}} other {` + rest + "}}")
-    == lost_who
+    == problems
 }
 
 test "a choice that hasn't the given branch takes other, or any form" {
@@ -293,6 +296,17 @@ test "showing nothing isn't listed beside a blank branch" {
   other = `{m, plural, one {a} other {b}}`
   expect verdict(suffixed + other, `{n, plural, one {} other {#}}{m, plural, one {} other {b}}`)
     == `has a blank branch "one" for {m}`
+}
+
+test "a quotation counts even where it's never shown, in either message" {
+  hidden = `{n, plural, one {#} few {'#'} other {#}}`
+  expect verdict(files, hidden) == hides
+  expect verdict(hidden, files + "'}'") == ""
+}
+
+test "an apostrophe before a # that isn't the count is no quotation" {
+  in_select = `{n, plural, one {#} other {{g, select, other {l'# d'hier}}}}`
+  expect verdict(files + `{g, select, other {a}}`, in_select + "l'# d'hier") == ""
 }
 
 test "printf's placeholders and markup may be lost" {

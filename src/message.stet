@@ -99,13 +99,14 @@ pub fn Piece.written(self) -> Str {
   }
 }
 
-// `placeholders` and `plurals` cover all of the branches, at any depth. `content` says what's in
-// which.
+// `placeholders`, `plurals` and `has_quotation` cover all of the branches, at any depth. `content`
+// says what's in which.
 pub type Message {
   pub readonly text: Text,
   pub readonly pieces: List<Piece>,
   pub readonly placeholders: Set<Placeholder>,
   pub readonly plurals: List<Plural>,
+  pub readonly has_quotation: Bool,
   pub readonly content: Content,
 }
   // The lists have all that's in the tree, and nothing else.
@@ -130,8 +131,8 @@ pub fn parse(text: Str) -> Message {
 
   merge_counts(edit parser.placeholders, parser.plurals)
   content.merge_counts(parser.placeholders)
-  Parser { pieces, placeholders, plurals, .. } = take parser
-  Message { text, pieces, placeholders, plurals, content }
+  Parser { pieces, placeholders, plurals, has_quotation, .. } = take parser
+  Message { text, pieces, placeholders, plurals, has_quotation, content }
 }
 
 // A plural's count may be shown as `#`, `{n}` or `{n, number}`, and they're all one placeholder.

@@ -6,6 +6,7 @@ type Parser {
   pieces: List<Piece> = [],
   placeholders: Set<Placeholder> = Set(),
   plurals: List<Plural> = [],
+  has_quotation: Bool = false,
 }
   claim every method {
     @input.text == old @input.text and @input.offset() >= old @input.offset()
@@ -88,6 +89,7 @@ fn Parser.read_quotation(edit self) {
   }
 
   @input = rest
+  @has_quotation = true
 }
 
 fn Parser.read_argument(edit self) -> Argument {
