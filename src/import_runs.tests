@@ -139,6 +139,27 @@ test "a sheet with a mistake changes nothing, even with a good row" with scenari
   })
 }
 
+const japanese = Sample {
+  locales: `{"source": "en", "fallbacks": {"ja": "en"}, `
+    + `"plurals": {"en": {"one": "i = 1 and v = 0"}, "ja": {}}}`,
+  messages: `{"day": "Day", "delete": "Delete", "ok": "OK"}`,
+}
+
+test "a sheet that has lost its letters changes nothing, so its good copy is saved" with scenarios {
+  western = "{short_header}\r\nja,day,Day,,?\r\nja,delete,Delete,,??\r\nja,ok,OK,,OK\r\n"
+  with_sample(japanese, () => {
+    expect import_sheet(western) == CommandResult {
+      exit_code: 1,
+      stderr: `bundles: the sheet: "delete" has lost its letters (??), `
+        + "so go back to a copy that has them, and save the sheet as UTF-8\n",
+    }
+
+    expect not io.exists("app/translations")
+    expect import_rows(["ja,day,Day,,日", "ja,delete,Delete,,削除", "ja,ok,OK,,OK??"])
+      == CommandResult { stdout: "3 saved, 0 refused, 0 unchanged\n" }
+  })
+}
+
 test "a mistake in another locale's file stops an import" with scenarios {
   with_sample(Sample { ..french, translations: [("fr-CA", "[]")] }, () => {
     expect import_rows(["fr,mail,Send email,,Envoyer"]) == CommandResult {
