@@ -11,6 +11,13 @@ pub data Sheet { tag: Text? = none, rows: Map<Text, Row> = Map() }
 pub data BadSheet { reason: Text }
 
 pub fn parse(contents: [u8]) -> Sheet {
+  // Only a sheet that shows that it can hold other letters may bring in a `??` of its own.
+  claim if succeeds and contents.is_ascii() {
+    every _, row in result.rows {
+      row.source.contains("??") or not row.translation.contains("??")
+    }
+  }
+
   text = contents.utf8() else fail BadSheet { reason: "it isn't UTF-8" }
   first_line = text.cut('\n').0
   separator: csv.Separator = if first_line.has(';') and not first_line.has(',') { ';' } else { ',' }

@@ -1,3 +1,5 @@
+import random { Rng }
+
 const header = "locale,key,source,current,translation"
 
 fn sheet_of(key: Str, source: Str, current: Str, translation: Str) -> Sheet {
@@ -60,4 +62,47 @@ test "a stray quote or CR isn't CSV" {
 test "a sheet in another encoding is refused" {
   latin: [u8; 1] = [0xe9]
   expect parse(concat(["{header}\nfr,a,A,,", latin])) fails BadSheet { reason: "it isn't UTF-8" }
+}
+
+const scraps: List<Text> = ["", "", "a", " ", "?", "é", "削除"]
+
+fn draw_cell(edit rng: Rng) -> Text {
+  List.filled_by(2, _ => scraps[rng.below(scraps.size)]).join("")
+}
+
+// The text as a code page with no other letters than ASCII's would save it.
+fn in_ascii(text: Str) -> Text {
+  text.char_list().map(c => if Int(c) < 128 { "{c}" } else { "?" }).join("")
+}
+
+fn has_two_marks(cell: Str) -> Bool {
+  chars = cell.char_list()
+  List.filled_by(chars.size, at => at).any(at => chars[at] == '?' and chars.get(at + 1) == '?')
+}
+
+test "a drawn sheet is refused just if it has lost its letters, and else is read whole" (
+  seed: u64,
+  is_lossy: Bool,
+  has_byte_order_mark: Bool,
+) {
+  var rng = random.new(seed), rows = Map<Text, Row>(), text: Text = header
+  for key in ["b", "??", "a"] {
+    drawn = List.filled_by(3, _ => draw_cell(edit rng))
+    cells = if is_lossy { drawn.map(cell => in_ascii(cell)) } else { drawn }
+    rows[key] = Row { source: cells[0], current: cells[1], translation: cells[2] }
+    text += "\nja,{key},{cells.join(",")}"
+  }
+
+  contents = if has_byte_order_mark { "\u{feff}" + text } else { text }
+  garbled = rows.keys().first_where(
+    key => has_two_marks(rows[key].translation) and not has_two_marks(rows[key].source)
+  )
+  if garbled is some(key) and contents == in_ascii(contents) {
+    expect parse(contents) fails BadSheet {
+      reason: "\"{key}\" has lost its letters (??), "
+        + "so go back to a copy that has them, and save the sheet as UTF-8",
+    }
+  } else {
+    expect parse(contents) == Sheet { tag: "ja", rows }
+  }
 }
