@@ -71,6 +71,8 @@
 - Each file is replaced whole. A run that's cut short may leave some old, until the next run.
 - A mistake in the project is reported before one in LOCALE or the sheet.
 - A sheet with a header and no rows imports nothing, and exits with 0.
+- A sheet has lost its letters even if the row that shows it would be refused or unchanged. The
+  error names the first such row's key.
 - A row of empty cells is skipped whatever its length, even above the header. A column that an
   import ignores may be repeated.
 - A quote in a cell that isn't quoted isn't CSV, and nor is a CR there with no LF after it. Line

@@ -173,6 +173,11 @@ and with 3 if it can't write one. It exits with 1, and changes nothing, if the s
 CSV, lacks or repeats one of those five columns, has a row of another length, repeats a key, or has
 two locales or one that isn't in `fallbacks`.
 
+So does a sheet that has **lost its letters**, as Japanese does in a Western code page. That's one
+that's all ASCII, with no byte order mark, in which a row has `??` in its `translation` and not in
+its `source`. Letters that are lost singly aren't noticed. If a `??` is meant, save the sheet as
+UTF-8 with a byte order mark.
+
 ## What's proved, and what's tested
 The proofs hold for every project and sheet, as they were read. Reading them is only tested, and the
 proofs don't rule out a crash.

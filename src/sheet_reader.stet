@@ -55,7 +55,21 @@ pub fn parse(contents: [u8]) -> Sheet {
     }
   }
 
+  if contents.is_ascii() { check_letters(sheet.rows) }  // A byte order mark isn't ASCII.
+
   sheet
+}
+
+// A code page saves each letter that it lacks as a `?`.
+fn check_letters(rows: Map<Text, Row>) {
+  for key, row in rows {
+    if row.translation.contains("??") and not row.source.contains("??") {
+      fail BadSheet {
+        reason: "{quote(key)} has lost its letters (??), "
+          + "so go back to a copy that has them, and save the sheet as UTF-8",
+      }
+    }
+  }
 }
 
 // Skips rows of empty cells. Returns false at the end of the sheet.
