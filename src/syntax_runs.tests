@@ -17,7 +17,7 @@ fn project_of(tag: Str, messages: [(Text, Text, Text?)]) -> Sample {
   Sample {
     locales: "\{\"source\": \"en\", \"fallbacks\": \{\"{tag}\": \"en\"}, "
       + `"plurals": {"en": {"one": "i = 1 and v = 0"}, "fr": {"one": "i = 0,1"}, `
-      + `"it": {"one": "i = 1 and v = 0"}}}`,
+      + `"it": {"one": "i = 1 and v = 0"}, "he": {"one": "i = 1 and v = 0", "two": "i = 2 and v = 0"}}}`,
     messages: sources.finish(),
     translations: [("{tag}", translations.finish())],
   }
@@ -93,5 +93,41 @@ test "a translation that can't be read has only that problem, whatever it quotes
   with_sample(project_of("fr", [("crash", crash, `l'{a} d'hier {a`)]), () => {
     expect_summary("fr: 0 of 1 from its own translations, 1 broken")
     expect problems() == ["can't be read: expected }, at character 16"]
+  })
+}
+
+const files = `{n, plural, one {# file} other {# files}}`
+
+test "a direction mark may go wherever a space may, and ships as it's written" with scenarios {
+  hebrew = "\{n,\u{200f} plural,\u{2028}one\u{200e} \{קובץ #}\u{200e} "
+    + "two \{# קבצים}\u{200f}other \{# קבצים}\u{200e}}"
+  sample = project_of("he", [
+    ("files", files, hebrew),
+    ("hello", `Hello, {name}!`, "שלום, \{\u{200f}name\u{200e}}!"),
+    ("bye", `Bye, {name}!`, "להתראות, \{na\u{200f}me}!"),
+  ])
+  with_sample(sample, () => {
+    expect_summary("he: 2 of 3 from its own translations, 1 broken")
+    expect shipped("he", "files") == hebrew
+    expect problems() == ["can't be read: expected }, at character 14"]
+  })
+}
+
+test "so it may in a source, and at the ends of a style" with scenarios {
+  size = "\{\u{200e}n, number, integer} KB"
+  with_sample(
+    project_of("he", [("size", size, "\{n, number, \u{200f}integer\u{200e}} ק\u{05f4}ב")]),
+    () => {
+      expect_summary("he: 1 of 1 from its own translations")
+      expect shipped("en", "size") == size
+      expect shipped("en-XA", "size") == "[\{\u{200e}n, number, integer} ĶƁ ~~]"
+    },
+  )
+}
+
+test "a branch that has only a direction mark still isn't blank" with scenarios {
+  french = "\{n, plural, one \{\u{200e}} other \{# fichiers}}"
+  with_sample(project_of("fr", [("files", files, french)]), () => {
+    expect_summary("fr: 1 of 1 from its own translations")
   })
 }
