@@ -100,6 +100,9 @@ fn draw_fork(edit rng: Rng, language: Language, depth: Int) -> Fork {
   }
 }
 
+// All that ICU takes as white space in a message's syntax.
+pub const icu_spaces = "\t\n\u{b}\u{c}\r \u{85}\u{200e}\u{200f}\u{2028}\u{2029}"
+
 // `gap` goes wherever white space is optional.
 pub fn text_of(parts: [Part], gap: Str = "") -> Text {
   parts
@@ -109,7 +112,7 @@ pub fn text_of(parts: [Part], gap: Str = "") -> Text {
       :value(value) =>
         value.written.replace(", ", "{gap},{gap}").replace("\{", "\{{gap}").replace("}", "{gap}}")
       :fork(fork) => {
-        offset = if fork.offset == 0 { "" } else { "{gap}offset:{fork.offset} " }
+        offset = if fork.offset == 0 { "" } else { "{gap}offset:{gap}{fork.offset} " }
         head = [fork.head.variable, fork.head.keyword].map(word => "{gap}{word}{gap},").join("")
         arms = fork.arms.map(arm => "{gap}{arm.label}{gap}\{{text_of(arm.parts, gap)}}").join("")
         "\{{head}{offset}{arms}{gap}}"

@@ -3,10 +3,10 @@
 import random { Rng }
 import scan { Scanner }
 import ./catalog { Source, Translation }
-import ./drafts { Language, draw_parts, text_of }
+import ./drafts { Language, draw_parts, icu_spaces, text_of }
 import ./message
 
-const spaces = ascii_set(" \t\n\r\u{b}\u{c}")
+const spaces = icu_spaces.char_list()
 const digits = ascii_set("0123456789")
 const word_bytes = ascii_set_where(c => c is 'a'..='z' | 'A'..='Z' | '0'..='9' | '_')
 
@@ -15,6 +15,8 @@ data Refused {}
 fn need(is_met: Bool) {
   if not is_met { fail Refused {} }
 }
+
+fn skip_spaces(edit input: Scanner) { _ = input.eat_chars_while(c => spaces.has(c)) }
 
 // Each rule skips white space just where ICU does.
 fn read_wording(edit input: Scanner, edit quotations: Int, is_in_plural: Bool) {
@@ -32,10 +34,10 @@ fn read_wording(edit input: Scanner, edit quotations: Int, is_in_plural: Bool) {
 }
 
 fn read_word(edit input: Scanner) -> Text {
-  input.skip_while(spaces)
+  skip_spaces(edit input)
   word: Text = input.eat_while(word_bytes)
   need(not word.is_empty())
-  input.skip_while(spaces)
+  skip_spaces(edit input)
   word
 }
 
@@ -60,18 +62,18 @@ fn read_argument(edit input: Scanner, edit quotations: Int) {
 }
 
 fn read_branches(edit input: Scanner, edit quotations: Int, is_plural: Bool) {
-  input.skip_while(spaces)
+  skip_spaces(edit input)
   if is_plural and input.eat("offset:") {
-    input.skip_while(spaces)
+    skip_spaces(edit input)
     need(not input.eat_while(digits).is_empty())
-    input.skip_while(spaces)
+    skip_spaces(edit input)
   }
 
   var has_other = false
   while input.peek_byte() != '}' {
     if is_plural and input.eat("=") {
       need(not input.eat_while(digits).is_empty())
-      input.skip_while(spaces)
+      skip_spaces(edit input)
     } else if read_word(edit input) == "other" {
       has_other = true
     }
@@ -79,7 +81,7 @@ fn read_branches(edit input: Scanner, edit quotations: Int, is_plural: Bool) {
     need(input.eat("\{"))
     read_wording(edit input, edit quotations, is_plural)
     need(input.eat("}"))
-    input.skip_while(spaces)
+    skip_spaces(edit input)
   }
 
   need(has_other)
@@ -99,7 +101,7 @@ fn is_accepted(text: Str) -> Bool {
   true
 }
 
-const slips = " \n\u{a0}\{}',#=:-.09a".char_list()
+const slips = " \n\u{200e}\u{a0}\u{61c}\u{200b}\{}',#=:-.09a".char_list()
 
 // The text with one character left out, or one put in, at this place.
 fn mistyped(text: Str, at: Size) -> List<Text> {
@@ -109,13 +111,16 @@ fn mistyped(text: Str, at: Size) -> List<Text> {
   slips.map(slip => "{before}{slip}{after}") + [before + chars[at + 1..].join("")]
 }
 
+// Between them, these have every part of the syntax.
+const specimens: List<Text> = [
+  `{n, plural, offset:1 =0 {no} =12 {'#'} one {#} other {# {who}}}`,
+  `{n,selectordinal,=1{a}other{#''}}`,
+  `{g, select, female {it's {0}} other {'{x}'}}.`,
+  `{1, number, percent} {3276, date} {32767}`,
+]
+
 test "no slip in any part of the syntax lets through what ICU can't read" {
-  text = each(
-    `{n, plural, offset:1 =0 {no} =12 {'#'} one {#} other {# {who}}}`,
-    `{n,selectordinal,=1{a}other{#''}}`,
-    `{g, select, female {it's {0}} other {'{x}'}}.`,
-    `{1, number, percent} {3276, date} {32767}`,
-  )
+  text = specimens[each(0..specimens.size)]
   expect is_accepted(text) and is_icu(text)
   for at in 0..text.char_count() {
     expect mistyped(text, at).filter(typed => is_accepted(typed) and not is_icu(typed)) == []
@@ -129,6 +134,24 @@ test "nor does a slip in a drawn message" (seed: u64, language: Language) {
   for _ in 0..5 {
     at = rng.below(text.char_count())
     expect mistyped(text, at).filter(typed => is_accepted(typed) and not is_icu(typed)) == []
+  }
+}
+
+// The placeholders and plurals that are found with a space put in at this place, or else the
+// mistake. A space that's part of a style is given as a plain one.
+fn reading_with(space: Char, text: Str, at: Size) -> Text {
+  var chars = text.char_list()
+  chars.insert(at, space)
+  parsed = message.parse(chars.map(c => "{c}").join("")) catch e { return e.reason }
+  "{parsed.placeholders.map(each => "{each}".replace("{space}", " "))} {parsed.plurals}"
+}
+
+test "at every place, each of ICU's spaces is read as a plain one is" {
+  text = specimens[each(0..specimens.size)]
+  for at in 0..=text.char_count() {
+    for space in spaces {
+      expect reading_with(space, text, at) == reading_with(' ', text, at)
+    }
   }
 }
 

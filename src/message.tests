@@ -151,7 +151,7 @@ test "a drawn message's lists, tree and pieces each have just what was drawn" (
   language: Language,
 ) {
   var rng = random.new(seed)
-  for gap in ["", " ", "\n\t"] {
+  for gap in ["", " ", "\n\t", drafts.icu_spaces] {
     parts = draw_parts(edit rng, language, depth: 3)
     message = parse(text_of(parts, gap))
     expect Set.of(message.placeholders.map(each => "{each}")) == drafts.placeholders_in(parts)
