@@ -26,6 +26,7 @@
 11. A message that's marked as not to be translated reads the same in every bundle, whatever the
     translations hold.
 12. Nobody is shown a translation that has a quotation if its source has none.
+13. A direction mark where the syntax allows a space never breaks a translation.
 
 ## Other rules that a user would notice
 - An out-of-date translation that still fits ships by default, and is on the work list.
@@ -44,7 +45,9 @@
 - A source's quotation counts even in a branch that's never shown. A translation's is listed once,
   after its other problems.
 - A blank or null translation is missing, unless it's blank and so is its source.
-- White space is Unicode's, so a no-break space is blank and a zero-width space isn't.
+- Blank means Unicode's white space, so a no-break space is blank, and a zero-width space or a
+  direction mark isn't.
+- A space or a direction mark in the middle of a style is part of it.
 - A blank branch is listed once for each name and label, and a lost placeholder once. If a blank
   branch is listed, "can show nothing at all" isn't.
 - A label or an `=N` that the source has only in a form which it never shows isn't one of its values.

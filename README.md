@@ -44,6 +44,10 @@ A group that's null, empty or only white space is no group. A `note` is shown in
 }
 ```
 
+Wherever the syntax allows a space, a source or a translation may have any that ICU does: U+0009 to
+U+000D, U+0020, U+0085, U+2028, U+2029, and the direction marks U+200E and U+200F. They're no part of
+a name, a type, a label or a style's ends, and the text ships as it's written.
+
 **translations/fr.json** has as many of them as are done. `source` is the text that was translated,
 and the translation is out of date once that differs from messages.json.
 

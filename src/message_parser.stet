@@ -109,7 +109,7 @@ fn Parser.read_argument(edit self) -> Argument {
     fail @error("a numbered placeholder has to be from 0 to {max_number}, with no leading zero")
   }
 
-  argument: Argument = if @input.eat_token(",") {
+  argument: Argument = if @eat_token(",") {
     @read_format(name, edit start)
   } else {
     :value(Placeholder { name, format: "" })
@@ -155,8 +155,9 @@ fn Parser.read_format(edit self, name: Str, edit start: Size) -> Argument {
     fail @error("expected number, date, time, plural, selectordinal or select before this")
   }
 
-  if not @input.eat_token(",") { return :value(Placeholder { name, format: keyword }) }
-  style = @input.eat_until_one_of(style_ends).trim()
+  if not @eat_token(",") { return :value(Placeholder { name, format: keyword }) }
+  @skip_spaces()
+  style = without_final_spaces(@input.eat_until_one_of(style_ends))
   if style.is_empty() { fail @error("expected a style") }
 
   :value(Placeholder { name, format: "{keyword}, {style}" })
@@ -168,7 +169,7 @@ fn Parser.read_plural(edit self, name: Str, counting: Counting, edit start: Size
   claim if succeeds { has_listed_branches(self, old self, result) }
 
   @expect_token(",")
-  offset = if @input.eat_token("offset:") { @read_number() } else { 0 }
+  offset = if @eat_token("offset:") { @read_number() } else { 0 }
   count = count_of(name, offset)
   var forms = List<Form>(), exact = List<Int>(), branches = List<Branch>()
   while @has_another_branch() {
@@ -238,7 +239,8 @@ fn Parser.read_select(edit self, name: Str, edit start: Size) -> Choice {
 }
 
 fn Parser.has_another_branch(edit self) -> Bool {
-  @input.skip_to_token() is some(byte) and byte != '}'
+  @skip_spaces()
+  @input.peek_byte() is some(byte) and byte != '}'
 }
 
 fn Parser.read_branch(edit self, count: Placeholder?, edit start: Size) -> Content {
@@ -246,7 +248,7 @@ fn Parser.read_branch(edit self, count: Placeholder?, edit start: Size) -> Conte
   claim if succeeds { is_split_to(self, start) }
   claim if succeeds { has_listed_wording(self, old self, result, count) }
 
-  _ = @input.skip_to_token()
+  @skip_spaces()
   @pieces.push(:syntax(@text_since(start)))
   @read_mark(:branch_start)
   content = @read_wording(count)
@@ -268,17 +270,40 @@ fn Parser.read_mark(edit self, take mark: Piece) {
 }
 
 fn Parser.read_name(edit self, what: Str) -> Text {
-  name: Text = @input.eat_word(name_bytes)
+  @skip_spaces()
+  name: Text = @input.eat_while(name_bytes)
   if name.is_empty() { fail @error("expected {what}") }
 
   name
 }
 
 fn Parser.read_number(edit self) -> Int {
-  number = @input.eat_word(digits).to_int()
+  @skip_spaces()
+  number = @input.eat_while(digits).to_int()
   number else fail @error("expected a whole number")
 }
 
 fn Parser.expect_token(edit self, token: Str) {
-  if not @input.eat_token(token) { fail @error("expected {token}") }
+  if not @eat_token(token) { fail @error("expected {token}") }
+}
+
+fn Parser.eat_token(edit self, token: Str) -> Bool {
+  @skip_spaces()
+  @input.eat(token)
+}
+
+// What ICU skips between the parts of its syntax. The scanner's own tokens skip only ASCII's.
+fn is_syntax_space(c: Char) -> Bool {
+  c is '\t'..='\r' | ' ' | '\u{85}' | '\u{200e}' | '\u{200f}' | '\u{2028}' | '\u{2029}'
+}
+
+fn Parser.skip_spaces(edit self) { _ = @input.eat_chars_while(is_syntax_space) }
+
+fn without_final_spaces(text: Str) -> Str {
+  var end = 0
+  for (at, c) in unicode.char_indices(text) {
+    if not is_syntax_space(c) { end = at + c.utf8_size() }
+  }
+
+  text[..end]
 }
