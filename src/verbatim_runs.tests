@@ -112,6 +112,23 @@ test "a marked text is checked as any source's is" with scenarios {
   )
 }
 
+test "a group with both marked and unmarked messages is a mistake, for each command"
+    with scenarios {
+  messages = `{"about.name": {"text": "Postbox", "translate": false, "group": "about"}, `
+    + `"about.close": {"text": "Close", "group": "about"}}`
+  with_sample(Sample { ..french, messages }, () => {
+    write_file("fr.csv", "locale,key,source,current,translation\nfr,about.close,Close,,Fermer\n")
+    expect run_command(each("app out", "--export fr app", "--import fr.csv app")) == CommandResult {
+      exit_code: 1,
+      stderr: `bundles: messages.json: the group "about" has "about.name", which is marked `
+        + `"translate": false, and "about.close", which isn't`
+        + "\n",
+    }
+
+    expect read_file("out/fr.json") is none and read_file("app/translations/fr.json") is none
+  })
+}
+
 test "a summary leaves a marked message out of every count" with scenarios {
   with_sample(untouched, () => {
     expect run_command("app out") == CommandResult {
