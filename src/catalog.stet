@@ -16,6 +16,17 @@ pub fn uses_ordinals(sources: Map<Text, Source>) -> Bool {
   sources.any((_, source) => source.message.plurals.any(plural => plural.counting == :ordinal))
 }
 
+// Whether each group's messages are all verbatim, or all to be translated.
+pub spec fn has_unmixed_groups(sources: Map<Text, Source>) -> Bool {
+  every _, source in sources {
+    every _, other in sources {
+      if source.group is not none and source.group == other.group {
+        source.is_verbatim == other.is_verbatim
+      }
+    }
+  }
+}
+
 // What to do with a translation that still fits, though its source has been reworded.
 pub type OutOfDate = ship | pass_over
 

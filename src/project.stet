@@ -4,7 +4,7 @@
 //     messages.json          the source messages
 //     translations/fr.json   one locale's translations, if it has any yet
 import io
-import ./catalog { Catalog, Locale, Source, Translation, is_chain }
+import ./catalog { Catalog, Locale, Source, Translation, has_unmixed_groups, is_chain }
 import ./config
 import ./fit
 import ./message_files
@@ -47,6 +47,7 @@ pub fn translations_file(folder: Path, tag: Str) -> Path {
 
 pub fn load(folder: Path) -> Project {
   claim if succeeds { has_distinct_tags(result) }
+  claim if succeeds { has_unmixed_groups(result.catalog.sources) }
   claim if succeeds {
     every _, source in result.catalog.sources {
       fit.has_all_forms(source.message, result.catalog.grammar)

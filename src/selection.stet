@@ -1,6 +1,6 @@
 // Selects the version of each message that a locale ships.
 import json { Json }
-import ./catalog { Catalog, Locale, Source, is_usable }
+import ./catalog { Catalog, Locale, Source, has_unmixed_groups, is_usable }
 
 // `locale` is the one that the text is written in, whose plural rules it has to be formatted with.
 pub data Entry is Json { text: Text, locale: Text }
@@ -62,6 +62,25 @@ pub spec fn keeps_verbatim(entries: Map<Text, Entry>, catalog: Catalog) -> Bool 
         and entry.text == source.message.text
         and entry.locale == catalog.tag
     }
+  }
+}
+
+// Nobody translates in vain. A usable translation is shown, unless it's waiting for another of its
+// group that can be translated too.
+pub proof fn only_open_work_holds_back(
+  entries: Map<Text, Entry>,
+  catalog: Catalog,
+  chain: [Frozen<Locale>],
+  key: Text,
+) {
+  require has_unmixed_groups(catalog.sources), has_first_choices(entries, catalog, chain)
+  require chain.size > 0, catalog.sources.has(key)
+  require is_usable(catalog, chain[0], key, catalog.sources[key])
+
+  claim entries[key].locale == chain[0].tag or any other_key, other in catalog.sources {
+    are_grouped(catalog.sources[key], other)
+      and not other.is_verbatim
+      and not is_usable(catalog, chain[0], other_key, other)
   }
 }
 

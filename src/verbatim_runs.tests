@@ -1,5 +1,7 @@
 // Whole runs on projects with messages that are marked as not to be translated.
+import csv
 import json
+import random
 import server/scenarios { CommandResult, read_file, run_command, write_file }
 import ./bundle { Bundle }
 import ./selection { Entry }
@@ -244,6 +246,58 @@ test "an import refuses its row for that reason alone, unless the row is blank" 
     ])
     expect run_command("app out") == CommandResult {
       stdout: "fr: 2 of 2 from its own translations\nWrote 3 bundles and a work list.\n",
+    }
+  })
+}
+
+data Drawn is json.Json { text: Text = "Words", group: Text?, translate: Bool? }
+
+// The errors that could be given for these messages. A blank group is no group.
+fn mixtures_in(messages: Map<Text, Drawn>) -> List<Text> {
+  var found = List<Text>()
+  for key, marked in messages {
+    for other_key, other in messages {
+      if marked.translate == false
+          and other.translate != false
+          and marked.group is some(group)
+          and group != ""
+          and other.group == group {
+        found.push(
+          "bundles: messages.json: the group \"{group}\" has \"{key}\", which is marked "
+            + "\"translate\": false, and \"{other_key}\", which isn't\n"
+        )
+      }
+    }
+  }
+
+  found
+}
+
+test "whatever is grouped and marked, all that a sheet asks for is shown once it's done" (seed: u64)
+    with scenarios {
+  groups: List<Text?> = [none, "", "a", "a", " a"]
+  marks: List<Bool?> = [none, true, false]
+  var rng = random.new(seed), messages = Map<Text, Drawn>()
+  for at in 0..rng.between(2, 6) {
+    messages["m{at}"] = Drawn {
+      group: groups[rng.below(groups.size)],
+      translate: marks[rng.below(marks.size)],
+    }
+  }
+
+  with_sample(Sample { ..french, messages: json.encode(messages) }, () => {
+    exported = run_command("--export fr app")
+    if exported.exit_code != 0 {
+      expect exported.exit_code == 1 and mixtures_in(messages).has(exported.stderr)
+      return
+    }
+
+    asked = csv.rows(exported.stdout, ',')[1..].map(row => row[1])
+    expect asked == messages.keys().filter(key => messages[key].translate != false)
+    expect import_rows(asked.map(key => "fr,{key},Words,,Mots")).exit_code == 0
+    run_build()
+    for key in asked {
+      expect shipped("fr")[key] == Entry { text: "Mots", locale: "fr" }
     }
   })
 }
