@@ -1,11 +1,7 @@
 # Notes
 
 ## Open questions
-- Should a message marked `"translate": false` hold back its group? The ticket gives it the source's
-  `locale` and doesn't mention groups, and SPEC.md says that a group always comes from one language
-  (rule 4). To keep both, its whole group ships from the source, so the others' translations are
-  asked for but never shown. Taking the marked message out of the group avoids that. The other
-  choices are to exempt it from rule 4, or to call such a group a mistake in the project.
+None.
 
 ## Rules that must always hold
 1. Every bundle has exactly the source's keys.
@@ -63,9 +59,8 @@
 - A tag has to be spelled the usual way, as in fr-CA or zh-Hant-TW.
 - A message that's taken from another locale of the same language is "inherited", and the work list
   gives just its key. It's "missing" if the locale has translated others in its group.
-- A marked message's translation is ignored, so it doesn't count as one of those others. Its entry
-  still has to be valid, so an unknown field there stops the build.
-- The test language stretches the rest of a marked message's group as usual.
+- A marked message's translation is ignored, but its entry still has to be valid, so an unknown field
+  there stops the build.
 - A translation of a key that the source no longer has is left out, and is on the work list.
 - The test language doubles text of up to 10 characters, and adds 10 or 40% to the rest, whichever is
   more. Each branch is padded for its own words. Its messages have the source's `locale`.

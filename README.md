@@ -114,8 +114,8 @@ Mark a message that has to read the same everywhere, such as a product's name or
 - A translation of it is ignored, good or broken. That stays in its file, and counts again if the
   mark is removed.
 
-**Keep a marked message out of any group that you want translated.** A group always comes from one
-locale, so the rest of its group ships from the source too, even where it has been translated.
+A group always comes from one locale, so its messages have to be all marked or all unmarked. One
+that has both is a mistake in the project, and the error names the group and a key of each kind.
 
 ## What it writes
 - **fr-CA.json** and so on, one for each locale and one for the source. Under `messages`, each key

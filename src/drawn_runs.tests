@@ -82,10 +82,14 @@ pub fn draw_plan(edit rng: Rng) -> Plan {
     plan.versions[locales[at]] = draw_versions(edit rng, plan.sources, locales[at].language)
   }
 
-  // Half of the projects have no marks.
+  // Half of the projects have no marks. A group is marked just if its first message is.
   if rng.chance(0.5) {
     for key in plan.sources.keys() {
       if rng.chance(0.5) { plan.sources[key].translate = rng.chance(0.4) }
+      is_group_marked = plan.is_marked(plan.together(key)[0])
+      if plan.is_marked(key) != is_group_marked {
+        plan.sources[key].translate = not is_group_marked
+      }
     }
   }
 
@@ -418,14 +422,14 @@ test "the drawn projects have every need, and ship every kind of message from a 
   }
 }
 
-test "some drawn marks are on a translated message that shares its group with an unmarked one" {
+test "some drawn marks are on a translated message that shares its group" {
   var rng = random.new(1)
   plans = List.filled_by(40, _ => draw_plan(edit rng))
   expect plans.any(
     plan => plan.sources.keys().any(
       key => plan.is_marked(key)
         and plan.versions.any((_, versions) => versions.has(key))
-        and plan.together(key).any(other => not plan.is_marked(other))
+        and plan.together(key).size > 1
     )
   )
 }

@@ -1,7 +1,7 @@
 // Reads messages.json, and reads and rewrites the files of translations. Each is an object with a
 // member for each key, whose value is a text, or an object that has `text` and says more about it.
 import json { Json }
-import ./catalog { Source, Translation }
+import ./catalog { Source, Translation, has_unmixed_groups }
 import ./fit
 import ./message { is_blank }
 import ./plural_rules { Grammar }
@@ -50,6 +50,35 @@ pub fn check_forms(sources: Map<Text, Source>, grammar: Grammar) {
   for key, source in sources {
     faults = fit.form_faults(source.message, grammar)
     if faults.first() is some(fault) { fail bad_message(key, fault.explain(grammar)) }
+  }
+}
+
+// A group comes from one language, so a verbatim message would keep the rest from being shown.
+pub fn check_groups(sources: Map<Text, Source>) {
+  claim succeeds == has_unmixed_groups(sources)
+
+  var verbatim_key_of = Map<Text, Text>()
+  for key, source in sources {
+    invariant every group, each in verbatim_key_of {
+      sources.get(each) is some(found) and found.is_verbatim and found.group == group
+    }
+
+    if source.is_verbatim and source.group is some(group) { verbatim_key_of[group] = key }
+  }
+
+  prove every _, source in sources {
+    if source.is_verbatim and source.group is some(group) { verbatim_key_of.has(group) }
+  }
+
+  for key, source in sources {
+    if not source.is_verbatim
+        and source.group is some(group)
+        and verbatim_key_of.get(group) is some(verbatim_key) {
+      fail BadFile {
+        reason: "the group {json.quote(group)} has {json.quote(verbatim_key)}, which is marked "
+          + "\"translate\": false, and {json.quote(key)}, which isn't",
+      }
+    }
   }
 }
 

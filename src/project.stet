@@ -67,7 +67,10 @@ pub fn load(folder: Path) -> Project {
     fail Mistake { file: config_file, reason: e.reason }
   }
 
-  message_files.check_forms(sources, settings.source_grammar) catch e {
+  {
+    message_files.check_forms(sources, settings.source_grammar)
+    message_files.check_groups(sources)
+  } catch e {
     fail Mistake { file: sources_file, reason: e.reason }
   }
 

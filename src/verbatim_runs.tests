@@ -39,20 +39,12 @@ const translated = Sample {
   translations: [("fr", translated_file)],
 }
 
-// One message of its group is marked, and fr has translated both. en-GB has only the marked one.
+// Both messages of its group are marked, and fr has translated one.
 const grouped = Sample {
-  locales: `{"source": "en", "fallbacks": {"fr": "en", "en-GB": "en"}, `
-    + `"plurals": {"en": {}, "fr": {}}}`,
-  messages: `{"name": {"text": "Postbox", "group": "about", "translate": false}, `
-    + `"motto": {"text": "Fast mail", "group": "about"}}`,
-  translations: [
-    (
-      "fr",
-      `{"name": {"source": "Postbox", "text": "Boîte"}, `
-        + `"motto": {"source": "Fast mail", "text": "Courrier rapide"}}`,
-    ),
-    ("en-GB", `{"name": {"source": "Postbox", "text": "Pillar box"}}`),
-  ],
+  ..translated,
+  messages: `{"name": {"text": "Postbox", "group": "legal", "translate": false}, `
+    + `"firm": {"text": "Postbox Ltd", "group": "legal", "translate": false}}`,
+  translations: [("fr", `{"name": {"source": "Postbox", "text": "Boîte"}}`)],
 }
 
 test "every bundle has a marked message just as the source does" with scenarios {
@@ -80,11 +72,12 @@ test "its translation stays in its file, and ships only once the mark is removed
   })
 }
 
-test "its group still comes from one language, which is the source's" with scenarios {
+test "a group that's all marked comes from the source, and needs no work" with scenarios {
   with_sample(grouped, () => {
     run_build()
-    expect shipped("fr") == shipped("en") and shipped("en-GB") == shipped("en")
-    expect shipped("en-XA").map((_, entry) => entry.text) == ["Postbox", "[Ƒášţ ɱáíļ ~~~~~ ~~]"]
+    expect shipped("fr") == shipped("en") and shipped("en-XA") == shipped("en")
+    expect listed() == "== fr: 0 of 0 from its own translations\n"
+    expect_rows("--export fr app", [])
   })
 }
 
@@ -163,26 +156,6 @@ test "it's nowhere on the work list, whatever its translation is like" with scen
   })
 }
 
-test "the rest of its group is held back, and its translation doesn't start the group"
-    with scenarios {
-  with_sample(grouped, () => {
-    run_build()
-    expect listed() == lines([
-      "== fr: 0 of 1 from its own translations, 1 held back by its group",
-      "",
-      `"motto": held back by its group (en is shown instead)`,
-      `  source:  "Fast mail"`,
-      `  group:   "about"`,
-      `  text:    "Courrier rapide"`,
-      "",
-      "== en-GB: 0 of 1 from its own translations, 1 inherited",
-      "",
-      "Taken from another locale of the same language, which may be enough:",
-      `  "motto"`,
-    ])
-  })
-}
-
 fn expect_rows(arguments: Str, rows: [Text]) {
   expect run_command(arguments) == CommandResult { stdout: "{header}\n{lines(rows)}" }
 }
@@ -193,12 +166,6 @@ test "it has no row on a sheet, even with --all" with scenarios {
       `fr,hello,done,,,,"Hello, {name}!",,,"Bonjour, {name} !",`,
       "fr,send,missing,,,,Send,,,,",
     ])
-  })
-}
-
-test "nor is it sent with the rest of its group" with scenarios {
-  with_sample(Sample { ..grouped, translations: [] }, () => {
-    expect_rows("--export fr app", ["fr,motto,missing,about,,,Fast mail,,,,"])
   })
 }
 

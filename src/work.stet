@@ -64,7 +64,6 @@ pub fn needs(catalog: Catalog, locale: Locale, shipped: Map<Text, Entry>) -> Map
 fn started_groups(catalog: Catalog, locale: Locale) -> Set<Text> {
   var groups = Set<Text>()
   for key, source in catalog.sources {
-    if source.is_verbatim { continue }
     if source.group is some(group) and locale.translations.has(key) { groups.add(group) }
   }
 
