@@ -131,3 +131,31 @@ test "a branch that has only a direction mark still isn't blank" with scenarios 
     expect_summary("fr: 1 of 1 from its own translations")
   })
 }
+
+test "a style may have quoted text, which a translation has to keep" with scenarios {
+  sample = project_of("fr", [
+    ("sent", `Sent {d, date, MMM d 'at' h:mm}`, `Envoyé le {d, date, MMM d 'at' h:mm}`),
+    ("weight", `Weight: {n, number, #,##0.00 'kg'}`, `Poids : {n,number,#,##0.00 'kg' }`),
+    ("hour", `At {d, time, h 'o''clock'}`, `À {d, time, h 'o''clock'}, l'{d} d'hier`),
+    ("year", `Year {d, date, '{'y'}'}`, `Année {d, date, '{'y'}'}`),
+    ("due", `Due {d, date, MMM d 'at' h:mm}`, `Pour le {d, date, MMM d 'à' h:mm}`),
+  ])
+  with_sample(sample, () => {
+    expect_summary("fr: 3 of 5 from its own translations, 2 broken")
+    expect problems() == [
+      hides,
+      `lacks the placeholder {d, date, MMM d 'at' h:mm}`,
+      `has the placeholder {d, date, MMM d 'à' h:mm}, which the source doesn't`,
+    ]
+    expect shipped("en-XA", "sent") == `[Šéñţ {d, date, MMM d 'at' h:mm} ~~~~]`
+  })
+}
+
+test "quoted text that never ends can't be read" with scenarios {
+  with_sample(project_of("fr", [("hour", `At {d, time, h o'clock}`, none)]), () => {
+    expect run_command("app out") == CommandResult {
+      exit_code: 1,
+      stderr: "bundles: messages.json: \"hour\" can't be read: expected }, at character 17\n",
+    }
+  })
+}
