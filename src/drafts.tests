@@ -30,6 +30,7 @@ pub table Head | variable: Str | keyword: Str {
 pub table Value | written: Str {
   who           | `{who}`
   day           | `{day, date, short}`
+  hour          | `{day, time, h 'o''clock'}`
   gender        | `{g}`
   count         | `{n}`
   number        | `{n, number}`

@@ -54,11 +54,24 @@ fn read_argument(edit input: Scanner, edit quotations: Int) {
       need(input.eat(","))
       read_branches(edit input, edit quotations, is_plural: keyword != "select")
     } else if input.eat(",") {
-      _ = input.eat_until('}')
+      read_style(edit input)
     }
   }
 
   need(input.eat("}"))
+}
+
+fn read_style(edit input: Scanner) {
+  var is_quoted = false, depth = 0
+  while is_quoted or depth > 0 or input.peek_byte() != '}' {
+    match input.next() {
+      none => fail Refused {}
+      some('\'') => is_quoted = not is_quoted
+      some('{') if not is_quoted => depth += 1
+      some('}') if not is_quoted => depth -= 1
+      else => {}
+    }
+  }
 }
 
 fn read_branches(edit input: Scanner, edit quotations: Int, is_plural: Bool) {
@@ -117,6 +130,7 @@ const specimens: List<Text> = [
   `{n,selectordinal,=1{a}other{#''}}`,
   `{g, select, female {it's {0}} other {'{x}'}}.`,
   `{1, number, percent} {3276, date} {32767}`,
+  `{d, time, h 'o''clock' '{'a'}'} l'an`,
 ]
 
 test "no slip in any part of the syntax lets through what ICU can't read" {

@@ -1,4 +1,5 @@
 import messages
+import random { Rng }
 import ./samples { Sample, sample_text }
 
 fn stretched(text: Str) -> Text { stretch(message.parse(text)) }
@@ -75,4 +76,34 @@ test "an apostrophe before # in a select quotes nothing, even inside a plural" {
   text = `{n, plural, other {{who, select, other {'#}} '#' #}}`
   expect stretched(text) == `[{n, plural, other {{who, select, other {'# ~}} '#' # ~~~~}}]`
   expect library_steps(stretched(text)) == library_steps(text)
+}
+
+const bare_scraps: List<Text> = ["h", "MMM d", "#,##0.00", "é"]
+const quoted_scraps: List<Text> = ["at", " ", "\u{200e}", "#", "\{", "}", `{who}`]
+
+fn draw_style(edit rng: Rng) -> Text {
+  var style = ""
+  for _ in 0..rng.between(1, 4) {
+    if rng.chance(0.4) {
+      style += bare_scraps[rng.below(bare_scraps.size)]
+    } else {
+      quoted = List.filled_by(rng.below(4), _ => quoted_scraps[rng.below(quoted_scraps.size)])
+      style += "'{quoted.join("")}'"
+    }
+  }
+
+  style
+}
+
+test "whatever a style quotes, it's all one placeholder, which is left untouched" (seed: u64) {
+  var rng = random.new(seed)
+  for keyword in ["number", "date", "time"] {
+    format = "{keyword}, {draw_style(edit rng)}"
+    placeholder = "\{v, {format} }"
+    parsed = message.parse("\{n, plural, other \{{placeholder}it's}}")
+    expect parsed.placeholders.map(each => each.format) == [format, "plural"]
+    expect not parsed.has_quotation
+    expect stretch(parsed) == "[\{n, plural, other \{{placeholder}íţ'š ~~~}}]"
+    expect message.parse("\{v, {format}'}") fails message.Malformed { .. }
+  }
 }
