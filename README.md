@@ -44,6 +44,11 @@ A group that's null, empty or only white space is no group. A `note` is shown in
 }
 ```
 
+In the style of a number, date or time, an apostrophe starts quoted text that runs to the next one,
+and may hold braces, as in `{d, date, MMM d 'at' h:mm}`. With no next one, the message can't be read.
+Quoted text is part of the placeholder, so a translation has to keep it. ICU also allows the branches
+`=1.5` and `=-1`, and a lone `}`, but those are still refused.
+
 Wherever the syntax allows a space, a source or a translation may have any that ICU does: U+0009 to
 U+000D, U+0020, U+0085, U+2028, U+2029, and the direction marks U+200E and U+200F. They're no part of
 a name, a type, a label or a style's ends, and the text ships as it's written.
@@ -63,7 +68,8 @@ or lacks one of its language's plural forms or one of the source's `=N` branches
 It's passed over if it has a **quotation**, in any branch, and its source has none. That's what an
 apostrophe starts before a brace, or before a `#` that would be the count. So `l'{a} aujourd'hui`
 would be shown as "l{a} aujourdhui", and has to be `l''{a}` or `l’{a}`. A deliberate quotation is
-refused too where the source has none, and a slip can pass where it has one.
+refused too where the source has none, and a slip can pass where it has one. A style's quoted text
+isn't a quotation.
 
 It's also passed over if one of its branches is unfinished:
 - **A branch is empty, or only white space.** That's allowed if the source has a blank branch too, in

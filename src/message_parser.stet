@@ -156,11 +156,28 @@ fn Parser.read_format(edit self, name: Str, edit start: Size) -> Argument {
   }
 
   if not @eat_token(",") { return :value(Placeholder { name, format: keyword }) }
+
+  :value(Placeholder { name, format: "{keyword}, {@read_style()}" })
+}
+
+// Here any apostrophe starts quoted text, which runs to the next one. A style stops short of one
+// that has no next.
+fn Parser.read_style(edit self) -> Text {
   @skip_spaces()
-  style = without_final_spaces(@input.eat_until_one_of(style_ends))
+  start = @input.offset()
+  loop {
+    _ = @input.eat_until_one_of(style_ends)
+    var rest = copy @input
+    if not rest.eat("'") { break }
+    _ = rest.eat_until('\'')
+    if not rest.eat("'") { break }
+    @input = rest
+  }
+
+  style = without_final_spaces(@text_since(start))
   if style.is_empty() { fail @error("expected a style") }
 
-  :value(Placeholder { name, format: "{keyword}, {style}" })
+  style
 }
 
 fn Parser.read_plural(edit self, name: Str, counting: Counting, edit start: Size) -> Choice {

@@ -375,6 +375,27 @@ test "a translation of a source with many blank branches is judged by its readin
   for _ in 0..10 { _ = try_blanks(edit rng, language) }
 }
 
+fn by_gender(female: [Part], other: [Part]) -> List<Part> {
+  arms: List<Arm> = [Arm { label: "female", parts: female }, Arm { label: "other", parts: other }]
+  [:fork(Fork { head: :g_select, arms })]
+}
+
+// Draws a source that's the same for each gender, and checks a translation that's cut short for
+// one.
+fn try_shortened(edit rng: Rng, language: Language) -> List<Text> {
+  parts = draw_parts(edit rng, language, depth: 1)
+  shortened = parts[..rng.below(parts.size + 1)] + [:word("mot")]
+  check(by_gender(parts, shortened), by_gender(parts, parts), language, language)
+}
+
+test "a translation with one branch cut short is judged by its readings" (
+  seed: u64,
+  language: Language,
+) {
+  var rng = random.new(seed)
+  for _ in 0..10 { _ = try_shortened(edit rng, language) }
+}
+
 // Otherwise the tests above could pass without trying one of the checks.
 test "the drawn slips give each kind of problem by itself" {
   var rng = random.new(1), alone = List<Text>()
@@ -382,6 +403,7 @@ test "the drawn slips give each kind of problem by itself" {
     for _ in 0..600 {
       if try_translation(edit rng, language, :french) is [problem] { alone.push(problem) }
       if try_blanks(edit rng, language) is [problem] { alone.push(problem) }
+      if try_shortened(edit rng, language) is [problem] { alone.push(problem) }
     }
   }
 
