@@ -199,9 +199,12 @@ test language, each under its own name. This is proved of the JSON in those file
   the rest of its group, or else from the source.
 - A translation is usable if it fits, its message isn't marked `"translate": false`, and it's up to
   date where the project asks for that. It fits if it has just the source's placeholders, has the
-  source's `=N` branches and its language's plural forms, and passes the checks for unfinished
-  branches. That those checks find every unfinished branch is only tested.
+  source's `=N` branches and its language's plural forms, has no quotation unless its source has one,
+  and passes the checks for unfinished branches. That every quotation and unfinished branch is found
+  is only tested.
 - The messages of a group all come from one locale.
+- No group has both marked and unmarked messages. So a locale ships its own usable translation unless
+  it lacks one for an unmarked message of the same group.
 - A marked message has the source's text and `locale` in every bundle, the test language's too.
 - A bundle has the plural rules of the source and of each locale of its chain, each under its own
   tag. It has their ordinal rules too if a source message uses `selectordinal`.
@@ -216,7 +219,8 @@ just those changes is only tested.
   `source`.
 - Each replaces only the text that its row gave as `current`.
 - None is for a marked message.
-- A row for any other message is always chosen if it has today's `source`, the project's text as
+- None is from a sheet that has lost its letters, as that's described above.
+- A row for an unmarked message is always chosen if it has today's `source`, the project's text as
   `current`, and a new text that fits and isn't blank.
 
 **The work list.** This is proved of the work that's found. That worklist.txt, the summary and the
@@ -243,10 +247,11 @@ sheets then show it is only tested.
 - Reading the project: its locales, messages, groups and marks, and which rules, chain and
   translations go with each locale. So is that every mistake is found, and nothing else is taken for
   one.
-- Reading a message as ICU does: what's a word, a placeholder or a blank branch, and when two
-  placeholders are the same, as `{n, number}` and a plural's `{n}` are. Random messages are written
-  out and read back, and the test language is also read by a second parser. Mistyped messages that
-  are accepted have to fit ICU's grammar.
+- Reading a message as ICU does: what's a word, a space, a quotation, a style, a placeholder or a
+  blank branch, and when two placeholders are the same, as `{n, number}` and a plural's `{n}` are.
+  Random messages are written out and read back, and the test language is also read by a second
+  parser. Mistyped messages that are accepted have to fit ICU's grammar, and quote just when it says
+  they do. Each of ICU's spaces is tried at every place in some messages.
 - Finding a blank branch, a message that can show nothing, or a placeholder, plural or `=N` that's
   lost from some branches or never shown. Random translations are compared with a plain model that
   goes through every way to read them.
