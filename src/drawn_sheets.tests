@@ -4,7 +4,7 @@ import csv
 import server/scenarios { run_command }
 import ./drafts { forks_in, text_of }
 import ./drawn_runs { Locale, Plan, with_drawn_project }
-import ./sheet_samples { header }
+import ./runs { sheet_header }
 
 fn expected_forms(plan: Plan, locale: Locale, key: Str) -> Text {
   keywords = forks_in(plan.sources[key].parts).map(fork => fork.head.keyword)
@@ -48,7 +48,7 @@ const problems_column = 8
 // No rule gives the order of most problems, so they're compared in alphabetical order.
 fn exported_rows(arguments: Str) -> List<List<Text>> {
   result = run_command("--export {arguments} app")
-  expect result.exit_code == 0 and result.stdout.starts_with("{header}\n")
+  expect result.exit_code == 0 and result.stdout.starts_with("{sheet_header}\n")
   var rows = csv.rows(result.stdout, ',')
   _ = rows.remove(0)
   for edit row in rows {

@@ -1,11 +1,8 @@
 // Whole runs of --export.
 import json { quote }
 import server/scenarios { CommandResult, run_command, write_file }
-import ./sheet_samples { Sample, french, header, lines, polish, with_sample }
-
-fn expect_rows(arguments: Str, rows: [Text]) {
-  expect run_command(arguments) == CommandResult { stdout: "{header}\n{lines(rows)}" }
-}
+import ./runs { ProjectFiles, expect_rows, with_project }
+import ./sample_projects { half_polish, untranslated }
 
 const polish_rows: List<Text> = [
   `pl,files,missing,,,plural: one few many other,"{n, plural, one {# file} other {# files}}",,,,`,
@@ -19,17 +16,17 @@ const polish_rows: List<Text> = [
 ]
 
 test "a sheet has what's left to do, and the rest of its groups" with scenarios {
-  with_sample(polish, () => expect_rows("--export pl app", polish_rows))
+  with_project(half_polish, () => expect_rows("--export pl app", polish_rows))
 }
 
 test "with --all, a sheet has every message" with scenarios {
-  with_sample(polish, () => {
+  with_project(half_polish, () => {
     expect_rows("--export pl --all app", ["pl,title,done,,,,Inbox,,,Odebrane,"] + polish_rows)
   })
 }
 
 test "an inherited message has a row only with --all, and no text of its own" with scenarios {
-  with_sample(Sample { ..french, messages: `{"mail": "Send email"}` }, () => {
+  with_project(ProjectFiles { ..untranslated, messages: `{"mail": "Send email"}` }, () => {
     write_file("app/translations/fr.json", `{"mail": "Envoyer"}`)
     expect_rows("--export fr-CA app", [])
     expect_rows("--export fr-CA --all app", ["fr-CA,mail,inherited,,,,Send email,,,,"])
@@ -46,21 +43,21 @@ test "a cell is quoted just when it has a comma, a double quote, CR or LF" with 
     ("\u{feff}a", "\u{feff}a"),
     ("=1+1", "=1+1"),
   )
-  with_sample(Sample { ..french, messages: "\{{quote(text)}: {quote(text)}}" }, () => {
+  with_project(ProjectFiles { ..untranslated, messages: "\{{quote(text)}: {quote(text)}}" }, () => {
     expect_rows("--export fr app", ["fr,{cell},missing,,,,{cell},,,,"])
   })
 }
 
 test "only a locale that's in fallbacks can be exported" with scenarios {
   tag = each("de", "en", "en-XA", "PL")
-  with_sample(polish, () => {
+  with_project(half_polish, () => {
     expect run_command("--export {tag} app")
       == CommandResult { exit_code: 2, stderr: "bundles: \"{tag}\" isn't in fallbacks\n" }
   })
 }
 
 test "a mistake in any locale's file stops an export" with scenarios {
-  with_sample(Sample { ..french, translations: [("fr-CA", "[]")] }, () => {
+  with_project(ProjectFiles { ..untranslated, translations: [("fr-CA", "[]")] }, () => {
     expect run_command("--export fr app") == CommandResult {
       exit_code: 1,
       stderr: "bundles: translations/fr-CA.json: must be an object\n",
@@ -69,7 +66,7 @@ test "a mistake in any locale's file stops an export" with scenarios {
 }
 
 test "an export takes no OUT, and a build takes no --all" with scenarios {
-  with_sample(polish, () => {
+  with_project(half_polish, () => {
     result = run_command(each("--export pl app out", "--export pl", "--all app out"))
     expect result.exit_code == 2 and result.stdout == ""
   })

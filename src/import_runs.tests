@@ -3,24 +3,17 @@ import file_details
 import io
 import json
 import server/scenarios {
-  CommandResult, check_all_or_nothing, check_concurrent, read_file, run_command, write_file,
+  CommandResult, check_all_or_nothing, check_concurrent, run_command, write_file,
 }
-import ./sheet_samples { Sample, french, header, lines, polish, with_sample }
-
-const short_header = "locale,key,source,current,translation"
-
-fn import_sheet(contents: [u8]) -> CommandResult {
-  write_file("sheet.csv", contents)
-  run_command("--import sheet.csv app")
+import ./runs {
+  ProjectFiles, expect_rows, expect_summary, import_rows, import_sheet, lines, sheet_header,
+  short_header, translations_of, with_project,
 }
-
-fn import_rows(rows: [Text]) -> CommandResult { import_sheet("{short_header}\n{lines(rows)}") }
-
-fn saved(tag: Str) -> Text? { read_file("app/translations/{tag}.json") }
+import ./sample_projects { half_polish, untranslated }
 
 test "the rows that fit are saved, and the next build ships them" with scenarios {
   sheet = lines([
-    header,
+    sheet_header,
     `pl,files,missing,,,plural: one few many other,"{n, plural, one {# file} other {# files}}",,,,`
       + `"{n, plural, one {# plik} other {# pliku}}"`,
     `pl,hello,broken,,,,"Hello, {name}!",,"lacks the placeholder {name}`,
@@ -31,7 +24,7 @@ test "the rows that fit are saved, and the next build ships them" with scenarios
     `pl,on,done,switch,,,On,,,Wł.,`,
     `pl,off,out of date,switch,,,Off,,,Wył.,Wył.`,
   ])
-  with_sample(polish, () => {
+  with_project(half_polish, () => {
     expect import_sheet(sheet) == CommandResult {
       exit_code: 4,
       stdout: lines([
@@ -41,7 +34,7 @@ test "the rows that fit are saved, and the next build ships them" with scenarios
       ]),
     }
 
-    expect saved("pl") == lines([
+    expect translations_of("pl") == lines([
       `{`,
       `  "old": "Stare",`,
       `  "title": {"source": "Inbox", "text": "Odebrane"},`,
@@ -53,9 +46,7 @@ test "the rows that fit are saved, and the next build ships them" with scenarios
       `  "off": { "source": "Off", "text": "Wył." }`,
       `}`,
     ])
-    expect run_command("app out") == CommandResult {
-      stdout: "pl: 7 of 8 from its own translations, 1 missing\nWrote 3 bundles and a work list.\n",
-    }
+    expect_summary(["pl: 7 of 8 from its own translations, 1 missing"])
   })
 }
 
@@ -68,33 +59,28 @@ test "a spreadsheet's own layout is read, and the locale's file and folder are m
     + "\n"
     + `selectordinal: one other",`
     + `"{p, selectordinal, one {#st} other {#th}} of {n, plural, one {# runner} other {# runners}}",,,,`
-  with_sample(french, () => {
+  with_project(untranslated, () => {
     expect import_sheet(sheet) == CommandResult {
       stdout: "\"mail\": saved, but out of date\n3 saved, 0 refused, 0 unchanged\n",
     }
 
     expect io.list_names("app/translations") == ["fr.json"]
-    expect run_command("--export fr --all app") == CommandResult {
-      stdout: lines([
-        header,
-        `fr,mail,out of date,,,,Send email,Send mail,,Envoyer un e-mail,`,
-        `fr,label,done,,,,Name: ,,,"Nom, prénom : ",`,
-        `fr,two,done,,,,"Sorry.`,
-        `Try ""again"".",,,"Désolé ;`,
-        `réessayez ""vite"".",`,
-        "fr,{place}",
-      ]),
-    }
-
-    expect run_command("--export fr-CA app")
-      == CommandResult { stdout: lines([header, "fr-CA,{place}"]) }
+    expect_rows("--export fr --all app", [
+      `fr,mail,out of date,,,,Send email,Send mail,,Envoyer un e-mail,`,
+      `fr,label,done,,,,Name: ,,,"Nom, prénom : ",`,
+      `fr,two,done,,,,"Sorry.`,
+      `Try ""again"".",,,"Désolé ;`,
+      `réessayez ""vite"".",`,
+      "fr,{place}",
+    ])
+    expect_rows("--export fr-CA app", ["fr-CA,{place}"])
   })
 }
 
 const begun_file = `{"save": {"source": "Save", "text": "Enregistrer"}, `
   + `"open": {"source": "Open", "text": "Ouvrir"}, "send": {"source": "Send now", "text": "Envoyer"}}`
 
-const begun = Sample {
+const begun = ProjectFiles {
   locales: `{"source": "en", "fallbacks": {"fr": "en"}, "out_of_date": "pass_over", `
     + `"plurals": {"en": {"one": "i = 1 and v = 0"}, "fr": {"one": "i = 0,1"}}}`,
   messages: `{"save": "Save", "open": "Open", "send": "Send now", "bye": "Bye, {who}", "help": "Help"}`,
@@ -102,7 +88,7 @@ const begun = Sample {
 }
 
 test "refusals are printed in the sheet's order" with scenarios {
-  with_sample(begun, () => {
+  with_project(begun, () => {
     result = import_rows([
       "fr,gone,Archive,,Archiver",
       "fr,save,Save,,Sauver",
@@ -132,14 +118,14 @@ test "a sheet with a mistake changes nothing, even with a good row" with scenari
     (["../messages,help,Help,,Aide"], `"../messages" isn't in fallbacks`),
     (["de,help,Help,,"], `"de" isn't in fallbacks`),
   )
-  with_sample(begun, () => {
+  with_project(begun, () => {
     expect import_rows(rows)
       == CommandResult { exit_code: 1, stderr: "bundles: the sheet: {reason}\n" }
-    expect saved("fr") == begun_file and io.list_names("app/translations") == ["fr.json"]
+    expect translations_of("fr") == begun_file and io.list_names("app/translations") == ["fr.json"]
   })
 }
 
-const japanese = Sample {
+const japanese = ProjectFiles {
   locales: `{"source": "en", "fallbacks": {"ja": "en"}, `
     + `"plurals": {"en": {"one": "i = 1 and v = 0"}, "ja": {}}}`,
   messages: `{"day": "Day", "delete": "Delete", "ok": "OK"}`,
@@ -147,7 +133,7 @@ const japanese = Sample {
 
 test "a sheet that has lost its letters changes nothing, so its good copy is saved" with scenarios {
   western = "{short_header}\r\nja,day,Day,,?\r\nja,delete,Delete,,??\r\nja,ok,OK,,OK\r\n"
-  with_sample(japanese, () => {
+  with_project(japanese, () => {
     expect import_sheet(western) == CommandResult {
       exit_code: 1,
       stderr: `bundles: the sheet: "delete" has lost its letters (??), `
@@ -161,20 +147,20 @@ test "a sheet that has lost its letters changes nothing, so its good copy is sav
 }
 
 test "a mistake in another locale's file stops an import" with scenarios {
-  with_sample(Sample { ..french, translations: [("fr-CA", "[]")] }, () => {
+  with_project(ProjectFiles { ..untranslated, translations: [("fr-CA", "[]")] }, () => {
     expect import_rows(["fr,mail,Send email,,Envoyer"]) == CommandResult {
       exit_code: 1,
       stderr: "bundles: translations/fr-CA.json: must be an object\n",
     }
 
-    expect saved("fr") is none
+    expect translations_of("fr") is none
   })
 }
 
 test "unless a row is saved, no file is rewritten and no folder is made" with scenarios {
-  with_sample(begun, () => {
+  with_project(begun, () => {
     expect import_rows(["fr,open,Open,,Ouvrir", "fr,save,Save,,Sauver"]).exit_code == 4
-    expect saved("fr") == begun_file
+    expect translations_of("fr") == begun_file
 
     io.remove_tree("app/translations")
     expect import_rows([]) == CommandResult { stdout: "0 saved, 0 refused, 0 unchanged\n" }
@@ -191,50 +177,50 @@ test "an unreadable sheet or a wrong command line exits with 2" with scenarios {
     "sheet.csv --all app",
     "sheet.csv --export fr app",
   )
-  with_sample(begun, () => {
+  with_project(begun, () => {
     write_file("sheet.csv", "{short_header}\nfr,help,Help,,Aide\n")
     result = run_command("--import {arguments}")
     expect result.exit_code == 2 and result.stdout == ""
-    expect saved("fr") == begun_file
+    expect translations_of("fr") == begun_file
   })
 }
 
 test "a full disk exits with 3, and doesn't say that anything was saved" with scenarios {
-  with_sample(begun, () => {
+  with_project(begun, () => {
     write_file("sheet.csv", "{short_header}\nfr,help,Help,,Aide\n")
     scenarios.main_host().edit_disk(disk => disk.free_bytes = 0)
     result = run_command("--import sheet.csv app")
     expect result.exit_code == 3 and result.stdout == ""
-    expect saved("fr") == begun_file
+    expect translations_of("fr") == begun_file
   })
 }
 
 test "a file that two locales share through a link is never saved" with scenarios {
   (tag, other) = each(("fr", "fr-CA"), ("fr-CA", "fr"))
-  with_sample(Sample { ..french, translations: [("fr", `{}`)] }, () => {
+  with_project(ProjectFiles { ..untranslated, translations: [("fr", `{}`)] }, () => {
     file_details.make_symlink("fr.json", at: "app/translations/fr-CA.json")
     expect import_rows(["{tag},mail,Send email,,Envoyer"]) == CommandResult {
       exit_code: 3,
       stderr: "bundles: {tag} and {other} share a file of translations, so give each its own\n",
     }
 
-    expect saved("fr") == `{}`
+    expect translations_of("fr") == `{}`
   })
 }
 
 test "nor is one that's a link to any other file" with scenarios {
-  with_sample(Sample { ..french, translations: [("draft", `{}`)] }, () => {
+  with_project(ProjectFiles { ..untranslated, translations: [("draft", `{}`)] }, () => {
     file_details.make_symlink("draft.json", at: "app/translations/fr.json")
     expect import_rows(["fr,mail,Send email,,Envoyer"]).exit_code == 3
-    expect saved("draft") == `{}`
+    expect translations_of("draft") == `{}`
   })
 }
 
 // In one case the second sheet has just the key that they both have, so it may save nothing.
 test "two imports at once act as if one ran after the other" with scenarios {
-  sample = each(begun, Sample { ..begun, translations: [] })
+  project = each(begun, ProjectFiles { ..begun, translations: [] })
   own_row = each("fr,bye,\"Bye, \{who}\",,Salut \{who}", "")
-  with_sample(sample, () => {
+  with_project(project, () => {
     write_file("a.csv", lines([
       short_header,
       "fr,help,Help,,Aide",
@@ -247,7 +233,7 @@ test "two imports at once act as if one ran after the other" with scenarios {
 }
 
 test "an import that's cut short saves all of its rows or none" with scenarios {
-  with_sample(each(begun, Sample { ..begun, translations: [] }), () => {
+  with_project(each(begun, ProjectFiles { ..begun, translations: [] }), () => {
     write_file("sheet.csv", lines([short_header, "fr,help,Help,,Aide", "fr,open,Open,,Ouvrir"]))
     check_all_or_nothing("--import sheet.csv app", reads: ["--export fr --all app"])
   })
@@ -256,9 +242,12 @@ test "an import that's cut short saves all of its rows or none" with scenarios {
 test "a problem has no control characters, in a refusal or in a sheet" with scenarios {
   text = "\{n, number, a\n\u{1b}b}"
   problem = "has the placeholder \{n, number, a\u{fffd}\u{fffd}b}, which the source doesn't"
-  with_sample(Sample { ..begun, translations: [("fr", "\{\"help\": {json.quote(text)}}")] }, () => {
-    expect run_command("--export fr app").stdout.contains("Help,,\"{problem}\",\"{text}\",\n")
-    expect import_rows(["fr,help,Help,,\"{text}\""]).stdout
-      == "\"help\": refused: {problem}\n0 saved, 1 refused, 0 unchanged\n"
-  })
+  with_project(
+    ProjectFiles { ..begun, translations: [("fr", "\{\"help\": {json.quote(text)}}")] },
+    () => {
+      expect run_command("--export fr app").stdout.contains("Help,,\"{problem}\",\"{text}\",\n")
+      expect import_rows(["fr,help,Help,,\"{text}\""]).stdout
+        == "\"help\": refused: {problem}\n0 saved, 1 refused, 0 unchanged\n"
+    },
+  )
 }

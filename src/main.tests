@@ -1,33 +1,15 @@
-// These tests run the real main on a simulated machine, which has the example project in app/.
+// Whole runs of a build, most of them on the example project.
 import file_details
 import io
 import json
 import server/scenarios {
   CommandResult, check_concurrent, read_file, remove_file, run_command, write_file,
 }
-import ./bundle { Bundle }
-
-const example = embed "../example/"
-
-fn with_example(scene: fn()) {
-  scenarios.run(main, autostart: false, () => {
-    for (name, contents) in example { write_file("app/{name}", contents) }
-    scene()
-  })
-}
-
-fn run_build() { expect run_command("app out").exit_code == 0 }
-
-fn bundle_of(tag: Str) -> Bundle {
-  json.decode_strict<Bundle>(read_file("out/{tag}.json") else panic("there's no bundle"))
-}
-
-fn origins(tag: Str) -> Text {
-  bundle_of(tag).messages.map((_, entry) => entry.locale).join(" ")
-}
+import ./runs { bundle_of, origins, run_build, with_project }
+import ./sample_projects { example }
 
 test "each locale of the example gets a whole bundle" with scenarios {
-  with_example(() => {
+  with_project(example, () => {
     run_build()
     expect origins("en") == "en en en en en"
     expect origins("fr") == "fr fr fr fr fr"
@@ -40,7 +22,7 @@ test "each locale of the example gets a whole bundle" with scenarios {
 }
 
 test "a bundle has the plural rules that its messages need" with scenarios {
-  with_example(() => {
+  with_project(example, () => {
     write_file("app/messages.json", `{"place": "{n, selectordinal, one {#st} other {#th}}"}`)
     write_file(
       "app/locales.json",
@@ -55,7 +37,7 @@ test "a bundle has the plural rules that its messages need" with scenarios {
 }
 
 test "a fallback's messages come with its own plural and ordinal conditions" with scenarios {
-  with_example(() => {
+  with_project(example, () => {
     write_file(
       "app/messages.json",
       `{"place": "{n, selectordinal, one {#st} two {#nd} other {#th}}"}`,
@@ -81,7 +63,7 @@ test "a fallback's messages come with its own plural and ordinal conditions" wit
 }
 
 test "a locale with no file yet gets its fallback's messages" with scenarios {
-  with_example(() => {
+  with_project(example, () => {
     remove_file("app/translations/fr-CA.json")
     run_build()
     expect origins("fr-CA") == "fr fr fr fr fr"
@@ -90,7 +72,7 @@ test "a locale with no file yet gets its fallback's messages" with scenarios {
 
 test "a mistake in any file stops the build before it writes" with scenarios {
   file = each("locales.json", "messages.json", "translations/pl.json")
-  with_example(() => {
+  with_project(example, () => {
     write_file("app/{file}", "[]")
     expect run_command("app out")
       == CommandResult { exit_code: 1, stderr: "bundles: {file}: must be an object\n" }
@@ -99,7 +81,7 @@ test "a mistake in any file stops the build before it writes" with scenarios {
 }
 
 test "the other exit codes" with scenarios {
-  with_example(() => {
+  with_project(example, () => {
     expect run_command("--help").stdout.contains("usage")
     expect run_command("app").exit_code == 2
     expect run_command("nowhere out") == CommandResult {
@@ -115,7 +97,7 @@ test "the other exit codes" with scenarios {
 const example_worklist: [u8] = embed "../test/example_worklist.txt"
 
 test "the example's work list, and its summary" with scenarios {
-  with_example(() => {
+  with_project(example, () => {
     expect run_command("app out") == CommandResult {
       stdout: """
         fr: 5 of 5 from its own translations, 1 out of date
@@ -131,7 +113,7 @@ test "the example's work list, and its summary" with scenarios {
 }
 
 test "a translation that doesn't record its source is listed as out of date" with scenarios {
-  with_example(() => {
+  with_project(example, () => {
     write_file("app/translations/fr.json", `{"inbox.send": "Envoyer"}`)
     run_build()
     listed = read_file("out/worklist.txt") else ""
@@ -143,7 +125,7 @@ test "a translation that doesn't record its source is listed as out of date" wit
 const only_english = `{"source": "en", "plurals": {"en": {"one": "n = 1"}}}`
 
 test "a dropped locale's bundle is removed, and other files are left" with scenarios {
-  with_example(() => {
+  with_project(example, () => {
     run_build()
     others = [("de.json", read_file("out/fr.json") else ""), ("it.json", `{}`), ("notes.txt", "Hi")]
     for (name, text) in others { write_file("out/{name}", text) }
@@ -156,7 +138,7 @@ test "a dropped locale's bundle is removed, and other files are left" with scena
 }
 
 test "a folder, or a bundle whose name isn't a tag, is never removed" with scenarios {
-  with_example(() => {
+  with_project(example, () => {
     backup = `{"locale": "fr backup", "plurals": {}, "messages": {}}`
     write_file("out/fr backup.json", backup)
     write_file("out/de.json/notes.txt", "Hi")
@@ -167,7 +149,7 @@ test "a folder, or a bundle whose name isn't a tag, is never removed" with scena
 }
 
 test "a source message that lacks a plural form leaves the last build as it was" with scenarios {
-  with_example(() => {
+  with_project(example, () => {
     run_build()
     names = ["en.json", "fr.json", "fr-CA.json", "pl.json", "en-XA.json", "worklist.txt"]
     before = names.map(name => read_file("out/{name}"))
@@ -183,7 +165,7 @@ test "a source message that lacks a plural form leaves the last build as it was"
 }
 
 test "a link to translations that have gone stops the build" with scenarios {
-  with_example(() => {
+  with_project(example, () => {
     run_build()
     remove_file("app/translations/fr.json")
     file_details.make_symlink("moved.json", at: "app/translations/fr.json")
@@ -197,7 +179,7 @@ test "a link to translations that have gone stops the build" with scenarios {
 }
 
 test "so does a link to a folder of translations that has gone" with scenarios {
-  with_example(() => {
+  with_project(example, () => {
     run_build()
     io.remove_tree("app/translations")
     file_details.make_symlink("vendor", at: "app/translations")
@@ -212,7 +194,7 @@ test "so does a link to a folder of translations that has gone" with scenarios {
 
 test "no command follows translations/ out of the project" with scenarios {
   command = each("app out", "--export fr app", "--import sheet.csv app")
-  with_example(() => {
+  with_project(example, () => {
     write_file("sheet.csv", "locale,key,source,current,translation\npl,inbox.send,Send now,,Wyślij")
     io.rename("app/translations", "far")
     file_details.make_symlink("../far", at: "app/translations")
@@ -223,7 +205,7 @@ test "no command follows translations/ out of the project" with scenarios {
 
 test "a link to nothing in the output folder is someone else's" with scenarios {
   name = each("pl.json", "worklist.txt")
-  with_example(() => {
+  with_project(example, () => {
     io.make_folders("out")
     file_details.make_symlink("elsewhere", at: "out/{name}")
     expect run_command("app out") == CommandResult {
@@ -237,7 +219,7 @@ test "a link to nothing in the output folder is someone else's" with scenarios {
 
 test "a file that no build wrote is never replaced" with scenarios {
   name = each("pl.json", "en-XA.json", "worklist.txt")
-  with_example(() => {
+  with_project(example, () => {
     write_file("out/{name}", `{"greeting": "by hand"}`)
     expect run_command("app out") == CommandResult {
       exit_code: 3,
@@ -250,7 +232,7 @@ test "a file that no build wrote is never replaced" with scenarios {
 }
 
 test "bundles are never put among the translations" with scenarios {
-  with_example(() => {
+  with_project(example, () => {
     for tag in ["fr", "fr-CA", "pl"] { remove_file("app/translations/{tag}.json") }
     expect run_command("app app/translations") == CommandResult {
       exit_code: 3,
@@ -260,7 +242,7 @@ test "bundles are never put among the translations" with scenarios {
 }
 
 test "two builds into one folder act as if one ran after the other" with scenarios {
-  with_example(() => {
+  with_project(example, () => {
     write_file("other/locales.json", only_english)
     write_file("other/messages.json", `{"only": "One"}`)
     check_concurrent("app out", "other out")
@@ -268,7 +250,7 @@ test "two builds into one folder act as if one ran after the other" with scenari
 }
 
 test "whatever fails, each bundle is whole, and the next build finishes the work" with scenarios {
-  with_example(() => {
+  with_project(example, () => {
     run_build()
     write_file("app/messages.json", `{"only": "One"}`)
     simulate(() => _ = run_command("app out"))
@@ -280,7 +262,7 @@ test "whatever fails, each bundle is whole, and the next build finishes the work
 }
 
 test "a file of translations that no locale claims gets a warning" with scenarios {
-  with_example(() => {
+  with_project(example, () => {
     write_file("app/translations/fr_CA.json", `{}`)
     result = run_command("app out")
     expect result.exit_code == 0
@@ -291,7 +273,7 @@ test "a file of translations that no locale claims gets a warning" with scenario
 
 test "so does one whose extension has capitals" with scenarios {
   name = each("fr.JSON", "fr.Json")
-  with_example(() => {
+  with_project(example, () => {
     remove_file("app/translations/fr.json")
     write_file("app/translations/{name}", `{"inbox.send": "Envoyer"}`)
     expect run_command("app out").stderr
@@ -305,11 +287,12 @@ test "damaged input is refused, or else makes whole bundles" (
   position: u16,
   new_byte: u8?,
 ) with scenarios {
-  (name, contents) = example[Int(file) % example.size]
-  var damaged = copy contents
+  files = example.all()
+  (name, contents) = files[Int(file) % files.size]
+  var damaged = copy contents.bytes
   at = Int(position) % damaged.size
   if new_byte is some(byte) { damaged[at] = byte } else { damaged.truncate(at) }
-  with_example(() => {
+  with_project(example, () => {
     write_file("app/{name}", damaged)
     result = run_command("app out")
     if result.exit_code == 0 {

@@ -3,22 +3,18 @@ import csv
 import json
 import random
 import server/scenarios { CommandResult, read_file, run_command, write_file }
-import ./bundle { Bundle }
-import ./selection { Entry }
-import ./sheet_samples { Sample, french, header, lines, with_sample }
-
-fn shipped(tag: Str) -> Map<Text, Entry> {
-  contents = read_file("out/{tag}.json") else panic("there's no bundle")
-  json.decode_strict<Bundle>(contents).messages
+import ./runs {
+  ProjectFiles, built_file, bundle_of, expect_rows, expect_summary, import_rows, lines, run_build,
+  translations_of, with_project,
 }
-
-fn run_build() { expect run_command("app out").exit_code == 0 }
+import ./sample_projects { untranslated }
+import ./selection { Entry }
 
 const help = `https://example.com/help?v={version}`
 
 // Its marked messages have no translations.
-const untouched = Sample {
-  ..french,
+const untouched = ProjectFiles {
+  ..untranslated,
   messages: `{"name": {"text": "Postbox", "translate": false}, "hello": "Hello, {name}!", `
     + `"help": {"text": "https://example.com/help?v={version}", "translate": false}, "send": "Send"}`,
   translations: [("fr", `{"hello": {"source": "Hello, {name}!", "text": "Bonjour, {name} !"}}`)],
@@ -29,7 +25,7 @@ const translated_file = `{"name": {"source": "Postbox", "text": "Boîte"}, `
   + `"plan": {"source": "Postbox Plus", "text": "Boîte Plus"}, "yes": {"source": "Yes", "text": "Oui"}}`
 
 // Its marked messages have a good translation, a broken one and one that's out of date.
-const translated = Sample {
+const translated = ProjectFiles {
   locales: `{"source": "en", "fallbacks": {"fr": "en"}, `
     + `"plurals": {"en": {"one": "i = 1 and v = 0"}, "fr": {"one": "i = 0,1"}}}`,
   messages: `{"name": {"text": "Postbox", "translate": false}, `
@@ -40,7 +36,7 @@ const translated = Sample {
 }
 
 // Both messages of its group are marked, and fr has translated one.
-const grouped = Sample {
+const grouped = ProjectFiles {
   ..translated,
   messages: `{"name": {"text": "Postbox", "group": "legal", "translate": false}, `
     + `"firm": {"text": "Postbox Ltd", "group": "legal", "translate": false}}`,
@@ -48,41 +44,42 @@ const grouped = Sample {
 }
 
 test "every bundle has a marked message just as the source does" with scenarios {
-  with_sample(untouched, () => {
+  with_project(untouched, () => {
     run_build()
     for tag in ["en", "fr", "fr-CA", "en-XA"] {
-      expect shipped(tag)["name"] == Entry { text: "Postbox", locale: "en" }
-      expect shipped(tag)["help"] == Entry { text: help, locale: "en" }
+      expect bundle_of(tag).messages["name"] == Entry { text: "Postbox", locale: "en" }
+      expect bundle_of(tag).messages["help"] == Entry { text: help, locale: "en" }
     }
 
-    expect shipped("en-XA")["hello"].text == `[Ĥéļļó, {name}! ~~~~~ ~]`
+    expect bundle_of("en-XA").messages["hello"].text == `[Ĥéļļó, {name}! ~~~~~ ~]`
   })
 }
 
 test "its translation stays in its file, and ships only once the mark is removed" with scenarios {
-  with_sample(translated, () => {
+  with_project(translated, () => {
     run_build()
-    expect shipped("fr").map((_, entry) => "{entry.locale} {entry.text}")
+    expect bundle_of("fr").messages.map((_, entry) => "{entry.locale} {entry.text}")
       == ["en Postbox", `en v{version}`, "en Postbox Pro", "fr Oui", "en No"]
-    expect read_file("app/translations/fr.json") == translated_file
+    expect translations_of("fr") == translated_file
 
     write_file("app/messages.json", translated.messages.replace("false", "true"))
     run_build()
-    expect shipped("fr")["name"] == Entry { text: "Boîte", locale: "fr" }
+    expect bundle_of("fr").messages["name"] == Entry { text: "Boîte", locale: "fr" }
   })
 }
 
 test "a group that's all marked comes from the source, and needs no work" with scenarios {
-  with_sample(grouped, () => {
+  with_project(grouped, () => {
     run_build()
-    expect shipped("fr") == shipped("en") and shipped("en-XA") == shipped("en")
+    expect bundle_of("fr").messages == bundle_of("en").messages
+      and bundle_of("en-XA").messages == bundle_of("en").messages
     expect listed() == "== fr: 0 of 0 from its own translations\n"
     expect_rows("--export fr app", [])
   })
 }
 
 fn expect_mistake(messages: Text, reason: Str) {
-  with_sample(Sample { ..french, messages }, () => {
+  with_project(ProjectFiles { ..untranslated, messages }, () => {
     expect run_command("app out")
       == CommandResult { exit_code: 1, stderr: "bundles: messages.json: {reason}\n" }
   })
@@ -111,7 +108,7 @@ test "a group with both marked and unmarked messages is a mistake, for each comm
     with scenarios {
   messages = `{"about.name": {"text": "Postbox", "translate": false, "group": "about"}, `
     + `"about.close": {"text": "Close", "group": "about"}}`
-  with_sample(Sample { ..french, messages }, () => {
+  with_project(ProjectFiles { ..untranslated, messages }, () => {
     write_file("fr.csv", "locale,key,source,current,translation\nfr,about.close,Close,,Fermer\n")
     expect run_command(each("app out", "--export fr app", "--import fr.csv app")) == CommandResult {
       exit_code: 1,
@@ -120,32 +117,25 @@ test "a group with both marked and unmarked messages is a mistake, for each comm
         + "\n",
     }
 
-    expect read_file("out/fr.json") is none and read_file("app/translations/fr.json") is none
+    expect read_file("out/fr.json") is none and translations_of("fr") is none
   })
 }
 
 test "a summary leaves a marked message out of every count" with scenarios {
-  with_sample(untouched, () => {
-    expect run_command("app out") == CommandResult {
-      stdout: lines([
-        "fr: 1 of 2 from its own translations, 1 missing",
-        "fr-CA: 0 of 2 from its own translations, 1 missing, 1 inherited",
-        "Wrote 4 bundles and a work list.",
-      ]),
-    }
+  with_project(untouched, () => {
+    expect_summary([
+      "fr: 1 of 2 from its own translations, 1 missing",
+      "fr-CA: 0 of 2 from its own translations, 1 missing, 1 inherited",
+    ])
   })
 }
 
-fn listed() -> Text {
-  worklist = read_file("out/worklist.txt") else panic("there's no work list")
-  worklist.cut_text("\n\n").1 else ""
-}
+// The work list, below its heading.
+fn listed() -> Text { built_file("worklist.txt").cut_text("\n\n").1 else "" }
 
 test "it's nowhere on the work list, whatever its translation is like" with scenarios {
-  with_sample(translated, () => {
-    expect run_command("app out") == CommandResult {
-      stdout: "fr: 1 of 2 from its own translations, 1 missing\nWrote 3 bundles and a work list.\n",
-    }
+  with_project(translated, () => {
+    expect_summary(["fr: 1 of 2 from its own translations, 1 missing"])
 
     expect listed() == lines([
       "== fr: 1 of 2 from its own translations, 1 missing",
@@ -156,12 +146,8 @@ test "it's nowhere on the work list, whatever its translation is like" with scen
   })
 }
 
-fn expect_rows(arguments: Str, rows: [Text]) {
-  expect run_command(arguments) == CommandResult { stdout: "{header}\n{lines(rows)}" }
-}
-
 test "it has no row on a sheet, even with --all" with scenarios {
-  with_sample(untouched, () => {
+  with_project(untouched, () => {
     expect_rows("--export fr --all app", [
       `fr,hello,done,,,,"Hello, {name}!",,,"Bonjour, {name} !",`,
       "fr,send,missing,,,,Send,,,,",
@@ -172,21 +158,14 @@ test "it has no row on a sheet, even with --all" with scenarios {
 test "a blank message can be marked, and so can every message" with scenarios {
   messages = `{"spacer": {"text": "", "translate": false}, `
     + `"name": {"text": "Postbox", "translate": false}}`
-  with_sample(Sample { ..translated, messages, translations: [] }, () => {
+  with_project(ProjectFiles { ..translated, messages, translations: [] }, () => {
     expect_rows("--export fr app", [])
-    expect run_command("app out") == CommandResult {
-      stdout: "fr: 0 of 0 from its own translations\nWrote 3 bundles and a work list.\n",
-    }
+    expect_summary(["fr: 0 of 0 from its own translations"])
   })
 }
 
-fn import_rows(rows: [Text]) -> CommandResult {
-  write_file("fr.csv", "locale,key,source,current,translation\n{lines(rows)}")
-  run_command("--import fr.csv app")
-}
-
 test "an import refuses its row for that reason alone, unless the row is blank" with scenarios {
-  with_sample(translated, () => {
+  with_project(translated, () => {
     result = import_rows([
       "fr,name,Postbox,Boîte,Boîte",
       `fr,version,v{version},v{numero},v{`,
@@ -202,7 +181,7 @@ test "an import refuses its row for that reason alone, unless the row is blank" 
       ]),
     }
 
-    expect read_file("app/translations/fr.json") == lines([
+    expect translations_of("fr") == lines([
       `{`,
       `  "name": {"source": "Postbox", "text": "Boîte"},`,
       `  "version": {"source": "v{version}", "text": "v{numero}"},`,
@@ -211,9 +190,7 @@ test "an import refuses its row for that reason alone, unless the row is blank" 
       `  "no": { "source": "No", "text": "Non" }`,
       `}`,
     ])
-    expect run_command("app out") == CommandResult {
-      stdout: "fr: 2 of 2 from its own translations\nWrote 3 bundles and a work list.\n",
-    }
+    expect_summary(["fr: 2 of 2 from its own translations"])
   })
 }
 
@@ -252,7 +229,7 @@ test "whatever is grouped and marked, all that a sheet asks for is shown once it
     }
   }
 
-  with_sample(Sample { ..french, messages: json.encode(messages) }, () => {
+  with_project(ProjectFiles { ..untranslated, messages: json.encode(messages) }, () => {
     exported = run_command("--export fr app")
     if exported.exit_code != 0 {
       expect exported.exit_code == 1 and mixtures_in(messages).has(exported.stderr)
@@ -264,7 +241,7 @@ test "whatever is grouped and marked, all that a sheet asks for is shown once it
     expect import_rows(asked.map(key => "fr,{key},Words,,Mots")).exit_code == 0
     run_build()
     for key in asked {
-      expect shipped("fr")[key] == Entry { text: "Mots", locale: "fr" }
+      expect bundle_of("fr").messages[key] == Entry { text: "Mots", locale: "fr" }
     }
   })
 }

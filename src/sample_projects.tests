@@ -1,28 +1,24 @@
-// Small projects in app/, for the tests of exporting and importing.
-import server/scenarios { write_file }
-import ./main
+// Small projects that the tests of several commands start from.
+import ./runs { ProjectFiles }
 
-pub data Sample { locales: Text, messages: Text, translations: List<(Text, Text)> = [] }
+const example_folder = embed "../example/"
 
-pub fn with_sample(sample: Sample, scene: fn()) {
-  scenarios.run(main.main, autostart: false, () => {
-    write_file("app/locales.json", sample.locales)
-    write_file("app/messages.json", sample.messages)
-    for (tag, contents) in sample.translations {
-      write_file("app/translations/{tag}.json", contents)
-    }
-
-    scene()
-  })
+fn example_file(name: Str) -> Text {
+  file = example_folder.first_where(each => each.0 == name) else panic("example/ lacks it")
+  file.1.utf8_lossy()
 }
 
-pub fn lines(each_line: [Text]) -> Text { each_line.map(line => line + "\n").join("") }
-
-pub const header =
-  "\u{feff}locale,key,status,group,note,forms,source,was,problems,current,translation"
+// The project that README.md shows.
+pub const example = ProjectFiles {
+  locales: example_file("locales.json"),
+  messages: example_file("messages.json"),
+  translations: ["fr", "fr-CA", "pl"].map(
+    tag => ("{tag}", example_file("translations/{tag}.json"))
+  ),
+}
 
 // It has a message with each status but "inherited". Its forms aren't listed in their order.
-pub const polish = Sample {
+pub const half_polish = ProjectFiles {
   locales: `{"source": "en", "fallbacks": {"pl": "en"}, "plurals": {`
     + `"en": {"one": "i = 1 and v = 0"}, "pl": {"many": "v = 0 and i != 1 and i % 10 = 0..1 `
     + `or v = 0 and i % 10 = 5..9 or v = 0 and i % 100 = 12..14", "one": "i = 1 and v = 0", `
@@ -44,8 +40,8 @@ pub const polish = Sample {
   ],
 }
 
-// Nothing has been translated yet.
-pub const french = Sample {
+// Its locales are fr and fr-CA.
+pub const untranslated = ProjectFiles {
   locales: `{"source": "en", "fallbacks": {"fr": "en", "fr-CA": "fr"}, `
     + `"plurals": {"en": {"one": "i = 1 and v = 0"}, "fr": {"one": "i = 0,1"}}, `
     + `"ordinals": {"en": {"one": "n % 10 = 1 and n % 100 != 11"}, "fr": {"one": "n = 1"}}}`,
