@@ -1,130 +1,74 @@
 // Whole runs on translations whose branches are finished, or all but finished.
-import json
-import server/scenarios { CommandResult, read_file, run_command, write_file }
-import ./main
-
-const plurals = `{"en": {"one": "i = 1 and v = 0"}, "fr": {"one": "i = 0,1"}, "ja": {}, "pl": {`
-  + `"one": "i = 1 and v = 0", "few": "v = 0 and i % 10 = 2..4 and i % 100 != 12..14", "many": `
-  + `"v = 0 and i != 1 and i % 10 = 0..1 or v = 0 and i % 10 = 5..9 or v = 0 and i % 100 = 12..14"}, `
-  + `"ru": {"one": "v = 0 and i % 10 = 1 and i % 100 != 11", `
-  + `"few": "v = 0 and i % 10 = 2..4 and i % 100 != 12..14", `
-  + `"many": "v = 0 and i % 10 = 0 or v = 0 and i % 10 = 5..9 or v = 0 and i % 100 = 11..14"}}`
+import server/scenarios
+import ./runs { expect_summary, listed_problems, origins, with_project }
+import ./sample_projects { Phrase, project_of }
 
 const files = `{n, plural, one {# file} other {# files}}`
 
-// The messages get the keys m0, m1 and so on.
-fn with_project(fallbacks: Str, sources: [Text], scene: fn(), group: Text? = none) {
-  scenarios.run(main.main, autostart: false, () => {
-    write_file(
-      "app/locales.json",
-      `{"source": "en", "fallbacks": ` + fallbacks + `, "plurals": ` + plurals + "}",
-    )
-
-    var messages = json.object()
-    for at, text in sources {
-      var source = Map.of_pairs([("text", text)])
-      if group is some(name) { source["group"] = name }
-      messages = messages.put("m{at}", source)
-    }
-
-    write_file("app/messages.json", messages.finish())
-    scene()
-  })
-}
-
-fn translate(tag: Str, sources: [Text], texts: [Text]) {
-  var translations = json.object()
-  for at, text in texts {
-    translations =
-      translations.put("m{at}", Map.of_pairs([("source", sources[at]), ("text", text)]))
-  }
-
-  write_file("app/translations/{tag}.json", translations.finish())
-}
-
-fn expect_summary(lines: [Text]) {
-  expect run_command("app out") == CommandResult {
-    stdout: "{lines.join("\n")}\nWrote {lines.size + 2} bundles and a work list.\n",
-  }
-}
-
-fn output(name: Str) -> Text { read_file("out/{name}") else panic("it wasn't written") }
-
-fn origin(tag: Str, key: Str) -> Text {
-  json.parse(output("{tag}.json")).at("messages").at(key).at("locale").text()
-}
-
-fn problems() -> List<Text> {
-  output("worklist.txt")
-    .lines()
-    .filter_map(line => line.strip_prefix("  problem: "))
-    .map(p => "{p}")
-}
-
 test "a blank plural form is passed over and listed" with scenarios {
-  with_project(`{"pl": "en"}`, [files], () => {
-    translate("pl", [files], [`{n, plural, one {# plik} few {} many { } other {# pliku}}`])
+  polish = `{n, plural, one {# plik} few {} many { } other {# pliku}}`
+  with_project(project_of(["pl"], [Phrase("files", files, [polish])]), () => {
     expect_summary(["pl: 0 of 1 from its own translations, 1 broken"])
-    expect origin("pl", "m0") == "en"
-    expect problems() == [`has a blank branch "few" for {n}`, `has a blank branch "many" for {n}`]
+    expect origins("pl") == "en"
+    expect listed_problems()
+      == [`has a blank branch "few" for {n}`, `has a blank branch "many" for {n}`]
   })
 }
 
 test "a blank branch holds its group back" with scenarios {
-  sources: List<Text> = [`{g, select, female {Invite her?} other {Invite them?}}`, "Send email"]
-  with_project(`{"fr": "en", "fr-CA": "fr"}`, sources, group: "invite", scene: () => {
-    translate("fr", sources, [
+  phrases = [
+    Phrase("ask", `{g, select, female {Invite her?} other {Invite them?}}`, [
       `{g, select, female {Inviter cette amie ?} other {Inviter cet ami ?}}`,
-      "Envoyer un e-mail",
-    ])
-    translate("fr-CA", sources, [
       `{g, select, female {} other {Inviter cet ami?}}`,
-      "Envoyer un courriel",
-    ])
+    ]),
+    Phrase("send", "Send email", ["Envoyer un e-mail", "Envoyer un courriel"]),
+  ]
+  with_project(project_of(["fr", "fr-CA"], phrases, group: "invite"), () => {
     expect_summary([
       "fr: 2 of 2 from its own translations",
       "fr-CA: 0 of 2 from its own translations, 1 broken, 1 held back by its group",
     ])
-    expect origin("fr-CA", "m0") == "fr" and origin("fr-CA", "m1") == "fr"
-    expect problems() == [`has a blank branch "female" for {g}`]
+    expect origins("fr-CA") == "fr fr"
+    expect listed_problems() == [`has a blank branch "female" for {g}`]
   })
 }
 
 const sent = `{n, plural, one {{who} sent # file} other {{who} sent # files}}`
+const lost_who = `lacks the placeholder {who} in some branches`
 
 test "a name that's lost from one branch is passed over and listed" with scenarios {
-  with_project(`{"fr": "en"}`, [sent], () => {
-    translate(
-      "fr",
-      [sent],
-      [`{n, plural, one {{who} a envoyé # fichier} other {a envoyé # fichiers}}`],
-    )
+  french = `{n, plural, one {{who} a envoyé # fichier} other {a envoyé # fichiers}}`
+  with_project(project_of(["fr"], [Phrase("sent", sent, [french])]), () => {
     expect_summary(["fr: 0 of 1 from its own translations, 1 broken"])
-    expect origin("fr", "m0") == "en"
-    expect problems() == [`lacks the placeholder {who} in some branches`]
+    expect origins("fr") == "en"
+    expect listed_problems() == [lost_who]
   })
 }
 
+const suffixed = `{n} file{n, plural, one {} other {s}}`
+
 test "only the branches that a language can take have to be finished" with scenarios {
-  sources: List<Text> = [files, `{n} file{n, plural, one {} other {s}}`, sent]
-  with_project(`{"fr": "en", "ja": "en"}`, sources, () => {
-    translate("fr", sources, [
+  phrases = [
+    Phrase("files", files, [
       `{n} fichier{n, plural, one {} other {s}}`,
-      `{n} fichier{n, plural, one {} other {s}}`,
-      `{n, plural, =0 {Aucun fichier} one {{who} a envoyé # fichier} other {{who} a envoyé # fichiers}}`,
-    ])
-    translate("ja", sources, [
       `{n, plural, one {} other {#件}}`,
+    ]),
+    Phrase("suffixed", suffixed, [
+      `{n} fichier{n, plural, one {} other {s}}`,
       `{n}件{n, plural, other {}}`,
+    ]),
+    Phrase("sent", sent, [
+      `{n, plural, =0 {Aucun fichier} one {{who} a envoyé # fichier} other {{who} a envoyé # fichiers}}`,
       `{n, plural, one {1件} other {{who}が#件送信}}`,
-    ])
+    ]),
+  ]
+  with_project(project_of(["fr", "ja"], phrases), () => {
     expect_summary([
       "fr: 1 of 3 from its own translations, 2 broken",
       "ja: 3 of 3 from its own translations",
     ])
-    expect origin("fr", "m1") == "fr"
-    expect problems()
-      == [`has a blank branch "one" for {n}`, `lacks the placeholder {who} in some branches`]
+    expect origins("fr") == "en fr en"
+    expect listed_problems() == [`has a blank branch "one" for {n}`, lost_who]
   })
 }
 
@@ -133,87 +77,79 @@ const has_files = `{g, select, `
   + `other {{n, plural, =0 {They have no files} one {They have # file} other {They have # files}}}}`
 
 test "an =0 that's lost for one gender is passed over and listed" with scenarios {
-  with_project(`{"fr": "en"}`, [has_files], () => {
-    translate(
-      "fr",
-      [has_files],
-      [
-        `{g, select, female {{n, plural, =0 {Elle n’a aucun fichier} one {Elle a # fichier} `
-          + `other {Elle a # fichiers}}} other {{n, plural, one {Il a # fichier} other {Il a # fichiers}}}}`,
-      ],
-    )
+  french = `{g, select, female {{n, plural, =0 {Elle n’a aucun fichier} one {Elle a # fichier} `
+    + `other {Elle a # fichiers}}} other {{n, plural, one {Il a # fichier} other {Il a # fichiers}}}}`
+  with_project(project_of(["fr"], [Phrase("has", has_files, [french])]), () => {
     expect_summary(["fr: 0 of 1 from its own translations, 1 broken"])
-    expect origin("fr", "m0") == "en"
-    expect problems() == [`lacks the branch =0 for {n}`]
+    expect origins("fr") == "en"
+    expect listed_problems() == [`lacks the branch =0 for {n}`]
   })
 }
 
-test "a translation may arrange its branches in its own way" with scenarios {
-  sources: List<Text> = [
-    sent,
-    `{who} sent {n, plural, one {# file} other {# files}}`,
-    `{n, plural, =0 {No files} one {# file from {who}} other {# files from {who}}}`,
-    has_files,
-  ]
-  with_project(`{"fr": "en"}`, sources, () => {
-    translate("fr", sources, [
-      `{who} a envoyé {n, plural, =0 {zéro fichier} one {un fichier} other {# fichiers}}`,
-      `{n, plural, one {{who} a envoyé # fichier} other {{who} a envoyé # fichiers}}`,
-      `{n, plural, =0 {Aucun fichier} one {# fichier de {who}} other {# fichiers de {who}}}`,
-      `{g, select, female {Elle} other {Il}} `
-        + `{n, plural, =0 {n’a aucun fichier} one {a # fichier} other {a # fichiers}}`,
-    ])
-    expect_summary(["fr: 4 of 4 from its own translations"])
-    expect problems().is_empty()
-  })
-}
-
-test "an =0 that's written with a space is passed over, since ICU can't read it" with scenarios {
-  source = `{n, plural, =0 {No files} one {# file} other {# files}}`
-  with_project(`{"fr": "en"}`, [source], () => {
-    translate("fr", [source], [`{n, plural, = 0 {Aucun} one {# fichier} other {# fichiers}}`])
-    expect_summary(["fr: 0 of 1 from its own translations, 1 broken"])
-    expect origin("fr", "m0") == "en"
-    expect problems() == ["can't be read: expected a number straight after =, at character 14"]
-  })
-}
-
-const lost_who = `lacks the placeholder {who} in some branches`
 const files_from = `{n, plural, =0 {No files} one {# file from {who}} other {# files from {who}}}`
 
+test "a translation may arrange its branches in its own way" with scenarios {
+  phrases = [
+    Phrase("moved out", sent, [
+      `{who} a envoyé {n, plural, =0 {zéro fichier} one {un fichier} other {# fichiers}}`,
+    ]),
+    Phrase("moved in", `{who} sent {n, plural, one {# file} other {# files}}`, [
+      `{n, plural, one {{who} a envoyé # fichier} other {{who} a envoyé # fichiers}}`,
+    ]),
+    Phrase("kept", files_from, [
+      `{n, plural, =0 {Aucun fichier} one {# fichier de {who}} other {# fichiers de {who}}}`,
+    ]),
+    Phrase("side by side", has_files, [
+      `{g, select, female {Elle} other {Il}} `
+        + `{n, plural, =0 {n’a aucun fichier} one {a # fichier} other {a # fichiers}}`,
+    ]),
+  ]
+  with_project(project_of(["fr"], phrases), () => {
+    expect_summary(["fr: 4 of 4 from its own translations"])
+    expect listed_problems().is_empty()
+  })
+}
+
 test "a name that's lost beside an =0 is passed over and listed" with scenarios {
-  sources: List<Text> = [files_from, files_from, files_from]
-  with_project(`{"fr": "en"}`, sources, () => {
-    translate("fr", sources, [
+  phrases = [
+    Phrase("left out", files_from, [
       `{n, plural, =0 {Aucun fichier} one {# fichier de {who}} other {# fichiers}}`,
+    ]),
+    Phrase("quoted", files_from, [
       `{n, plural, =0 {Aucun fichier} one {# fichier de {who}} other {# fichiers d'{who} qu'on a}}`,
+    ]),
+    Phrase("own =1", files_from, [
       `{n, plural, =0 {Aucun fichier} =1 {Un fichier} one {# fichier de {who}} `
         + `other {# fichiers de {who}}}`,
-    ])
+    ]),
+  ]
+  with_project(project_of(["fr"], phrases), () => {
     expect_summary(["fr: 0 of 3 from its own translations, 3 broken"])
-    expect problems()
+    expect listed_problems()
       == [lost_who, lost_who, "has an apostrophe that hides a brace or # (write '')", lost_who]
   })
 }
+
+const shared_list = `{g, select, female {{who} shared her list} male {{who} shared his list} `
+  + `other {A list was shared}}`
 
 const likes = `{n, plural, offset:1 =0 {No likes} =1 {{who} likes it} `
   + `one {{who} and {second} like it} other {{who} and # others like it}}`
 
 test "a name that's lost under one label or =N is passed over and listed" with scenarios {
-  sources: List<Text> = [
-    `{g, select, female {{who} shared her list} male {{who} shared his list} `
-      + `other {A list was shared}}`,
-    likes,
-  ]
-  with_project(`{"fr": "en"}`, sources, () => {
-    translate("fr", sources, [
+  phrases = [
+    Phrase("shared", shared_list, [
       `{g, select, female {{who} a partagé sa liste} male {Il a partagé sa liste} `
         + `other {Une liste a été partagée}}`,
+    ]),
+    Phrase("likes", likes, [
       `{n, plural, offset:1 =0 {Personne} =1 {Une personne aime} `
         + `one {{who} et {second} aiment} other {{who} et # autres aiment}}`,
-    ])
+    ]),
+  ]
+  with_project(project_of(["fr"], phrases), () => {
     expect_summary(["fr: 0 of 2 from its own translations, 2 broken"])
-    expect problems() == [lost_who, lost_who]
+    expect listed_problems() == [lost_who, lost_who]
   })
 }
 
@@ -221,64 +157,70 @@ const she_has = `{g, select, female {{n, plural, one {She has # file} other {She
   + `other {{n, plural, one {They have # file} other {They have # files}}}}`
 
 test "a translation may keep its names and plurals in other branches" with scenarios {
-  sources: List<Text> = [files_from, likes, she_has]
-  with_project(`{"ru": "en", "fr": "en"}`, sources, () => {
-    whose = `У {g, select, female {неё} other {них}}`
-    translate("ru", sources, [
+  whose = `У {g, select, female {неё} other {них}}`
+  phrases = [
+    Phrase("from", files_from, [
       `{n, plural, =0 {Нет файлов} one {# файл от {who}} few {# файла от {who}} `
         + `many {# файлов от {who}} other {# файла от {who}}}`,
+      `{who} : {n, plural, =0 {aucun fichier} one {un fichier} other {# fichiers}}`,
+    ]),
+    Phrase("likes", likes, [
       `{n, plural, offset:1 =0 {Никому} =1 {Нравится {who}} =2 {Нравится {who} и {second}} `
         + `one {Нравится {who} и ещё #} few {Нравится {who} и ещё #} `
         + `many {Нравится {who} и ещё #} other {Нравится {who} и ещё #}}`,
-      "\{n, plural, one \{{whose} # файл} few \{{whose} # файла} "
-        + "many \{{whose} # файлов} other \{{whose} # файла}}",
-    ])
-    translate("fr", sources, [
-      `{who} : {n, plural, =0 {aucun fichier} one {un fichier} other {# fichiers}}`,
       `{n, plural, offset:1 =0 {Personne} =1 {{who} aime} `
         + `one {{who} et {second} aiment} other {{who} et # autres aiment}}`,
+    ]),
+    Phrase("has", she_has, [
+      "\{n, plural, one \{{whose} # файл} few \{{whose} # файла} "
+        + "many \{{whose} # файлов} other \{{whose} # файла}}",
       `{n, plural, one {Un fichier} other {{g, select, female {Elle a} other {Il a}} # fichiers}}`,
-    ])
+    ]),
+  ]
+  with_project(project_of(["ru", "fr"], phrases), () => {
     expect_summary(["ru: 3 of 3 from its own translations", "fr: 3 of 3 from its own translations"])
-    expect problems().is_empty()
+    expect listed_problems().is_empty()
   })
 }
 
 test "a whole plural that's lost from one branch is passed over and listed" with scenarios {
-  sources: List<Text> = [
-    she_has,
-    "\{a, plural, =0 \{No folders} one \{A folder of {files}} other \{# folders of {files}}}",
-  ]
-  with_project(`{"fr": "en"}`, sources, () => {
-    translate("fr", sources, [
+  folders =
+    "\{a, plural, =0 \{No folders} one \{A folder of {files}} other \{# folders of {files}}}"
+  phrases = [
+    Phrase("has", she_has, [
       `{g, select, female {{n, plural, one {Elle a # fichier} other {Elle a # fichiers}}} `
         + `other {TODO}}`,
+    ]),
+    Phrase("folders", folders, [
       `{a, plural, =0 {Aucun dossier} `
         + `one {Un dossier de {n, plural, one {# fichier} other {# fichiers}}} other {# dossiers}}`,
-    ])
+    ]),
+  ]
+  with_project(project_of(["fr"], phrases), () => {
     expect_summary(["fr: 0 of 2 from its own translations, 2 broken"])
     lost_plural = `lacks the placeholder {n, plural} in some branches`
-    expect problems() == [lost_plural, lost_plural]
+    expect listed_problems() == [lost_plural, lost_plural]
   })
 }
 
 test "a count or a name that's only where nobody sees it is passed over and listed" with scenarios {
-  sources: List<Text> = [files, `{n, plural, one {{who} sent a file} other {# files}}`]
-  with_project(`{"ja": "en", "fr": "en"}`, sources, () => {
-    translate("ja", sources, [
+  phrases = [
+    Phrase("files", files, [
       `{n, plural, one {# file} other {ファイル}}`,
-      `{n, plural, =1 {{who}が1件送信} other {#件}}`,
-    ])
-    translate("fr", sources, [
       `{n, plural, one {un fichier} few {} other {# fichiers}}`,
+    ]),
+    Phrase("sent", `{n, plural, one {{who} sent a file} other {# files}}`, [
+      `{n, plural, =1 {{who}が1件送信} other {#件}}`,
       `{n, plural, one {un fichier} few {{who}} other {# fichiers}}`,
-    ])
+    ]),
+  ]
+  with_project(project_of(["ja", "fr"], phrases), () => {
     expect_summary([
       "ja: 1 of 2 from its own translations, 1 broken",
       "fr: 1 of 2 from its own translations, 1 broken",
     ])
-    expect origin("ja", "m0") == "en" and origin("fr", "m1") == "en"
-    expect problems() == [
+    expect origins("ja") == "en ja" and origins("fr") == "fr en"
+    expect listed_problems() == [
       `has the placeholder {n} only where it's never shown`,
       `has the placeholder {who} only where it's never shown`,
     ]
@@ -286,41 +228,22 @@ test "a count or a name that's only where nobody sees it is passed over and list
 }
 
 test "a translation that can show nothing is passed over, unless its source can" with scenarios {
-  sources: List<Text> = [
-    `{n} file{n, plural, one {} other {s}}`,
-    `{n, plural, =0 {} one {# new} other {# new}}`,
-  ]
-  with_project(`{"fr": "en", "ja": "en"}`, sources, () => {
-    translate("fr", sources, [
+  phrases = [
+    Phrase("suffixed", suffixed, [
       `{n, plural, one {} other {# fichiers}}`,
+      `{n}件{n, plural, other {}}`,
+    ]),
+    Phrase("new", `{n, plural, =0 {} one {# new} other {# new}}`, [
       `{n, plural, =0 {} one {# nouveau} other {# nouveaux}}`,
-    ])
-    translate("ja", sources, [`{n}件{n, plural, other {}}`, `{n, plural, =0 { } other {新着#件}}`])
+      `{n, plural, =0 { } other {新着#件}}`,
+    ]),
+  ]
+  with_project(project_of(["fr", "ja"], phrases), () => {
     expect_summary([
       "fr: 1 of 2 from its own translations, 1 broken",
       "ja: 2 of 2 from its own translations",
     ])
-    expect origin("fr", "m0") == "en"
-    expect problems() == ["can show nothing at all"]
-  })
-}
-
-test "a group that's empty or only white space holds nothing back" with scenarios {
-  with_project(`{"fr": "en"}`, [], () => {
-    write_file(
-      "app/messages.json",
-      `{"a": {"text": "Open", "group": ""}, "b": {"text": "Save", "group": ""}, `
-        + `"c": {"text": "Close", "group": " "}, "d": {"text": "Print", "group": " "}, `
-        + `"e": {"text": "Yes", "group": "ask"}, "f": {"text": "No", "group": "ask"}}`,
-    )
-    write_file(
-      "app/translations/fr.json",
-      `{"a": {"source": "Open", "text": "Ouvrir"}, "c": {"source": "Close", "text": "Fermer"}, `
-        + `"e": {"source": "Yes", "text": "Oui"}}`,
-    )
-    expect_summary(["fr: 2 of 6 from its own translations, 3 missing, 1 held back by its group"])
-    expect origin("fr", "a") == "fr" and origin("fr", "c") == "fr" and origin("fr", "e") == "en"
-    expect output("worklist.txt").lines().filter(line => line.starts_with("  group:"))
-      == [`  group:   "ask"`, `  group:   "ask"`]
+    expect origins("fr") == "en fr"
+    expect listed_problems() == ["can show nothing at all"]
   })
 }

@@ -5,8 +5,10 @@ import json
 import server/scenarios {
   CommandResult, check_concurrent, read_file, remove_file, run_command, write_file,
 }
-import ./runs { bundle_of, origins, run_build, with_project }
-import ./sample_projects { example }
+import ./runs {
+  ProjectFiles, built_file, bundle_of, expect_summary, origins, run_build, with_project,
+}
+import ./sample_projects { example, project_of }
 
 test "each locale of the example gets a whole bundle" with scenarios {
   with_project(example, () => {
@@ -67,6 +69,27 @@ test "a locale with no file yet gets its fallback's messages" with scenarios {
     remove_file("app/translations/fr-CA.json")
     run_build()
     expect origins("fr-CA") == "fr fr fr fr fr"
+  })
+}
+
+test "a group that's empty or only white space holds nothing back" with scenarios {
+  files = ProjectFiles {
+    ..project_of(["fr"], []),
+    messages: `{"a": {"text": "Open", "group": ""}, "b": {"text": "Save", "group": ""}, `
+      + `"c": {"text": "Close", "group": " "}, "d": {"text": "Print", "group": " "}, `
+      + `"e": {"text": "Yes", "group": "ask"}, "f": {"text": "No", "group": "ask"}}`,
+  }
+
+  with_project(files, () => {
+    write_file(
+      "app/translations/fr.json",
+      `{"a": {"source": "Open", "text": "Ouvrir"}, "c": {"source": "Close", "text": "Fermer"}, `
+        + `"e": {"source": "Yes", "text": "Oui"}}`,
+    )
+    expect_summary(["fr: 2 of 6 from its own translations, 3 missing, 1 held back by its group"])
+    expect origins("fr") == "fr en fr en en en"
+    expect built_file("worklist.txt").lines().filter(line => line.starts_with("  group:"))
+      == [`  group:   "ask"`, `  group:   "ask"`]
   })
 }
 

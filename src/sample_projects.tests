@@ -1,4 +1,5 @@
-// Small projects that the tests of several commands start from.
+// Small projects that the tests of whole runs start from.
+import json
 import ./runs { ProjectFiles }
 
 const example_folder = embed "../example/"
@@ -47,4 +48,51 @@ pub const untranslated = ProjectFiles {
     + `"ordinals": {"en": {"one": "n % 10 = 1 and n % 100 != 11"}, "fr": {"one": "n = 1"}}}`,
   messages: `{"mail": "Send email", "label": "Name: ", "two": "Sorry.\nTry \"again\".", "place": `
     + `"{p, selectordinal, one {#st} other {#th}} of {n, plural, one {# runner} other {# runners}}"}`,
+}
+
+const plurals = `{"en": {"one": "i = 1 and v = 0"}, "fr": {"one": "i = 0,1"}, "ja": {}, `
+  + `"it": {"one": "i = 1 and v = 0"}, "he": {"one": "i = 1 and v = 0", "two": "i = 2 and v = 0"}, `
+  + `"pl": {"one": "i = 1 and v = 0", "few": "v = 0 and i % 10 = 2..4 and i % 100 != 12..14", "many": `
+  + `"v = 0 and i != 1 and i % 10 = 0..1 or v = 0 and i % 10 = 5..9 or v = 0 and i % 100 = 12..14"}, `
+  + `"ru": {"one": "v = 0 and i % 10 = 1 and i % 100 != 11", `
+  + `"few": "v = 0 and i % 10 = 2..4 and i % 100 != 12..14", `
+  + `"many": "v = 0 and i % 10 = 0 or v = 0 and i % 10 = 5..9 or v = 0 and i % 100 = 11..14"}}`
+
+// An English message. `texts` has an up-to-date translation for each locale, or else is empty.
+pub data Phrase { key: Text, source: Text, texts: List<Text> }
+
+pub fn Phrase.new(key: Str, source: Str, texts: [Text] = []) -> Phrase {
+  Phrase { key, source, texts }
+}
+
+// A regional locale falls back to its language, and any other to English.
+pub fn project_of(tags: [Text], phrases: [Phrase], group: Text? = none) -> ProjectFiles {
+  var fallbacks = json.object(), sources = json.object(), translations = List<(Text, Text)>()
+  for phrase in phrases {
+    sources = if group is some(name) {
+      sources.put(phrase.key, Map.of_pairs([("text", phrase.source), ("group", name)]))
+    } else {
+      sources.put(phrase.key, phrase.source)
+    }
+  }
+
+  for at, tag in tags {
+    (language, region) = tag.cut('-')
+    fallbacks = fallbacks.put(tag, if region is none { "en" } else { language })
+
+    var file = json.object()
+    for phrase in phrases {
+      Phrase { key, source, texts } = phrase
+      if texts.is_empty() { continue }
+      file = file.put(key, Map.of_pairs([("source", source), ("text", texts[at])]))
+    }
+
+    translations.push((tag, file.finish()))
+  }
+
+  ProjectFiles {
+    locales: "\{\"source\": \"en\", \"fallbacks\": {fallbacks.finish()}, \"plurals\": {plurals}}",
+    messages: sources.finish(),
+    translations,
+  }
 }

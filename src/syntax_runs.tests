@@ -1,41 +1,22 @@
 // Whole runs on messages that an app reads differently from how they look.
-import json
 import server/scenarios { CommandResult, run_command }
 import ./runs {
-  ProjectFiles, bundle_of, expect_summary, import_rows, lines, listed_problems, with_project,
+  bundle_of, expect_summary, import_rows, lines, listed_problems, origins, with_project,
 }
-
-// Each message has a key, a source and perhaps a translation into the locale `tag`.
-fn project_of(tag: Str, messages: [(Text, Text, Text?)]) -> ProjectFiles {
-  var sources = json.object(), translations = json.object()
-  for (key, source, translation) in messages {
-    sources = sources.put(key, source)
-    if translation is some(text) {
-      translations = translations.put(key, Map.of_pairs([("source", source), ("text", text)]))
-    }
-  }
-
-  ProjectFiles {
-    locales: "\{\"source\": \"en\", \"fallbacks\": \{\"{tag}\": \"en\"}, "
-      + `"plurals": {"en": {"one": "i = 1 and v = 0"}, "fr": {"one": "i = 0,1"}, `
-      + `"it": {"one": "i = 1 and v = 0"}, "he": {"one": "i = 1 and v = 0", "two": "i = 2 and v = 0"}}}`,
-    messages: sources.finish(),
-    translations: [("{tag}", translations.finish())],
-  }
-}
+import ./sample_projects { Phrase, project_of }
 
 const crash = `{a} crashed. Restart {a}?`
 const hides = "has an apostrophe that hides a brace or # (write '')"
 
 test "two apostrophes that hide a placeholder break a translation" with scenarios {
-  project = project_of("fr", [
-    ("crash", crash, `{a} a planté. Relancer l'{a} aujourd'hui ?`),
-    ("doubled", crash, `{a} a planté. Relancer l''{a} aujourd'hui ?`),
-    ("curly", crash, `{a} a planté. Relancer l’{a} aujourd’hui ?`),
-    ("braces", `Type '{'name'}' here`, `Tapez '{'nom'}' ici`),
-    ("today", "Today", "Aujourd'hui"),
-  ])
-  with_project(project, () => {
+  phrases = [
+    Phrase("crash", crash, [`{a} a planté. Relancer l'{a} aujourd'hui ?`]),
+    Phrase("doubled", crash, [`{a} a planté. Relancer l''{a} aujourd'hui ?`]),
+    Phrase("curly", crash, [`{a} a planté. Relancer l’{a} aujourd’hui ?`]),
+    Phrase("braces", `Type '{'name'}' here`, [`Tapez '{'nom'}' ici`]),
+    Phrase("today", "Today", ["Aujourd'hui"]),
+  ]
+  with_project(project_of(["fr"], phrases), () => {
     expect_summary(["fr: 4 of 5 from its own translations, 1 broken"])
     expect bundle_of("fr").messages["crash"].text == crash and listed_problems() == [hides]
   })
@@ -44,7 +25,7 @@ test "two apostrophes that hide a placeholder break a translation" with scenario
 test "so do two that hide a count" with scenarios {
   days = `{n, plural, one {# day left} other {# days left}}`
   italian = `{n, plural, one {Resta l'# giorno dell'anno} other {Restano # giorni}}`
-  with_project(project_of("it", [("days", days, italian)]), () => {
+  with_project(project_of(["it"], [Phrase("days", days, [italian])]), () => {
     expect_summary(["it: 0 of 1 from its own translations, 1 broken"])
     expect bundle_of("it").messages["days"].text == days and listed_problems() == [hides]
   })
@@ -52,7 +33,7 @@ test "so do two that hide a count" with scenarios {
 
 test "an import gives that reason once, after any others" with scenarios {
   project =
-    project_of("it", [("crash", crash, none), ("doubled", crash, none), ("curly", crash, none)])
+    project_of(["it"], [Phrase("crash", crash), Phrase("doubled", crash), Phrase("curly", crash)])
   with_project(project, () => {
     result = import_rows([
       "it,crash,{crash},," + `{a} è in errore. Riavvia l'{a} dell'utente e l'{a} dell'ospite?`,
@@ -72,9 +53,20 @@ test "an import gives that reason once, after any others" with scenarios {
 }
 
 test "a translation that can't be read has only that problem, whatever it quotes" with scenarios {
-  with_project(project_of("fr", [("crash", crash, `l'{a} d'hier {a`)]), () => {
+  with_project(project_of(["fr"], [Phrase("crash", crash, [`l'{a} d'hier {a`])]), () => {
     expect_summary(["fr: 0 of 1 from its own translations, 1 broken"])
     expect listed_problems() == ["can't be read: expected }, at character 16"]
+  })
+}
+
+test "an =0 that's written with a space is passed over, since ICU can't read it" with scenarios {
+  source = `{n, plural, =0 {No files} one {# file} other {# files}}`
+  french = `{n, plural, = 0 {Aucun} one {# fichier} other {# fichiers}}`
+  with_project(project_of(["fr"], [Phrase("files", source, [french])]), () => {
+    expect_summary(["fr: 0 of 1 from its own translations, 1 broken"])
+    expect origins("fr") == "en"
+    expect listed_problems()
+      == ["can't be read: expected a number straight after =, at character 14"]
   })
 }
 
@@ -83,12 +75,12 @@ const files = `{n, plural, one {# file} other {# files}}`
 test "a direction mark may go wherever a space may, and ships as it's written" with scenarios {
   hebrew = "\{n,\u{200f} plural,\u{2028}one\u{200e} \{קובץ #}\u{200e} "
     + "two \{# קבצים}\u{200f}other \{# קבצים}\u{200e}}"
-  project = project_of("he", [
-    ("files", files, hebrew),
-    ("hello", `Hello, {name}!`, "שלום, \{\u{200f}name\u{200e}}!"),
-    ("bye", `Bye, {name}!`, "להתראות, \{na\u{200f}me}!"),
-  ])
-  with_project(project, () => {
+  phrases = [
+    Phrase("files", files, [hebrew]),
+    Phrase("hello", `Hello, {name}!`, ["שלום, \{\u{200f}name\u{200e}}!"]),
+    Phrase("bye", `Bye, {name}!`, ["להתראות, \{na\u{200f}me}!"]),
+  ]
+  with_project(project_of(["he"], phrases), () => {
     expect_summary(["he: 2 of 3 from its own translations, 1 broken"])
     expect bundle_of("he").messages["files"].text == hebrew
     expect listed_problems() == ["can't be read: expected }, at character 14"]
@@ -97,32 +89,30 @@ test "a direction mark may go wherever a space may, and ships as it's written" w
 
 test "so it may in a source, and at the ends of a style" with scenarios {
   size = "\{\u{200e}n, number, integer} KB"
-  with_project(
-    project_of("he", [("size", size, "\{n, number, \u{200f}integer\u{200e}} ק\u{05f4}ב")]),
-    () => {
-      expect_summary(["he: 1 of 1 from its own translations"])
-      expect bundle_of("en").messages["size"].text == size
-      expect bundle_of("en-XA").messages["size"].text == "[\{\u{200e}n, number, integer} ĶƁ ~~]"
-    },
-  )
+  hebrew = "\{n, number, \u{200f}integer\u{200e}} ק\u{05f4}ב"
+  with_project(project_of(["he"], [Phrase("size", size, [hebrew])]), () => {
+    expect_summary(["he: 1 of 1 from its own translations"])
+    expect bundle_of("en").messages["size"].text == size
+    expect bundle_of("en-XA").messages["size"].text == "[\{\u{200e}n, number, integer} ĶƁ ~~]"
+  })
 }
 
 test "a branch that has only a direction mark still isn't blank" with scenarios {
   french = "\{n, plural, one \{\u{200e}} other \{# fichiers}}"
-  with_project(project_of("fr", [("files", files, french)]), () => {
+  with_project(project_of(["fr"], [Phrase("files", files, [french])]), () => {
     expect_summary(["fr: 1 of 1 from its own translations"])
   })
 }
 
 test "a style may have quoted text, which a translation has to keep" with scenarios {
-  project = project_of("fr", [
-    ("sent", `Sent {d, date, MMM d 'at' h:mm}`, `Envoyé le {d, date, MMM d 'at' h:mm}`),
-    ("weight", `Weight: {n, number, #,##0.00 'kg'}`, `Poids : {n,number,#,##0.00 'kg' }`),
-    ("hour", `At {d, time, h 'o''clock'}`, `À {d, time, h 'o''clock'}, l'{d} d'hier`),
-    ("year", `Year {d, date, '{'y'}'}`, `Année {d, date, '{'y'}'}`),
-    ("due", `Due {d, date, MMM d 'at' h:mm}`, `Pour le {d, date, MMM d 'à' h:mm}`),
-  ])
-  with_project(project, () => {
+  phrases = [
+    Phrase("sent", `Sent {d, date, MMM d 'at' h:mm}`, [`Envoyé le {d, date, MMM d 'at' h:mm}`]),
+    Phrase("weight", `Weight: {n, number, #,##0.00 'kg'}`, [`Poids : {n,number,#,##0.00 'kg' }`]),
+    Phrase("hour", `At {d, time, h 'o''clock'}`, [`À {d, time, h 'o''clock'}, l'{d} d'hier`]),
+    Phrase("year", `Year {d, date, '{'y'}'}`, [`Année {d, date, '{'y'}'}`]),
+    Phrase("due", `Due {d, date, MMM d 'at' h:mm}`, [`Pour le {d, date, MMM d 'à' h:mm}`]),
+  ]
+  with_project(project_of(["fr"], phrases), () => {
     expect_summary(["fr: 3 of 5 from its own translations, 2 broken"])
     expect listed_problems() == [
       hides,
@@ -134,7 +124,7 @@ test "a style may have quoted text, which a translation has to keep" with scenar
 }
 
 test "quoted text that never ends can't be read" with scenarios {
-  with_project(project_of("fr", [("hour", `At {d, time, h o'clock}`, none)]), () => {
+  with_project(project_of(["fr"], [Phrase("hour", `At {d, time, h o'clock}`)]), () => {
     expect run_command("app out") == CommandResult {
       exit_code: 1,
       stderr: "bundles: messages.json: \"hour\" can't be read: expected }, at character 17\n",
