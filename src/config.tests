@@ -29,7 +29,7 @@ test "a chain has to reach the source" {
   expect mistake_in(`{"en": "fr", "fr": "en"}`) == "en is the source, so it can't have a fallback"
 }
 
-test "other mistakes are explained" {
+test "a bad tag, rule or field in locales.json is explained" {
   expect mistake_in(`{"en-XA": "en"}`) == "en-XA is kept for the test language"
   expect mistake_in(`{"fr_CA": "en"}`) == `"fr_CA" isn't written like fr, fr-CA or zh-Hant-TW`
   expect mistake_in(`{}`, `{"en": {"one": "x"}}`).starts_with("plurals.en: one: expected")

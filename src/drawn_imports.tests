@@ -173,7 +173,7 @@ test "a drawn import makes no message fall further, and loses no text that it di
 }
 
 // Otherwise the two tests above could pass without trying one.
-test "each of the rules settles some drawn row" {
+test "each of an import's rules settles some drawn row" {
   var rng = random.new(1), rules = Set<Int>()
   for _ in 0..20 {
     plan = draw_plan(edit rng)

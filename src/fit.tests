@@ -152,7 +152,7 @@ test "an exact branch that all of the source's choices have is needed in all" {
   expect verdict(with_none + with_none, with_none) == ""
 }
 
-test "an exact branch that only some of them have is needed once" {
+test "an exact branch that only some of the source's choices have is needed once" {
   expect verdict(with_none + files, files + files + with_none) == ""
   expect verdict(with_none + files, files + files) == `lacks the branch =0 for {n}`
 }
@@ -164,7 +164,7 @@ test "a plural and an ordinal of one name each have their own exact branches" {
     == `lacks the branch =0 for {n}`
 }
 
-test "neither stands in for the other, even if only some choices have the exact branch" {
+test "a plural's exact branch never stands in for an ordinal's, nor the other way round" {
   place = `{n, selectordinal, one {#} other {#}}`
   no_place = `{n, selectordinal, =0 {none} one {#} other {#}}`
   expect verdict(with_none + files + place, files + no_place) == `lacks the branch =0 for {n}`
@@ -185,7 +185,7 @@ test "what only some of the source's branches have has to be where it can be sho
     == `lacks the branch =0 for {n}; has the placeholder {who} only where it's never shown`
 }
 
-test "so does a count, however it's written, and so does a choice" {
+test "a count, however it's written, or a choice has to be where it can be shown" {
   expect verdict(files, `{n, plural, one {{n, number}} other {ファイル}}`, japanese())
     == `has the placeholder {n} only where it's never shown`
 

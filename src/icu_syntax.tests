@@ -141,7 +141,7 @@ test "no slip in any part of the syntax lets through what ICU can't read" {
   }
 }
 
-test "nor does a slip in a drawn message" (seed: u64, language: Language) {
+test "no slip in a drawn message lets through what ICU can't read" (seed: u64, language: Language) {
   var rng = random.new(seed)
   text = text_of(draw_parts(edit rng, language, depth: 2), gap: " ".repeat(rng.below(2))) + "."
   expect is_accepted(text) and is_icu(text)

@@ -208,7 +208,7 @@ test "a file that two locales share through a link is never saved" with scenario
   })
 }
 
-test "nor is one that's a link to any other file" with scenarios {
+test "a file of translations that's a link to any other file is never saved" with scenarios {
   with_project(ProjectFiles { ..untranslated, translations: [("draft", `{}`)] }, () => {
     file_details.make_symlink("draft.json", at: "app/translations/fr.json")
     expect import_rows(["fr,mail,Send email,,Envoyer"]).exit_code == 3

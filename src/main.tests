@@ -103,7 +103,7 @@ test "a mistake in any file stops the build before it writes" with scenarios {
   })
 }
 
-test "the other exit codes" with scenarios {
+test "a build exits with 2 if it lacks OUT or its project, and 3 if OUT is a file" with scenarios {
   with_project(example, () => {
     expect run_command("--help").stdout.contains("usage")
     expect run_command("app").exit_code == 2
@@ -119,7 +119,7 @@ test "the other exit codes" with scenarios {
 
 const example_worklist: [u8] = embed "../test/example_worklist.txt"
 
-test "the example's work list, and its summary" with scenarios {
+test "the example's summary and work list are as README.md gives them" with scenarios {
   with_project(example, () => {
     expect run_command("app out") == CommandResult {
       stdout: """
@@ -201,7 +201,7 @@ test "a link to translations that have gone stops the build" with scenarios {
   })
 }
 
-test "so does a link to a folder of translations that has gone" with scenarios {
+test "a link to a folder of translations that has gone stops the build" with scenarios {
   with_project(example, () => {
     run_build()
     io.remove_tree("app/translations")
@@ -294,7 +294,7 @@ test "a file of translations that no locale claims gets a warning" with scenario
   })
 }
 
-test "so does one whose extension has capitals" with scenarios {
+test "a file of translations whose extension has capitals gets a warning" with scenarios {
   name = each("fr.JSON", "fr.Json")
   with_project(example, () => {
     remove_file("app/translations/fr.json")

@@ -77,7 +77,7 @@ test "a name of digits alone has to be a number that ICU takes" {
     .starts_with("a numbered placeholder has to be from 0 to 32767, with no leading zero")
 }
 
-test "the pieces add up to the text" (samples: List<Sample>) {
+test "a message's pieces add up to its text" (samples: List<Sample>) {
   text = sample_text(samples)
   message = parse(text) catch _ { return }
   expect message.pieces.map(piece => piece.written()).join("") == text

@@ -95,7 +95,7 @@ test "any translation that's written reads back" (key: Text, text: Text, made_fr
   expect_read_back(key, text, made_from)
 }
 
-test "so does one that looks like JSON's escapes, or needs them" {
+test "a translation that looks like JSON's escapes, or needs them, reads back" {
   odd: Text = each(`\ud83d`, `\\ud83d"`, "\u{0}\u{1b}\r\n", "\u{feff}\u{2028}\u{ffff}😀")
   expect_read_back(odd, odd, odd)
 }

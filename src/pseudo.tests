@@ -33,7 +33,9 @@ fn written_syntax(parsed: Message) -> List<Piece> {
   parsed.pieces.filter(piece => piece is not :words(_))
 }
 
-test "the result reads back with the same placeholders and branches" (samples: List<Sample>) {
+test "a stretched message reads back with the same placeholders and branches" (
+  samples: List<Sample>,
+) {
   original = message.parse(sample_text(samples)) catch _ { return }
   expect written_syntax(message.parse(stretch(original))) == written_syntax(original)
 }
@@ -66,7 +68,9 @@ fn library_steps(text: Str) -> List<Text> {
   code.split('{').list()[1..].map(step => "{step.cut('}').0}")
 }
 
-test "another parser finds the same placeholders and branches too" (samples: List<Sample>) {
+test "another parser finds the same placeholders and branches in a stretched message" (
+  samples: List<Sample>,
+) {
   text = sample_text(samples)
   original = message.parse(text) catch _ { return }
   expect library_steps(stretch(original)) == library_steps(text)

@@ -71,7 +71,7 @@ test "a finished translation isn't replaced by one of another source text" {
   ])
 }
 
-test "one that's missing, broken or out of date is, and the new one is out of date" {
+test "a row of another source text replaces an unfinished translation, and is out of date" {
   existing: Translation? =
     each(none, Translation("Cassé", today), Translation(bonjour, older), Translation(salut, none))
   outcome = settle_row(existing, Row {

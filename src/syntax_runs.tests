@@ -22,7 +22,7 @@ test "two apostrophes that hide a placeholder break a translation" with scenario
   })
 }
 
-test "so do two that hide a count" with scenarios {
+test "two apostrophes that hide a count break a translation" with scenarios {
   days = `{n, plural, one {# day left} other {# days left}}`
   italian = `{n, plural, one {Resta l'# giorno dell'anno} other {Restano # giorni}}`
   with_project(project_of(["it"], [Phrase("days", days, [italian])]), () => {
@@ -31,7 +31,8 @@ test "so do two that hide a count" with scenarios {
   })
 }
 
-test "an import gives that reason once, after any others" with scenarios {
+test "an import names an apostrophe that hides a brace once, after any other reason"
+    with scenarios {
   project =
     project_of(["it"], [Phrase("crash", crash), Phrase("doubled", crash), Phrase("curly", crash)])
   with_project(project, () => {
@@ -87,7 +88,7 @@ test "a direction mark may go wherever a space may, and ships as it's written" w
   })
 }
 
-test "so it may in a source, and at the ends of a style" with scenarios {
+test "a direction mark may go in a source, and at the ends of a style" with scenarios {
   size = "\{\u{200e}n, number, integer} KB"
   hebrew = "\{n, number, \u{200f}integer\u{200e}} ק\u{05f4}ב"
   with_project(project_of(["he"], [Phrase("size", size, [hebrew])]), () => {
@@ -97,7 +98,7 @@ test "so it may in a source, and at the ends of a style" with scenarios {
   })
 }
 
-test "a branch that has only a direction mark still isn't blank" with scenarios {
+test "a branch that has only a direction mark isn't blank" with scenarios {
   french = "\{n, plural, one \{\u{200e}} other \{# fichiers}}"
   with_project(project_of(["fr"], [Phrase("files", files, [french])]), () => {
     expect_summary(["fr: 1 of 1 from its own translations"])

@@ -55,7 +55,8 @@ test "every bundle has a marked message just as the source does" with scenarios 
   })
 }
 
-test "its translation stays in its file, and ships only once the mark is removed" with scenarios {
+test "a marked message's translation is kept, and ships only once the mark is removed"
+    with scenarios {
   with_project(translated, () => {
     run_build()
     expect bundle_of("fr").messages.map((_, entry) => "{entry.locale} {entry.text}")
@@ -133,7 +134,7 @@ test "a summary leaves a marked message out of every count" with scenarios {
 // The work list, below its heading.
 fn listed() -> Text { built_file("worklist.txt").cut_text("\n\n").1 else "" }
 
-test "it's nowhere on the work list, whatever its translation is like" with scenarios {
+test "a marked message is nowhere on the work list, whatever its translation" with scenarios {
   with_project(translated, () => {
     expect_summary(["fr: 1 of 2 from its own translations, 1 missing"])
 
@@ -146,7 +147,7 @@ test "it's nowhere on the work list, whatever its translation is like" with scen
   })
 }
 
-test "it has no row on a sheet, even with --all" with scenarios {
+test "a marked message has no row on a sheet, even with --all" with scenarios {
   with_project(untouched, () => {
     expect_rows("--export fr --all app", [
       `fr,hello,done,,,,"Hello, {name}!",,,"Bonjour, {name} !",`,
@@ -164,7 +165,8 @@ test "a blank message can be marked, and so can every message" with scenarios {
   })
 }
 
-test "an import refuses its row for that reason alone, unless the row is blank" with scenarios {
+test "a marked message's row is refused for the mark alone, unless the row is blank"
+    with scenarios {
   with_project(translated, () => {
     result = import_rows([
       "fr,name,Postbox,Boîte,Boîte",
