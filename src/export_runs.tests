@@ -2,7 +2,7 @@
 import json { quote }
 import server/scenarios { CommandResult, run_command, write_file }
 import ./runs { ProjectFiles, expect_rows, with_project }
-import ./sample_projects { half_polish, untranslated }
+import ./sample_projects { Phrase, half_polish, project_of, untranslated }
 
 const polish_rows: List<Text> = [
   `pl,files,missing,,,plural: one few many other,"{n, plural, one {# file} other {# files}}",,,,`,
@@ -30,6 +30,48 @@ test "an inherited message has a row only with --all, and no text of its own" wi
     write_file("app/translations/fr.json", `{"mail": "Envoyer"}`)
     expect_rows("--export fr-CA app", [])
     expect_rows("--export fr-CA --all app", ["fr-CA,mail,inherited,,,,Send email,,,,"])
+  })
+}
+
+fn broken_czech_row(phrase: Phrase, problems: Str) -> Text {
+  "cs,{phrase.key},broken,,,plural: one few many other,"
+    + "\"{phrase.source}\",,{problems},\"{phrase.texts[0]}\","
+}
+
+fn lines_cell(lines: [Text]) -> Text { "\"{lines.join("\n")}\"" }
+
+// No rule gives the order of most problems, but a translator would notice if it changed.
+test "a sheet lists a translation's problems in the usual order" with scenarios {
+  all = Phrase(
+    "all",
+    `{who} has {n, plural, =0 {no files} one {# file} other {# files}} in {dir}`,
+    [`{n, plural, one {{who} má # soubor} few {} other {# souborů}} v {slozka} '{x}'`],
+  )
+  exact = Phrase("exact", `{n, plural, =0 {No files} =1 {One file} one {# file} other {# files}}`, [
+    `{n, plural, =0 {Žádný} one {#} few {#} many {#} other {#}} `
+      + `{n, plural, one {soubor} few {soubory} many {souboru} other {souborů}}`,
+  ])
+  three_days = `{n, plural, =3 {three days} one {# day} other {# days}}`
+  unseen = Phrase("unseen", `{n, plural, one {# day} few {` + three_days + `} other {# days}}`, [
+    `{n, plural, one {# den} few {# dny} many {# dne} other {# dní}}`,
+  ])
+  with_project(project_of(["cs"], [all, exact, unseen]), () => {
+    expect_rows("--export cs app", [
+      broken_czech_row(all, lines_cell([
+        `lacks the placeholder {dir}`,
+        `has the placeholder {slozka}, which the source doesn't`,
+        `lacks the plural form ""many"" for {n}, as for 0.1, 0.2, 0.3, 0.4, 0.5`,
+        `lacks the branch =0 for {n}`,
+        `has a blank branch ""few"" for {n}`,
+        `lacks the placeholder {who} in some branches`,
+        "has an apostrophe that hides a brace or # (write '')",
+      ])),
+      broken_czech_row(exact, lines_cell([
+        `lacks the branch =1 for {n}`,
+        `lacks the branch =0 for {n}`,
+      ])),
+      broken_czech_row(unseen, `lacks the branch =3 for {n}`),
+    ])
   })
 }
 

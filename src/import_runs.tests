@@ -9,7 +9,7 @@ import ./runs {
   ProjectFiles, expect_rows, expect_summary, import_rows, import_sheet, lines, sheet_header,
   short_header, translations_of, with_project,
 }
-import ./sample_projects { half_polish, untranslated }
+import ./sample_projects { Phrase, half_polish, project_of, untranslated }
 
 test "the rows that fit are saved, and the next build ships them" with scenarios {
   sheet = lines([
@@ -108,6 +108,47 @@ test "refusals are printed in the sheet's order" with scenarios {
         "1 saved, 4 refused, 2 unchanged",
       ]),
     }
+  })
+}
+
+test "a refusal names each placeholder with its type, and an offset's count as #" with scenarios {
+  nth = `{n, selectordinal, one {#st} other {#th}}`
+  phrases = [
+    Phrase("try", "\{g, select, female \{Her {nth} try} other \{Their {nth} try}}", [
+      `{g, select, female {Son {n, selectordinal, one {#er} other {#e}} essai} other {Leur essai}}`,
+    ]),
+    Phrase(
+      "has",
+      `{g, select, female {She has} other {They have}} {n, plural, one {# file} other {# files}}`,
+      [
+        `{n, plural, one {Un fichier} other {{g, select, female {Elle a} other {Il a}} {n, number} fichiers}}`,
+      ],
+    ),
+    Phrase("likes", `{n, plural, offset:1 one {You and # other} other {You and # others}}`, [
+      `{n, plural, offset:1 one {Vous et {n} autre} other {Vous et {n} autres}}`,
+    ]),
+    Phrase("size", `Size: {size, number}`, [`Taille : {size}`]),
+  ]
+  messages = project_of(["fr"], phrases).messages
+  rows = phrases.map(each => "fr,{each.key},\"{each.source}\",,\"{each.texts[0]}\"")
+  with_project(ProjectFiles { ..untranslated, messages }, () => {
+    expect import_rows(rows) == CommandResult {
+      exit_code: 4,
+      stdout: lines([
+        `"try": refused: lacks the placeholder {n, selectordinal} in some branches`,
+        `"likes": refused: lacks the placeholder {n, #}`,
+        `"likes": refused: has the placeholder {n}, which the source doesn't`,
+        `"size": refused: lacks the placeholder {size, number}`,
+        `"size": refused: has the placeholder {size}, which the source doesn't`,
+        "1 saved, 3 refused, 0 unchanged",
+      ]),
+    }
+  })
+}
+
+test "a sheet that has only empty rows imports nothing" with scenarios {
+  with_project(begun, () => {
+    expect import_rows([",,,,"]) == CommandResult { stdout: "0 saved, 0 refused, 0 unchanged\n" }
   })
 }
 

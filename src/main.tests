@@ -6,9 +6,9 @@ import server/scenarios {
   CommandResult, check_concurrent, read_file, remove_file, run_command, write_file,
 }
 import ./runs {
-  ProjectFiles, built_file, bundle_of, expect_summary, origins, run_build, with_project,
+  ProjectFiles, built_file, bundle_of, expect_summary, lines, origins, run_build, with_project,
 }
-import ./sample_projects { example, project_of }
+import ./sample_projects { Phrase, example, project_of }
 
 test "each locale of the example gets a whole bundle" with scenarios {
   with_project(example, () => {
@@ -157,6 +157,78 @@ test "a dropped locale's bundle is removed, and other files are left" with scena
     for tag in ["fr", "fr-CA", "pl"] { expect read_file("out/{tag}.json") is none }
     for (name, text) in others { expect read_file("out/{name}") == text }
     expect origins("en-XA") == "en en en en en"
+  })
+}
+
+const inbox = ProjectFiles {
+  locales: `{"source": "en", "fallbacks": {"fr": "en", "fr-CA": "fr"}, "out_of_date": "pass_over", `
+    + `"plurals": {"en": {"one": "i = 1 and v = 0"}, "fr": {"one": "i = 0,1"}}}`,
+  messages: `{"title": "Inbox", "send": "Send now", `
+    + `"ask": {"text": "Delete it?", "group": "delete"}, "keep": {"text": "Keep it", "group": "delete"}}`,
+  translations: [
+    (
+      "fr",
+      `{"old": "Ancien", "title": {"source": "Inbox", "text": "Boîte de réception"}, `
+        + `"send": {"source": "Send", "text": "Envoyer"}, `
+        + `"ask": {"source": "Delete it?", "text": "Le supprimer ?"}, "keep": "Le garder"}`,
+    ),
+    ("fr-CA", `{"send": {"source": "Send now", "text": "Envoyer maintenant"}}`),
+    ("fr_BE", `{}`),
+  ],
+}
+
+const only_title = project_of(["fr"], [Phrase("title", "Inbox")])
+
+test "a translation that's passed over as out of date holds its group back" with scenarios {
+  with_project(inbox, () => {
+    expect run_command("app out") == CommandResult {
+      stdout: lines([
+        "fr: 1 of 4 from its own translations, 2 out of date, 1 held back by its group",
+        "fr-CA: 1 of 4 from its own translations, 2 missing, 1 inherited",
+        "Wrote 4 bundles and a work list.",
+      ]),
+      stderr: "bundles: translations/fr_BE.json wasn't read, as it isn't for a locale in fallbacks\n",
+    }
+  })
+}
+
+test "another project's build into the same folder says which bundle it removed" with scenarios {
+  with_project(inbox, () => {
+    run_build()
+    write_file("small/locales.json", only_title.locales)
+    write_file("small/messages.json", only_title.messages)
+    expect run_command("small out") == CommandResult {
+      stdout: lines([
+        "fr: 0 of 1 from its own translations, 1 missing",
+        "Removed the bundle for fr-CA, which is no longer a locale.",
+        "Wrote 3 bundles and a work list.",
+      ]),
+    }
+
+    expect io.list_names("out") == ["en-XA.json", "en.json", "fr.json", "worklist.txt"]
+  })
+}
+
+test "a build that finds a hand-made file in its way writes nothing at all" with scenarios {
+  by_hand = `{"title": "Fait à la main"}`
+  with_project(only_title, () => {
+    write_file("out/fr.json", by_hand)
+    expect run_command("app out") == CommandResult {
+      exit_code: 3,
+      stderr: "bundles: OUT has a fr.json that no build wrote, so move or delete it\n",
+    }
+
+    expect io.list_names("out") == ["fr.json"] and built_file("fr.json") == by_hand
+  })
+}
+
+test "fallbacks that go in a circle stop the build" with scenarios {
+  locales = inbox.locales.replace(`"fr": "en"`, `"fr": "fr-CA"`)
+  with_project(ProjectFiles { ..only_title, locales }, () => {
+    expect run_command("app out") == CommandResult {
+      exit_code: 1,
+      stderr: "bundles: locales.json: the fallbacks go in a circle: fr, fr-CA, fr\n",
+    }
   })
 }
 

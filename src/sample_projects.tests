@@ -51,6 +51,7 @@ pub const untranslated = ProjectFiles {
 }
 
 const plurals = `{"en": {"one": "i = 1 and v = 0"}, "fr": {"one": "i = 0,1"}, "ja": {}, `
+  + `"cs": {"one": "i = 1 and v = 0", "few": "i = 2..4 and v = 0", "many": "v != 0"}, `
   + `"it": {"one": "i = 1 and v = 0"}, "he": {"one": "i = 1 and v = 0", "two": "i = 2 and v = 0"}, `
   + `"pl": {"one": "i = 1 and v = 0", "few": "v = 0 and i % 10 = 2..4 and i % 100 != 12..14", "many": `
   + `"v = 0 and i != 1 and i % 10 = 0..1 or v = 0 and i % 10 = 5..9 or v = 0 and i % 100 = 12..14"}, `
