@@ -3,11 +3,11 @@
 import csv
 import json { quote }
 import random { Rng }
-import server/scenarios { read_file, run_command, write_file }
+import server/scenarios
 import ./drafts { Part, draw_translation, text_of }
-import ./drawn_runs {
-  Locale, Plan, Version, draw_plan, is_blank, keys, shuffled, with_drawn_project,
-}
+import ./drawn_projects { draw_plan, keys, shuffled, with_drawn_project }
+import ./run_model { Locale, Plan, Version, is_blank }
+import ./runs { bundle_of, import_sheet, run_build, translations_of }
 
 // The row's `source` is its version's `made_from`.
 data Row { key: Text, current: Text, version: Version }
@@ -44,7 +44,8 @@ fn draw_sheet(edit rng: Rng, plan: Plan) -> Sheet {
   Sheet { locale, rows }
 }
 
-fn import_sheet(edit rng: Rng, sheet: Sheet) -> scenarios.CommandResult {
+// With either separator, and the columns in any order.
+fn csv_of(edit rng: Rng, sheet: Sheet) -> Text {
   var writer = csv.Writer.for_programs(if rng.chance(0.5) { ',' } else { ';' })
   order = shuffled(edit rng, [0, 1, 2, 3, 4])
   var grid: List<List<Text>> = [["locale", "key", "source", "current", "translation"]]
@@ -59,8 +60,7 @@ fn import_sheet(edit rng: Rng, sheet: Sheet) -> scenarios.CommandResult {
   }
 
   for cells in grid { writer.write_row(order.map(at => cells[at])) }
-  write_file("sheet.csv", writer.take_text())
-  run_command("--import sheet.csv app")
+  writer.take_text()
 }
 
 // The number of the first of README.md's rules that applies.
@@ -93,7 +93,7 @@ fn remarks_on(plan: Plan, locale: Locale, row: Row) -> List<Text> {
 
 // Each entry of the locale's file, in order.
 fn entries(locale: Locale) -> Map<Text, Text> {
-  document = json.parse(read_file("app/translations/{locale.tag}.json") else panic("it has gone"))
+  document = json.parse(translations_of(locale.tag) else panic("it has gone"))
   var found = Map<Text, Text>()
   for member in document.root().entries() { found[member.name] = member.value.json() }
   found
@@ -122,7 +122,7 @@ test "a drawn import prints and saves what the model does" (seed: u64, sheet_see
     }
 
     // No rule gives the order of most problems, so a row's are compared in alphabetical order.
-    result = import_sheet(edit rng, sheet)
+    result = import_sheet(csv_of(edit rng, sheet))
     lines = result.stdout.lines().map(line => "{line}")
     expect lines.chunks_by(line => line.cut(':').0).flat_map(run => run.sorted())
       == printed + ["{saved} saved, {refused} refused, {unchanged} unchanged"]
@@ -133,12 +133,12 @@ test "a drawn import prints and saves what the model does" (seed: u64, sheet_see
 
 // How far down its chain each message of each bundle comes from, after a new build.
 fn depths(plan: Plan) -> List<Int> {
-  expect run_command("app out").exit_code == 0
+  run_build()
   var found = List<Int>()
   for locale, _ in plan.fallbacks {
-    bundle = json.parse(read_file("out/{locale.tag}.json") else panic("it wasn't written"))
+    bundle = bundle_of(locale.tag)
     for key, _ in plan.sources {
-      from = bundle.at("messages").at(key).at("locale").text()
+      from = bundle.messages[key].locale
       found.push(
         plan.chain(locale).find_where(each => each.tag == from) else panic("it's off the chain")
       )
@@ -156,7 +156,7 @@ test "a drawn import makes no message fall further, and loses no text that it di
     var rng = random.new(sheet_seed)
     sheet = draw_sheet(edit rng, plan)
     (depths_before, entries_before) = (depths(plan), entries(sheet.locale))
-    _ = import_sheet(edit rng, sheet)
+    _ = import_sheet(csv_of(edit rng, sheet))
     for at, depth in depths(plan) { expect depth <= depths_before[at] }
 
     entries_after = entries(sheet.locale)

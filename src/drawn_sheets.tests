@@ -3,7 +3,8 @@
 import csv
 import server/scenarios { run_command }
 import ./drafts { forks_in, text_of }
-import ./drawn_runs { Locale, Plan, with_drawn_project }
+import ./drawn_projects { with_drawn_project }
+import ./run_model { Locale, Plan }
 import ./runs { sheet_header }
 
 fn expected_forms(plan: Plan, locale: Locale, key: Str) -> Text {
