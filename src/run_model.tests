@@ -2,7 +2,7 @@
 // reading of README.md, and calls none of the program's rules. The tests of sheets build on it.
 import json { quote }
 import ./drafts { Language, Part, forks_in, text_of }
-import ./readings { expected_problems }
+import ./reading_model { expected_problems }
 
 pub const czech_plurals = `{"one":"i = 1 and v = 0","few":"i = 2..4 and v = 0","many":"v != 0"}`
 
