@@ -1,8 +1,9 @@
-// Compares whole runs with a slow, plain reading of the spec, which calls none of the program's
-// rules.
+// Checks what the projects drawn for run_model.tests never have: more than six messages, groups as
+// large as that, `"out_of_date": "ship"` spelled out, and a placeholder that's never closed. Each
+// translation is one of a few fixed texts, and what's expected calls none of the program's rules.
 import json
-import server/scenarios { read_file, run_command, write_file }
-import ./main
+import server/scenarios
+import ./runs { ProjectFiles, built_file, bundle_of, run_build, with_project }
 
 // Czech needs more plural forms than the languages that it falls back to.
 const chain = ["cs", "fr-CA", "fr"]
@@ -13,13 +14,7 @@ table Version | text: Str {
   whole       | `{name} {n, plural, one {#} few {#} other {#}}`
   stale       | `{name} {n, plural, one {#} few {#} other {#}}`
   two_forms   | `{name} {n, plural, one {#} other {#}}`
-  renamed     | `{nom} {n, plural, one {#} few {#} other {#}}`
   unclosed    | `{name`
-  blank_one   | `{name} {n, plural, one { } few {#} other {#}}`
-  blank_few   | `{name} {n, plural, one {#} few {} other {#}}`
-  name_inside | `{n, plural, one {{name}} few {{name} #} other {{name} #}}`
-  name_in_two | `{n, plural, one {{name}} few {#} other {{name} #}}`
-  name_in_one | `{n, plural, one {{name}} few {#} other {#}}`
 }
 
 type Group = red | blue
@@ -29,20 +24,17 @@ data Row { group: Group?, versions: [Version; 3] }
 
 fn text_of(version: Version, tag: Str, index: Int) -> Text { "{tag} {index} {version.text}" }
 
-fn write_project(rows: [Row], ships_stale: Bool) {
-  write_file(
-    "app/locales.json",
+fn files_of(rows: [Row], ships_stale: Bool) -> ProjectFiles {
+  locales = """
+    \{
+      "source": "en",
+      "fallbacks": \{"cs": "fr-CA", "fr-CA": "fr", "fr": "en"},
+      "plurals": \{
+        "en": \{"one": "n = 1"}, "fr": \{"one": "i = 0,1"}, "cs": \{"one": "n = 1", "few": "n = 2..4"}
+      },
+      "out_of_date": "{if ships_stale { "ship" } else { "pass_over" }}"
+    }
     """
-      \{
-        "source": "en",
-        "fallbacks": \{"cs": "fr-CA", "fr-CA": "fr", "fr": "en"},
-        "plurals": \{
-          "en": \{"one": "n = 1"}, "fr": \{"one": "i = 0,1"}, "cs": \{"one": "n = 1", "few": "n = 2..4"}
-        },
-        "out_of_date": "{if ships_stale { "ship" } else { "pass_over" }}"
-      }
-      """,
-  )
 
   var sources = json.object()
   for index, row in rows {
@@ -51,7 +43,7 @@ fn write_project(rows: [Row], ships_stale: Bool) {
     sources = sources.put("m{index}", source)
   }
 
-  write_file("app/messages.json", sources.finish())
+  var files = ProjectFiles { locales, messages: sources.finish() }
   for level, tag in chain {
     var translations = Map<Text, Map<Text, Text>>()
     for index, row in rows {
@@ -62,13 +54,14 @@ fn write_project(rows: [Row], ships_stale: Bool) {
         Map.of_pairs([("source", made_from), ("text", text_of(version, tag, index))])
     }
 
-    write_file("app/translations/{tag}.json", json.encode(translations))
+    files.translations.push((tag, json.encode(translations)))
   }
+
+  files
 }
 
 fn is_broken(version: Version, level: Int) -> Bool {
-  version is :renamed | :unclosed | :blank_one | :name_in_one
-    or (version is :two_forms | :blank_few | :name_in_two and chain[level] == "cs")
+  version == :unclosed or (version == :two_forms and chain[level] == "cs")
 }
 
 // The level of the chain that a message should come from, or none for the source.
@@ -107,27 +100,27 @@ fn expected_line(rows: [Row], index: Int, level: Int, from: Int?) -> Text? {
   if from == level { none } else { "\"m{index}\": held back" }
 }
 
-fn output(name: Str) -> Text { read_file("out/{name}") else panic("it wasn't written") }
-
-test "bundles and work lists match the model" (rows: List<Row>, ships_stale: Bool) with scenarios {
-  scenarios.run(main.main, autostart: false, () => {
-    write_project(rows, ships_stale)
-    expect run_command("app out").exit_code == 0
+test "a project of any size ships and lists each message as it should" (
+  rows: List<Row>,
+  ships_stale: Bool,
+) with scenarios {
+  with_project(files_of(rows, ships_stale), () => {
+    run_build()
     for level, tag in chain {
-      bundle = json.parse(output("{tag}.json"))
-      expect bundle.at("messages").entries().count() == rows.size
-      section: Text = output("worklist.txt")
+      messages = bundle_of(tag).messages
+      expect messages.size == rows.size
+      section: Text = built_file("worklist.txt")
           .split_text("\n== ")
           .first_where(part => part.starts_with("{tag}:"))
         else panic("the locale has no section")
       for index in 0..rows.size {
-        entry = bundle.at("messages").at("m{index}")
+        entry = messages["m{index}"]
         from = expected_level(rows, index, level, ships_stale)
         if from is some(at) {
-          expect entry.at("locale").text() == chain[at]
-          expect entry.at("text").text() == text_of(rows[index].versions[at], chain[at], index)
+          expect entry.locale == chain[at]
+          expect entry.text == text_of(rows[index].versions[at], chain[at], index)
         } else {
-          expect entry.at("locale").text() == "en" and entry.at("text").text() == source_text
+          expect entry.locale == "en" and entry.text == source_text
         }
 
         match expected_line(rows, index, level, from) {
