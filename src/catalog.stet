@@ -16,13 +16,13 @@ pub fn uses_ordinals(sources: Map<Text, Source>) -> Bool {
   sources.any((_, source) => source.message.plurals.any(plural => plural.counting == :ordinal))
 }
 
+pub spec fn are_grouped(a: Source, b: Source) -> Bool { a.group is not none and a.group == b.group }
+
 // Whether each group's messages are all verbatim, or all to be translated.
 pub spec fn has_unmixed_groups(sources: Map<Text, Source>) -> Bool {
   every _, source in sources {
     every _, other in sources {
-      if source.group is not none and source.group == other.group {
-        source.is_verbatim == other.is_verbatim
-      }
+      if are_grouped(source, other) { source.is_verbatim == other.is_verbatim }
     }
   }
 }
@@ -56,18 +56,6 @@ pub fn Translation.is_out_of_date(self, source: Source) -> Bool {
   @made_from != source.message.text
 }
 
-pub fn Translation.faults(
-  self,
-  source: Source,
-  grammar: Grammar,
-  source_grammar: Grammar,
-) -> List<Fault> {
-  match @wording {
-    :parsed(parsed) => fit.faults(parsed, source.message, grammar, source_grammar)
-    :malformed(_, reason) => [:malformed(reason)]
-  }
-}
-
 pub data Locale { tag: Text, grammar: Grammar, translations: Map<Text, Translation> }
 
 // Whether a tag is enough to tell which of these locales a text came from, or that it's the
@@ -76,13 +64,48 @@ pub spec fn is_chain(catalog: Catalog, chain: [Frozen<Locale>]) -> Bool {
   chain.all_distinct(locale => locale.tag) and every locale in chain { locale.tag != catalog.tag }
 }
 
+// Whether the translation can be read, and can stand in for its source in this locale.
+pub spec fn does_fit(
+  catalog: Catalog,
+  locale: Locale,
+  translation: Translation,
+  source: Source,
+) -> Bool {
+  translation.wording is :parsed(parsed)
+    and fit.fits(parsed, source.message, locale.grammar, catalog.grammar)
+}
+
+// Whether the translation was made from the source as it's worded now.
+pub spec fn is_up_to_date(translation: Translation, source: Source) -> Bool {
+  translation.made_from == source.message.text
+}
+
+// Whether the translation is up to date, if the project asks for that.
+pub spec fn is_recent_enough(catalog: Catalog, translation: Translation, source: Source) -> Bool {
+  catalog.out_of_date == :ship or is_up_to_date(translation, source)
+}
+
 // Whether the locale has a translation of this message that's good enough to ship.
 pub spec fn is_usable(catalog: Catalog, locale: Locale, key: Str, source: Source) -> Bool {
   not source.is_verbatim
     and locale.translations.get(key) is some(translation)
-    and translation.wording is :parsed(parsed)
-    and fit.fits(parsed, source.message, locale.grammar, catalog.grammar)
-    and (catalog.out_of_date == :ship or translation.made_from == source.message.text)
+    and does_fit(catalog, locale, translation, source)
+    and is_recent_enough(catalog, translation, source)
+}
+
+// All that keeps the translation from standing in for its source in this locale.
+pub fn Catalog.faults(
+  self,
+  locale: Locale,
+  translation: Translation,
+  source: Source,
+) -> List<Fault> {
+  claim result.is_empty() == does_fit(self, locale, translation, source)
+
+  match translation.wording {
+    :parsed(parsed) => fit.faults(parsed, source.message, locale.grammar, @grammar)
+    :malformed(_, reason) => [:malformed(reason)]
+  }
 }
 
 pub fn Catalog.can_use(self, locale: Locale, key: Str, source: Source) -> Bool {
@@ -93,5 +116,5 @@ pub fn Catalog.can_use(self, locale: Locale, key: Str, source: Source) -> Bool {
   translation = locale.translations.get(key) else return false
   if @out_of_date == :pass_over and translation.is_out_of_date(source) { return false }
 
-  translation.faults(source, locale.grammar, @grammar).is_empty()
+  @faults(locale, translation, source).is_empty()
 }

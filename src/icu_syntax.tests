@@ -2,8 +2,8 @@
 // grammar of ICU's MessagePattern, and uses none of the program's parser.
 import random { Rng }
 import scan { Scanner }
-import ./catalog { Source, Translation }
 import ./drafts { Language, draw_parts, icu_spaces, text_of }
+import ./fit
 import ./message
 
 const spaces = icu_spaces.char_list()
@@ -188,13 +188,12 @@ test "wherever its apostrophes are, a translation quotes only if its source does
   grammar = language.grammar()
   for _ in 0..10 {
     original = text_of(draw_parts(edit rng, language, depth: rng.below(3)))
-    source = Source { message: message.parse(original) }
+    source = message.parse(original)
     typed = with_apostrophes(edit rng, original.repeat(rng.between(1, 2)))
     if not is_accepted(typed) { continue }
 
     is_garbled = quotations_in(typed) != 0 and quotations_in(original) == 0
-    problems = Translation(typed, made_from: original)
-      .faults(source, grammar, source_grammar: grammar)
+    problems = fit.faults(message.parse(typed), source, grammar, source_grammar: grammar)
       .map(fault => fault.explain(grammar))
     expect problems.find("has an apostrophe that hides a brace or # (write '')")
       == if is_garbled { problems.size - 1 } else { none }

@@ -1,11 +1,9 @@
 // Selects the version of each message that a locale ships.
 import json { Json }
-import ./catalog { Catalog, Locale, Source, has_unmixed_groups, is_usable }
+import ./catalog { Catalog, Locale, Source, are_grouped, has_unmixed_groups, is_usable }
 
 // `locale` is the one that the text is written in, whose plural rules it has to be formatted with.
 pub data Entry is Json { text: Text, locale: Text }
-
-spec fn are_grouped(a: Source, b: Source) -> Bool { a.group is not none and a.group == b.group }
 
 // A locale can supply a message only along with all the others in its group.
 pub spec fn can_supply(catalog: Catalog, locale: Locale, key: Str, source: Source) -> Bool {

@@ -41,7 +41,7 @@ fn cells(catalog: Catalog, locale: Locale, key: Str, source: Source, need: Need?
   var was = "", problems = "", current = ""
   if locale.translations.get(key) is some(translation) {
     if translation.is_out_of_date(source) { was = translation.made_from else "" }
-    faults = translation.faults(source, locale.grammar, catalog.grammar)
+    faults = catalog.faults(locale, translation, source)
     problems = faults.map(fault => worklist.problem(fault, locale.grammar)).join("\n")
     current = translation.written()
   }

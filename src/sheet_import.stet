@@ -2,7 +2,10 @@
 part sheet_import_proofs
 
 import json { quote }
-import ./catalog { Catalog, Locale, Source, Translation, is_chain, is_usable }
+import ./catalog {
+  Catalog, Locale, Source, Translation, does_fit, is_chain, is_recent_enough, is_up_to_date,
+  is_usable,
+}
 import ./fit { Fault }
 import ./message { is_blank }
 import ./plural_rules { Grammar }
@@ -19,22 +22,12 @@ pub data Outcome { verdicts: Map<Text, Verdict> = Map(), saved: Map<Text, Transl
 
 spec fn text_in(locale: Locale, key: Str) -> Str { locale.translations.get(key)?.written() else "" }
 
-spec fn does_fit(
-  catalog: Catalog,
-  locale: Locale,
-  translation: Translation,
-  source: Source,
-) -> Bool {
-  translation.wording is :parsed(parsed)
-    and fit.fits(parsed, source.message, locale.grammar, catalog.grammar)
-}
-
 // Whether the translation fits, and could be shipped if the one that it replaces could.
 spec fn is_no_worse(catalog: Catalog, locale: Locale, key: Str, translation: Translation) -> Bool {
   catalog.sources.get(key) is some(source)
     and does_fit(catalog, locale, translation, source)
     and if is_usable(catalog, locale, key, source) {
-      catalog.out_of_date == :ship or translation.made_from == source.message.text
+      is_recent_enough(catalog, translation, source)
     }
 }
 
@@ -48,7 +41,7 @@ spec fn is_good_work(
 ) -> Bool {
   catalog.sources.get(key) is some(source)
     and not source.is_verbatim
-    and offered.made_from == source.message.text
+    and is_up_to_date(offered, source)
     and shown == text_in(locale, key)
     and offered.written() != shown
     and not is_blank(offered.written())
@@ -110,7 +103,7 @@ fn verdict_on(
   source = catalog.sources.get(key) else return :refused(:key_gone)
   if source.is_verbatim { return :refused(:verbatim) }
 
-  faults = offered.faults(source, locale.grammar, catalog.grammar)
+  faults = catalog.faults(locale, offered, source)
   if not faults.is_empty() { return :refused(:broken(faults)) }
 
   is_out_of_date = offered.is_out_of_date(source)
@@ -125,7 +118,7 @@ fn verdict_on(
   if existing.written() != shown { return :refused(:text_changed) }
   if is_out_of_date
       and not existing.is_out_of_date(source)
-      and existing.faults(source, locale.grammar, catalog.grammar).is_empty() {
+      and catalog.faults(locale, existing, source).is_empty() {
     return :refused(:other_source)
   }
 

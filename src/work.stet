@@ -1,7 +1,6 @@
 // Finds what a locale's translators have left to do.
-import ./catalog { Catalog, Locale, Source }
+import ./catalog { Catalog, Locale, Source, does_fit, is_up_to_date }
 import ./config { language_of }
-import ./fit
 import ./selection { Entry }
 
 pub table Need | label: Str {
@@ -15,9 +14,8 @@ pub table Need | label: Str {
 // Whether the translation fits, and was made from the source as it's worded now.
 spec fn is_finished(catalog: Catalog, locale: Locale, key: Str, source: Source) -> Bool {
   locale.translations.get(key) is some(translation)
-    and translation.wording is :parsed(parsed)
-    and fit.fits(parsed, source.message, locale.grammar, catalog.grammar)
-    and translation.made_from == source.message.text
+    and does_fit(catalog, locale, translation, source)
+    and is_up_to_date(translation, source)
 }
 
 // Whether the need says what's wrong. A translation that's both broken and out of date is broken.
@@ -29,11 +27,9 @@ spec fn is_right_need(
   source: Source,
 ) -> Bool {
   translation = locale.translations.get(key) else return need is :missing | :inherited
-  does_fit = translation.wording is :parsed(parsed)
-    and fit.fits(parsed, source.message, locale.grammar, catalog.grammar)
-  if not does_fit { return need == :broken }
+  if not does_fit(catalog, locale, translation, source) { return need == :broken }
 
-  need == if translation.made_from == source.message.text { :held_back } else { :out_of_date }
+  need == if is_up_to_date(translation, source) { :held_back } else { :out_of_date }
 }
 
 // `shipped` is the messages of the locale's bundle.
@@ -89,7 +85,7 @@ fn need_of(
     return if is_same_language and not holds_others_back { :inherited } else { :missing }
   }
 
-  if not translation.faults(source, locale.grammar, catalog.grammar).is_empty() { return :broken }
+  if not catalog.faults(locale, translation, source).is_empty() { return :broken }
   if translation.is_out_of_date(source) { return :out_of_date }
 
   if shipped_from == locale.tag { none } else { :held_back }

@@ -67,7 +67,7 @@ fn describe(
   }
 
   item += field("text", quote(translation.written()))
-  for fault in translation.faults(source, locale.grammar, catalog.grammar) {
+  for fault in catalog.faults(locale, translation, source) {
     item += field("problem", problem(fault, locale.grammar))
   }
 
