@@ -1,4 +1,5 @@
 // Decides whether a translation can stand in for its source message.
+import printf
 import ./message {
   Branch, Choice, Counting, Form, Message, Placeholder, placeholders_in, plurals_in,
 }
@@ -357,9 +358,9 @@ fn value_faults(
   found
 }
 
-// Words the fault for whoever has to mend it.
+// Words the fault for whoever has to mend it. That's one line, even if a style has line breaks.
 pub fn Fault.explain(self, grammar: Grammar) -> Text {
-  match self {
+  words: Text = match self {
     :malformed(reason) => "can't be read: {reason}"
     :lacks_placeholder(placeholder) => "lacks the placeholder {placeholder}"
     :sometimes_lacks_placeholder(value) => "lacks the placeholder {value} in some branches"
@@ -375,4 +376,6 @@ pub fn Fault.explain(self, grammar: Grammar) -> Text {
       "lacks the plural form \"{form.name}\" for \{{name}}{hint}"
     }
   }
+
+  printf.replace_control_chars(words)
 }

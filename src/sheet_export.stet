@@ -4,7 +4,6 @@ import ./message { Counting }
 import ./plural_rules { Grammar }
 import ./selection
 import ./work { Need }
-import ./worklist
 
 // Without the byte order mark, a spreadsheet may not take the file as UTF-8.
 const header =
@@ -42,7 +41,7 @@ fn cells(catalog: Catalog, locale: Locale, key: Str, source: Source, need: Need?
   if locale.translations.get(key) is some(translation) {
     if translation.is_out_of_date(source) { was = translation.made_from else "" }
     faults = catalog.faults(locale, translation, source)
-    problems = faults.map(fault => worklist.problem(fault, locale.grammar)).join("\n")
+    problems = faults.map(fault => fault.explain(locale.grammar)).join("\n")
     current = translation.written()
   }
 

@@ -11,7 +11,6 @@ import ./message { is_blank }
 import ./plural_rules { Grammar }
 import ./selection { Entry, can_supply, has_first_choices }
 import ./sheet_reader { Row }
-import ./worklist
 
 pub type Refusal = key_gone | verbatim | broken(List<Fault>) | text_changed | other_source
 
@@ -149,7 +148,7 @@ fn Refusal.reasons(self, grammar: Grammar) -> List<Text> {
   match self {
     :key_gone => ["no longer in the source"]
     :verbatim => ["not to be translated"]
-    :broken(faults) => faults.map(fault => worklist.problem(fault, grammar))
+    :broken(faults) => faults.map(fault => fault.explain(grammar))
     :text_changed => ["changed since the sheet was made"]
     :other_source => ["made from another source text"]
   }

@@ -1,9 +1,6 @@
 // Words the work list. Keys and texts are quoted as JSON, so they can be pasted into a translation.
 import json { quote }
-import printf
 import ./catalog { Catalog, Locale, Source }
-import ./fit { Fault }
-import ./plural_rules { Grammar }
 import ./selection { Entry }
 import ./work { Need }
 
@@ -68,15 +65,10 @@ fn describe(
 
   item += field("text", quote(translation.written()))
   for fault in catalog.faults(locale, translation, source) {
-    item += field("problem", problem(fault, locale.grammar))
+    item += field("problem", fault.explain(locale.grammar))
   }
 
   item
-}
-
-// The fault in words, on one line.
-pub fn problem(fault: Fault, grammar: Grammar) -> Text {
-  printf.replace_control_chars(fault.explain(grammar))
 }
 
 fn field(name: Str, value: Str) -> Text { "  {(name + ":").pad_end(9)}{value}\n" }
