@@ -1,6 +1,6 @@
 // Works out all that a run writes.
 import ./bundle { Bundle }
-import ./project { Project, has_distinct_tags }
+import ./project { Project, has_distinct_bundles }
 import ./worklist { Section }
 
 pub data Build { bundles: List<Bundle>, sections: List<Section> }
@@ -15,7 +15,7 @@ pub spec fn Build.has_bundles_of(self, project: Project) -> Bool {
 }
 
 pub fn Build.new(project: Project) -> Build {
-  proved require has_distinct_tags(project)
+  proved require has_distinct_bundles(project)
   claim result.has_bundles_of(project)
   claim result.bundles.all_distinct(each => each.locale)
 

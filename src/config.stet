@@ -28,7 +28,7 @@ pub data Config {
 
 // Whether no locale comes twice in a chain or has two chains, and none has the source's tag or the
 // test language's.
-pub spec fn has_distinct_tags(config: Config) -> Bool {
+pub spec fn has_distinct_targets(config: Config) -> Bool {
   config.test_tag != config.source_tag
     and config.targets.all_distinct(target => target.tag)
     and every target in config.targets {
@@ -43,7 +43,7 @@ spec fn Target.has_chain_to(self, source_tag: Str) -> Bool {
 pub data BadConfig { reason: Text }
 
 pub fn parse(contents: [u8], needs_ordinals: Bool) -> Config {
-  claim if succeeds { has_distinct_tags(result) }
+  claim if succeeds { has_distinct_targets(result) }
 
   written = json.decode_strict<Written>(contents) catch e {
     fail BadConfig { reason: e.public_message() }

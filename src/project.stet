@@ -19,7 +19,7 @@ pub data Project {
 }
 
 // Whether each bundle has a name of its own, and each tag in a chain stands for one locale.
-pub spec fn has_distinct_tags(project: Project) -> Bool {
+pub spec fn has_distinct_bundles(project: Project) -> Bool {
   project.test_tag != project.catalog.tag and every at, chain in project.chains {
     chain.size > 0
       and is_chain(project.catalog, chain)
@@ -46,7 +46,7 @@ pub fn translations_file(folder: Path, tag: Str) -> Path {
 }
 
 pub fn load(folder: Path) -> Project {
-  claim if succeeds { has_distinct_tags(result) }
+  claim if succeeds { has_distinct_bundles(result) }
   claim if succeeds { has_unmixed_groups(result.catalog.sources) }
   claim if succeeds {
     every _, source in result.catalog.sources {
