@@ -4,4 +4,5 @@ stet 55 sha384:26ddffcae810c9e652173bd82c143449b901fbec22662ef3d37be99e9c436ea6b
 limits src/main.stet
   may read $1, $--import
   may edit $2, $1/translations
-  only src/output may use io.save, io.remove, io.update
+  only src/output may use io.save, io.remove
+  only src/sheet_saver may use io.update

@@ -11,6 +11,7 @@ import ./project { Project }
 import ./sheet_export
 import ./sheet_import { Outcome }
 import ./sheet_reader
+import ./sheet_saver
 
 // Builds a complete message bundle for each locale from partial translations.
 data Options {
@@ -37,14 +38,14 @@ claim before output.write(_, build) {
   any project.load(_) returned loaded { build.has_bundles_of(loaded) }
 }
 
-claim before output.import_rows(_, loaded, locale, rows) {
+claim before sheet_saver.save_rows(_, loaded, locale, rows) {
   (any project.load(_) returned found { identical(loaded, found) })
     and any sheet_reader.parse(_) returned sheet {
       sheet.tag == locale.tag and identical(rows, sheet.rows)
     }
 }
 
-claim never uses files except [files.read, output.write, output.import_rows]
+claim never uses files except [files.read, output.write, sheet_saver.save_rows]
 
 table Failure | exit_code: u8 {
   mistake     | 1
@@ -111,10 +112,10 @@ fn import_sheet(loaded: Project, project_folder: Path, sheet_file: Path) -> u8 {
   chain =
     loaded.chain_of(tag) else return report(:mistake, "the sheet: {quote(tag)} isn't in fallbacks")
   locale = chain[0]
-  outcome = output.import_rows(project_folder, loaded, locale, sheet.rows) catch e {
+  outcome = sheet_saver.save_rows(project_folder, loaded, locale, sheet.rows) catch e {
     return match e {
       project.Mistake(mistake) => report_mistake(mistake)
-      output.SharedFile(other) => report(
+      sheet_saver.SharedFile(other) => report(
         :unwritable,
         "{tag} and {other.tag} share a file of translations, so give each its own",
       )

@@ -1,14 +1,9 @@
-// Writes the output folder, and the translations that are imported. No other module changes a file.
+// Writes a build to the output folder.
 import io
 import json
 import ./build { Build }
 import ./bundle { Bundle }
-import ./catalog { Locale }
 import ./config
-import ./message_files
-import ./project { Project }
-import ./sheet_import { Outcome }
-import ./sheet_reader { Row }
 import ./worklist
 
 const worklist_file = "worklist.txt"
@@ -110,54 +105,4 @@ fn owner_of(file: Path, is_ours: fn([u8]) -> Bool) -> Owner {
   // No build makes a link, and this is one that leads nowhere.
   contents = io.read(file) catch io.Error { reason: :missing, .. } { return :someone_else }
   if is_ours(contents) { :a_build } else { :someone_else }
-}
-
-// A link makes the locale's file that of the locale `tag` too.
-pub data SharedFile { tag: Text }
-
-data NothingToSave {}
-
-// Saves the rows that can be, in one step, and returns what became of each.
-pub fn import_rows(folder: Path, loaded: Project, locale: Locale, rows: Map<Text, Row>) -> Outcome {
-  // All that's replaced is this locale's file, and only if a row can be saved.
-  claim before io.update(path) {
-    path == project.translations_file(folder, locale.tag)
-      and any sheet_import.settle(_, _, _) returned found { not found.saved.is_empty() }
-  }
-
-  claim never uses files except [files.read, io.make_folders, io.sync_parent, io.update]
-
-  file = project.translations_file(folder, locale.tag)
-  var outcome = sheet_import.settle(loaded.catalog, locale, rows)
-  if outcome.saved.is_empty() {
-    // The rows may be unchanged only because an import that was cut short has just saved them.
-    if io.exists(file) { io.sync_parent(file) }
-    return outcome
-  }
-
-  // Saving it would change the other locale's translations, and might break them by its rules.
-  for chain in loaded.chains {
-    tag = chain[0].tag
-    if tag != locale.tag and io.is_within(project.translations_file(folder, tag), file) {
-      fail SharedFile { tag }
-    }
-  }
-
-  // Another import may have saved since the project was loaded. So the rows are settled again, on
-  // the very contents that are replaced, while other imports wait.
-  io.make_folders(project.translations_folder(folder))
-  io.update(file, found => {
-    contents = found else `{}`.bytes
-    translations = project.parse_translations(contents, locale.tag, loaded.catalog.sources)
-    outcome = sheet_import.settle(loaded.catalog, Locale { ..locale, translations }, rows)
-    if outcome.saved.is_empty() { fail NothingToSave {} }
-
-    text = message_files.with_translations(contents, outcome.saved) catch _ {
-      panic("these contents have just been parsed")
-    }
-
-    text.into_bytes()
-  }) catch NothingToSave(_) {}
-
-  outcome
 }
