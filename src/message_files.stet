@@ -1,10 +1,8 @@
 // Reads messages.json, and reads and rewrites the files of translations. Each is an object with a
 // member for each key, whose value is a text, or an object that has `text` and says more about it.
 import json { Json }
-import ./catalog { Source, Translation, has_unmixed_groups }
-import ./fit
+import ./catalog { Source, Translation }
 import ./message { is_blank }
-import ./plural_rules { Grammar }
 
 data WrittenSource is Json {
   text: Text,
@@ -41,45 +39,6 @@ pub fn parse_sources(contents: [u8]) -> Map<Text, Source> {
   })
 
   sources
-}
-
-// Fails unless the source messages have all of their own language's plural forms.
-pub fn check_forms(sources: Map<Text, Source>, grammar: Grammar) {
-  claim succeeds == every _, source in sources { fit.has_all_forms(source.message, grammar) }
-
-  for key, source in sources {
-    faults = fit.form_faults(source.message, grammar)
-    if faults.first() is some(fault) { fail bad_message(key, fault.explain(grammar)) }
-  }
-}
-
-// A group comes from one language, so a verbatim message would keep the rest from being shown.
-pub fn check_groups(sources: Map<Text, Source>) {
-  claim succeeds == has_unmixed_groups(sources)
-
-  var verbatim_key_of = Map<Text, Text>()
-  for key, source in sources {
-    invariant every group, each in verbatim_key_of {
-      sources.get(each) is some(found) and found.is_verbatim and found.group == group
-    }
-
-    if source.is_verbatim and source.group is some(group) { verbatim_key_of[group] = key }
-  }
-
-  prove every _, source in sources {
-    if source.is_verbatim and source.group is some(group) { verbatim_key_of.has(group) }
-  }
-
-  for key, source in sources {
-    if not source.is_verbatim
-        and source.group is some(group)
-        and verbatim_key_of.get(group) is some(verbatim_key) {
-      fail BadFile {
-        reason: "the group {json.quote(group)} has {json.quote(verbatim_key)}, which is marked "
-          + "\"translate\": false, and {json.quote(key)}, which isn't",
-      }
-    }
-  }
 }
 
 // Leaves out the entries that haven't been filled in yet.

@@ -1,5 +1,3 @@
-import ./samples { czech, french }
-
 fn mistake_in_sources(contents: Str) -> Text {
   _ = parse_sources(contents) catch e { return e.reason }
   "none"
@@ -17,14 +15,8 @@ test "a source message is a text, or has a group or a note too" {
   expect sources["a"] == Source { message: message.parse("A"), group: "g", note: "A letter" }
 }
 
-test "a source message has to be readable and have its plural forms" {
+test "a source message has to be readable" {
   expect mistake_in_sources(`{"a": "{name"}`) == `"a" can't be read: expected }, at character 6`
-
-  sources = parse_sources(`{"a": "{n, plural, one {#} other {#}}"}`)
-  check_forms(sources, french())
-  expect check_forms(sources, czech()) fails BadFile {
-    reason: `"a" lacks the plural form "few" for {n}, as for 2, 3, 4`,
-  }
 }
 
 test "ordinals are noticed" {

@@ -8,6 +8,7 @@ import ./catalog { Catalog, Locale, Source, Translation, has_unmixed_groups, is_
 import ./config
 import ./fit
 import ./message_files
+import ./project_rules
 
 // `chains` has one chain for each locale but the source: that locale, and then its fallbacks.
 // `unread_files` are the JSON files in translations/ that no locale claims.
@@ -68,8 +69,8 @@ pub fn load(folder: Path) -> Project {
   }
 
   {
-    message_files.check_forms(sources, settings.source_grammar)
-    message_files.check_groups(sources)
+    project_rules.check_forms(sources, settings.source_grammar)
+    project_rules.check_groups(sources)
   } catch e {
     fail Mistake { file: sources_file, reason: e.reason }
   }
