@@ -41,7 +41,7 @@ spec fn has_exact_branches(translation: Message, source: Message) -> Bool {
 }
 
 // Whether two choices have the same name and type.
-fn are_alike(a: Choice, b: Choice) -> Bool { a.name == b.name and a.counting == b.counting }
+fn are_alike(a: Choice, b: Choice) -> Bool { a.name == b.name and a.counting() == b.counting() }
 
 fn shows_blank(branch: Branch, grammar: Grammar) -> Bool {
   branch.content.is_blank() and shown.can_take(branch, grammar)
@@ -97,7 +97,7 @@ spec fn keeps_exact_branches(choices: [read Choice], source_choices: [read Choic
 
 fn is_count(value: Placeholder, choices: [read Choice]) -> Bool {
   not value.is_plural()
-    and choices.any(choice => choice.name == value.name and choice.counting is not none)
+    and choices.any(choice => choice.name == value.name and choice.counting() is not none)
 }
 
 // A branch may put a count in words, as in "un fichier", and may have no need of a select.

@@ -15,21 +15,41 @@ pub table Counting | keyword: Str {
 // The plural forms that Unicode's CLDR names. Each language uses `other` and some of the rest.
 pub type Form = zero | one | two | few | many | other
 
-// One way in which a message uses a value. `format` is what follows the name, with uniform spacing
-// and without the branches' words: "", "number, percent", "plural" or "select, female other".
-pub data Placeholder { name: Text, format: Text }
+pub type ValueType = number | date | time
+
+// What a choice goes by. A plural's `counting` says whether it's written `plural` or
+// `selectordinal`. A select's labels are sorted, since their order means nothing.
+pub type ChoiceKind = plural(counting: Counting, offset: Int) | select(labels: List<Text>)
+
+// All that follows a placeholder's name, apart from spaces and the words of its branches.
+pub type Format =
+  | plain                           // `{n}`, or the `#` of a plural with no offset
+  | offset_count                    // the `#` of a plural with an offset
+  | typed(ValueType, style: Text?)  // `{n, number}` or `{d, date, short}`
+  | choice(ChoiceKind)
+
+// One way in which a message uses a value.
+pub data Placeholder { name: Text, format: Format }
 
 pub Placeholder is Shown {
   fn text(self) -> Text {
-    if @format.is_empty() { "\{{@name}}" } else { "\{{@name}, {@format}}" }
+    details: Text = match @format {
+      :plain => ""
+      :offset_count => ", #"
+      :typed(value_type, none) => ", {value_type.name}"
+      :typed(value_type, some(style)) => ", {value_type.name}, {style}"
+      :choice(:plural(counting, 0)) => ", {counting.keyword}"
+      :choice(:plural(counting, offset)) => ", {counting.keyword}, offset:{offset}"
+      :choice(:select(labels)) => ", select, {labels.join(" ")}"
+    }
+
+    "\{{@name}{details}}"
   }
 }
 
-pub fn Placeholder.is_plural(self) -> Bool {
-  Counting.all.any(counting => @format.starts_with(counting.keyword))
-}
+pub fn Placeholder.is_plural(self) -> Bool { @format is :choice(:plural(_, _)) }
 
-pub fn Placeholder.is_select(self) -> Bool { @format.starts_with("select,") }
+pub fn Placeholder.is_select(self) -> Bool { @format is :choice(:select(_)) }
 
 // One choice by number, with the branches that it has. `exact` holds the N of each `=N`.
 pub data Plural { name: Text, counting: Counting, forms: List<Form>, exact: List<Int> }
@@ -48,26 +68,27 @@ pub fn Content.has_own_text(self) -> Bool { @has_words or @shows_count or not @v
 
 pub fn Content.is_blank(self) -> Bool { not @has_own_text() and @choices.is_empty() }
 
-// A plural, a selectordinal or a select, which has no `counting`. `format` is as in a Placeholder.
-pub data Choice {
-  name: Text,
-  format: ChoiceFormat,
-  counting: Counting?,
-  offset: Int = 0,
-  branches: List<Branch>,
+// A plural, a selectordinal or a select.
+pub data Choice { name: Text, kind: ChoiceKind, branches: List<Branch> }
+
+// Returns none for a select.
+pub fn Choice.counting(self) -> Counting? {
+  if @kind is :plural(counting, _) { counting } else { none }
 }
 
-pub type ChoiceFormat = Text where it.starts_with("plural") or it.starts_with("select")
+fn Choice.placeholder(self) -> Placeholder { Placeholder { name: @name, format: :choice(@kind) } }
 
 pub fn Choice.is_written_as(self, placeholder: Placeholder) -> Bool {
-  @name == placeholder.name and @format == placeholder.format
+  @name == placeholder.name and placeholder.format is :choice(kind) and kind == @kind
 }
 
-pub fn Choice.count(self) -> Placeholder { count_of(@name, @offset) }
+pub fn Choice.count(self) -> Placeholder {
+  count_of(@name, if @kind is :plural(_, offset) { offset } else { 0 })
+}
 
 // What `#` shows. With an offset, that's a different number from `{name}`.
 fn count_of(name: Str, offset: Int) -> Placeholder {
-  Placeholder { name, format: if offset == 0 { "" } else { "#" } }
+  Placeholder { name, format: if offset == 0 { :plain } else { :offset_count } }
 }
 
 pub data Branch { label: Label, content: Content }
@@ -139,14 +160,14 @@ pub fn parse(text: Str) -> Message {
 fn merge_counts(edit placeholders: Set<Placeholder>, plurals: [Plural]) {
   claim every each in old placeholders { placeholders.has(respelled(each, placeholders)) }
   claim every each in placeholders {
-    number = Placeholder { name: each.name, format: "number" }
+    number = Placeholder { name: each.name, format: :typed(:number, none) }
     (old placeholders).has(each)
-      or (each.format == "" and (old placeholders).has(number) and not placeholders.has(number))
+      or (each.format == :plain and (old placeholders).has(number) and not placeholders.has(number))
   }
 
   for plural in plurals {
-    if placeholders.swap_remove(Placeholder { name: plural.name, format: "number" }) {
-      placeholders.add(Placeholder { name: plural.name, format: "" })
+    if placeholders.swap_remove(Placeholder { name: plural.name, format: :typed(:number, none) }) {
+      placeholders.add(Placeholder { name: plural.name, format: :plain })
     }
   }
 }
@@ -160,7 +181,7 @@ fn Content.merge_counts(edit self, merged: Set<Placeholder>) {
     invariant @values.size == (old @values).size and @values[at..] == (old @values)[at..]
     invariant @values[..at] == (old @values)[..at].map(each => respelled(each, merged))
 
-    if value.format == "number" and not merged.has(value) { value.format = "" }
+    if value.format is :typed(:number, none) and not merged.has(value) { value.format = :plain }
   }
 
   for at, edit choice in @choices {
@@ -181,8 +202,7 @@ fn Choice.merge_counts(edit self, merged: Set<Placeholder>) {
   claim placeholders_of(self) == placeholders_of(old self).map(each => respelled(each, merged))
   claim plurals_of(self) == plurals_of(old self)
 
-  spec count = count_of(@name, @offset)
-  prove @format != "number"
+  spec count = @count()
   prove respelled(count, merged) == count
   for at, edit branch in @branches {
     invariant @branches.size == (old @branches).size

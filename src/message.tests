@@ -114,15 +114,15 @@ fn is_tree_of(content: Content, parts: [Part], is_n_counted: Bool) -> Bool {
   for at, choice in content.choices {
     fork = forks[at]
     if choice.name != fork.head.variable
-        or (choice.counting?.keyword else "select") != fork.head.keyword
-        or "{Placeholder { name: choice.name, format: choice.format }}" != fork.placeholder()
-        or choice.offset != fork.offset
+        or (choice.counting()?.keyword else "select") != fork.head.keyword
+        or "{choice.placeholder()}" != fork.placeholder()
+        or "{choice.count()}" != fork.count()
         or choice.branches.map(branch => branch.label.written()) != fork.labels() {
       return false
     }
 
     for place, branch in choice.branches {
-      if branch.label is :form(counting, _) and counting != choice.counting { return false }
+      if branch.label is :form(counting, _) and counting != choice.counting() { return false }
       inner = fork.arms[place].parts
       if branch.content.shows_count != (inner.has(:hash) and not fork.head.is_select())
           or not is_tree_of(branch.content, inner, is_n_counted) {

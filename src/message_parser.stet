@@ -112,14 +112,14 @@ fn Parser.read_argument(edit self) -> Argument {
   argument: Argument = if @eat_token(",") {
     @read_format(name, edit start)
   } else {
-    :value(Placeholder { name, format: "" })
+    :value(Placeholder { name, format: :plain })
   }
 
   @expect_token("}")
   @pieces.push(:syntax(@text_since(start)))
   match argument {
     :value(value) => @placeholders.add(value)
-    :choice(choice) => @placeholders.add(Placeholder { name: choice.name, format: choice.format })
+    :choice(choice) => @placeholders.add(choice.placeholder())
   }
 
   argument
@@ -151,13 +151,11 @@ fn Parser.read_format(edit self, name: Str, edit start: Size) -> Argument {
   }
 
   if keyword == "select" { return :choice(@read_select(name, edit start)) }
-  if keyword is not "number" | "date" | "time" {
-    fail @error("expected number, date, time, plural, selectordinal or select before this")
-  }
 
-  if not @eat_token(",") { return :value(Placeholder { name, format: keyword }) }
-
-  :value(Placeholder { name, format: "{keyword}, {@read_style()}" })
+  value_type = ValueType.from_name(keyword)
+    else fail @error("expected number, date, time, plural, selectordinal or select before this")
+  style = if @eat_token(",") { @read_style() } else { none }
+  :value(Placeholder { name, format: :typed(value_type, style) })
 }
 
 // Here any apostrophe starts quoted text, which runs to the next one. A style stops short of one
@@ -222,8 +220,7 @@ fn Parser.read_plural(edit self, name: Str, counting: Counting, edit start: Size
   if not forms.has(:other) { fail @error("a plural needs the branch other") }
 
   @plurals.push(Plural { name, counting, forms, exact })
-  format: Text = if offset == 0 { counting.keyword } else { "{counting.keyword}, offset:{offset}" }
-  Choice { name, format, counting, offset, branches }
+  Choice { name, kind: :plural(counting, offset), branches }
 }
 
 fn Parser.read_select(edit self, name: Str, edit start: Size) -> Choice {
@@ -252,7 +249,7 @@ fn Parser.read_select(edit self, name: Str, edit start: Size) -> Choice {
 
   if not labels.has("other") { fail @error("a select needs the branch other") }
 
-  Choice { name, format: "select, {labels.keys().sorted().join(" ")}", counting: none, branches }
+  Choice { name, kind: :select(labels.keys().sorted()), branches }
 }
 
 fn Parser.has_another_branch(edit self) -> Bool {

@@ -9,8 +9,7 @@ pub spec fn placeholders_in(content: Content) -> [Placeholder] {
 }
 
 spec fn placeholders_of(choice: Choice) -> [Placeholder] {
-  [Placeholder { name: choice.name, format: choice.format }]
-    + placeholders_under(choice.branches, count_of(choice.name, choice.offset))
+  [choice.placeholder()] + placeholders_under(choice.branches, choice.count())
 }
 
 spec fn placeholders_under(branches: [Branch], count: Placeholder) -> [Placeholder] {
@@ -34,7 +33,7 @@ pub spec fn plurals_in(content: Content) -> [Outline] {
 
 spec fn plurals_of(choice: Choice) -> [Outline] {
   inner = plurals_under(choice.branches)
-  counting = choice.counting else return inner
+  counting = choice.counting() else return inner
   labels = choice.branches.map(branch => branch.label)
   inner
     + [Outline { name: choice.name, counting, forms: forms_in(labels), exact: exact_in(labels) }]
@@ -54,8 +53,8 @@ spec fn exact_in(labels: [Label]) -> [Int] {
 
 // How a placeholder is spelled once the counts have been merged into these.
 spec fn respelled(each: Placeholder, merged: Set<Placeholder>) -> Placeholder {
-  if each.format == "number" and not merged.has(each) {
-    Placeholder { name: each.name, format: "" }
+  if each.format is :typed(:number, none) and not merged.has(each) {
+    Placeholder { name: each.name, format: :plain }
   } else {
     each
   }
@@ -96,6 +95,6 @@ spec fn has_listed_wording(
 
 // Whether the parser has listed all of the choice since `before`, apart from its own placeholder.
 spec fn has_listed_branches(parser: Parser, before: Parser, choice: Choice) -> Bool {
-  inner = placeholders_under(choice.branches, count_of(choice.name, choice.offset))
+  inner = placeholders_under(choice.branches, choice.count())
   has_listed(parser, before, inner, plurals_of(choice))
 }

@@ -44,7 +44,7 @@ test "a stretched message reads back with the same placeholders and branches" (
 fn are_selected(content: message.Content) -> List<Bool> {
   content.choices.flat_map(
     choice => choice.branches.flat_map(
-      branch => [choice.counting is none] + are_selected(branch.content)
+      branch => [choice.kind is :select(_)] + are_selected(branch.content)
     )
   )
 }
@@ -105,7 +105,7 @@ test "whatever a style quotes, it's all one placeholder, which is left untouched
     format = "{keyword}, {draw_style(edit rng)}"
     placeholder = "\{v, {format} }"
     parsed = message.parse("\{n, plural, other \{{placeholder}it's}}")
-    expect parsed.placeholders.map(each => each.format) == [format, "plural"]
+    expect parsed.placeholders.map(each => "{each}") == ["\{v, {format}}", `{n, plural}`]
     expect not parsed.has_quotation
     expect stretch(parsed) == "[\{n, plural, other \{{placeholder}íţ'š ~~~}}]"
     expect message.parse("\{v, {format}'}") fails message.Malformed { .. }

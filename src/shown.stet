@@ -53,11 +53,11 @@ pub fn can_be_blank(content: Content, grammar: Grammar) -> Bool {
 pub data Subject { name: Text, counting: Counting? }
 
 fn subject_of(choice: Choice) -> Subject {
-  Subject { name: choice.name, counting: choice.counting }
+  Subject { name: choice.name, counting: choice.counting() }
 }
 
 fn Subject.decides(self, choice: Choice) -> Bool {
-  @name == choice.name and @counting == choice.counting
+  @name == choice.name and @counting == choice.counting()
 }
 
 // What's known of the value that the app passes for one subject.
