@@ -65,6 +65,12 @@ test "a mistake is explained, with its place" {
   expect mistake_in(`{g, select, other {`.repeat(5000)).starts_with("choices are nested too")
 }
 
+test "quoted text that never ends is reported where it starts" {
+  expect mistake_in(`l'{a} it''s`).ends_with("never ends (write ''), at character 3")
+  expect mistake_in(`{d, time, 'at}`) == "expected a style, at character 11"
+  expect mistake_in(`{d, time, h 'o''clock}`) == "expected }, at character 16"
+}
+
 test "choices nest up to 99 levels" {
   expect mistake_in(`{g, select, other {`.repeat(99) + "}}".repeat(99)) == "none"
   expect mistake_in(`{g, select, other {`.repeat(100) + "}}".repeat(100))

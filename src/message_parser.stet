@@ -77,18 +77,24 @@ fn Parser.read_words(edit self, edit has_words: Bool, is_in_plural: Bool) {
   if not words.is_empty() { @pieces.push(:words(words)) }
 }
 
-fn Parser.read_quotation(edit self) {
-  var rest = copy @input
-  loop {
-    _ = rest.eat_until('\'')
-    if not rest.eat("'") {
-      fail @error("the apostrophe before this starts a quotation that never ends (write '')")
-    }
+// Returns a scanner that's just past the next apostrophe. It looks ahead on a copy, so that if
+// quoted text never ends, the parser is still at its start, which is where the error should point.
+fn past_next_apostrophe(input: scan.Scanner) -> scan.Scanner? {
+  var ahead = copy input
+  _ = ahead.eat_until('\'')
+  if ahead.eat("'") { ahead } else { none }
+}
 
-    if not rest.eat("'") { break }
+// The opening apostrophe has been read. Two together show as one, and don't end the quotation.
+fn Parser.read_quotation(edit self) {
+  var ahead = copy @input
+  loop {
+    ahead = past_next_apostrophe(ahead)
+      else fail @error("the apostrophe before this starts a quotation that never ends (write '')")
+    if not ahead.eat("'") { break }
   }
 
-  @input = rest
+  @input = ahead
   @has_quotation = true
 }
 
@@ -165,11 +171,10 @@ fn Parser.read_style(edit self) -> Text {
   start = @input.offset()
   loop {
     _ = @input.eat_until_one_of(style_ends)
-    var rest = copy @input
-    if not rest.eat("'") { break }
-    _ = rest.eat_until('\'')
-    if not rest.eat("'") { break }
-    @input = rest
+    if @input.peek_byte() != '\'' { break }
+
+    past_opening = past_next_apostrophe(@input) else break
+    @input = past_next_apostrophe(past_opening) else break
   }
 
   style = without_final_spaces(@text_since(start))
