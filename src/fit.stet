@@ -1,7 +1,7 @@
 // Decides whether a translation can stand in for its source message.
 import printf
 import ./message {
-  Branch, Choice, Counting, Form, Message, Placeholder, placeholders_in, plurals_in,
+  Branch, Choice, Counting, Form, Message, Placeholder, Subject, placeholders_in, plurals_in,
 }
 import ./plural_rules { Grammar, Rules }
 import ./shown
@@ -40,14 +40,12 @@ spec fn has_exact_branches(translation: Message, source: Message) -> Bool {
   }
 }
 
-// Whether two choices have the same name and type.
-fn are_alike(a: Choice, b: Choice) -> Bool { a.name == b.name and a.counting() == b.counting() }
-
 fn shows_blank(branch: Branch, grammar: Grammar) -> Bool {
   branch.content.is_blank() and shown.can_take(branch, grammar)
 }
 
-// Whether a reader can meet a blank branch only where the source has one in a choice that's alike.
+// Whether a reader can meet a blank branch only where the source has one in a choice of that
+// subject.
 spec fn has_only_source_blanks(
   choices: [read Choice],
   source_choices: [read Choice],
@@ -58,7 +56,7 @@ spec fn has_only_source_blanks(
     every branch in choice.branches {
       if shows_blank(branch, grammar) {
         any other in source_choices {
-          are_alike(choice, other)
+          other.subject() == choice.subject()
             and any each in other.branches { shows_blank(each, source_grammar) }
         }
       }
@@ -66,17 +64,18 @@ spec fn has_only_source_blanks(
   }
 }
 
-// Whether each of the choices that's like this one has the branch `=number`.
-fn all_have_exact(choices: [read Choice], like: Choice, number: Int) -> Bool {
+// Whether each of the choices with this subject has the branch `=number`.
+fn all_have_exact(choices: [read Choice], subject: Subject, number: Int) -> Bool {
   choices.all(
-    other => not are_alike(like, other)
+    other => other.subject() != subject
       or other.branches.any(branch => branch.label == :exact(number))
   )
 }
 
-fn any_has_exact(choices: [read Choice], like: Choice, number: Int) -> Bool {
+fn any_has_exact(choices: [read Choice], subject: Subject, number: Int) -> Bool {
   choices.any(
-    other => are_alike(like, other) and other.branches.any(branch => branch.label == :exact(number))
+    other => other.subject() == subject
+      and other.branches.any(branch => branch.label == :exact(number))
   )
 }
 
@@ -86,9 +85,9 @@ spec fn keeps_exact_branches(choices: [read Choice], source_choices: [read Choic
   every choice in source_choices {
     every branch in choice.branches {
       if branch.label is :exact(number) {
-        any_has_exact(choices, choice, number)
-          and if all_have_exact(source_choices, choice, number) {
-            all_have_exact(choices, choice, number)
+        any_has_exact(choices, choice.subject(), number)
+          and if all_have_exact(source_choices, choice.subject(), number) {
+            all_have_exact(choices, choice.subject(), number)
           }
       }
     }
@@ -268,9 +267,7 @@ fn exact_branch_faults(translation: Message, source: Message) -> List<Fault> {
   for plural in source.plurals {
     for number in plural.exact {
       if not translation.plurals.any(
-        other => other.name == plural.name
-          and other.counting == plural.counting
-          and other.exact.has(number)
+        other => other.subject() == plural.subject() and other.exact.has(number)
       ) {
         found.push_unique(:lacks_exact_branch(plural.name, number))
       }
@@ -287,9 +284,9 @@ fn dropped_exact_faults(choices: [read Choice], source_choices: [read Choice]) -
   for choice in source_choices {
     for branch in choice.branches {
       if branch.label is :exact(number)
-          and (not any_has_exact(choices, choice, number)
-            or (all_have_exact(source_choices, choice, number)
-              and not all_have_exact(choices, choice, number))) {
+          and (not any_has_exact(choices, choice.subject(), number)
+            or (all_have_exact(source_choices, choice.subject(), number)
+              and not all_have_exact(choices, choice.subject(), number))) {
         found.push_unique(:lacks_exact_branch(choice.name, number))
       }
     }
@@ -312,7 +309,7 @@ fn blank_faults(
     for branch in choice.branches {
       if shows_blank(branch, grammar)
           and not source_choices.any(
-            other => are_alike(choice, other)
+            other => other.subject() == choice.subject()
               and other.branches.any(each => shows_blank(each, source_grammar))
           ) {
         found.push_unique(:has_blank_branch(choice.name, branch.label.written()))

@@ -51,8 +51,14 @@ pub fn Placeholder.is_plural(self) -> Bool { @format is :choice(:plural(_, _)) }
 
 pub fn Placeholder.is_select(self) -> Bool { @format is :choice(:select(_)) }
 
+// A choice's name and type. Choices with the same subject are made by the same value, in the same
+// way. A select has no `counting`.
+pub data Subject { name: Str, counting: Counting? }
+
 // One choice by number, with the branches that it has. `exact` holds the N of each `=N`.
 pub data Plural { name: Text, counting: Counting, forms: List<Form>, exact: List<Int> }
+
+pub fn Plural.subject(self) -> Subject { Subject { name: @name, counting: @counting } }
 
 // What a whole message or one branch holds, outside its own branches. White space isn't words.
 // `values` are its own plain, number, date and time placeholders. `shows_count` is for `#`.
@@ -75,6 +81,8 @@ pub data Choice { name: Text, kind: ChoiceKind, branches: List<Branch> }
 pub fn Choice.counting(self) -> Counting? {
   if @kind is :plural(counting, _) { counting } else { none }
 }
+
+pub fn Choice.subject(self) -> Subject { Subject { name: @name, counting: @counting() } }
 
 fn Choice.placeholder(self) -> Placeholder { Placeholder { name: @name, format: :choice(@kind) } }
 

@@ -1,6 +1,6 @@
 // Finds what a reader can be shown of a message. A branch for a plural form that the language
 // doesn't use is never taken, so it doesn't count, and nor does anything in it.
-import ./message { Branch, Choice, Content, Counting, Label, Placeholder }
+import ./message { Branch, Choice, Content, Label, Placeholder, Subject }
 import ./plural_rules { Grammar }
 
 pub fn can_take(branch: Branch, grammar: Grammar) -> Bool {
@@ -49,17 +49,6 @@ pub fn can_be_blank(content: Content, grammar: Grammar) -> Bool {
     )
 }
 
-// The name and type that make choices alike.
-pub data Subject { name: Text, counting: Counting? }
-
-fn subject_of(choice: Choice) -> Subject {
-  Subject { name: choice.name, counting: choice.counting() }
-}
-
-fn Subject.decides(self, choice: Choice) -> Bool {
-  @name == choice.name and @counting == choice.counting()
-}
-
 // What's known of the value that the app passes for one subject.
 pub type Given =
   | nothing
@@ -71,11 +60,11 @@ pub type Given =
 pub fn givens(source_choices: [read Choice], value: Placeholder, grammar: Grammar) -> List<Given> {
   var labels_of = Map<Subject, Set<Label>>()
   for choice in source_choices {
-    if choice_has(choice, value, grammar) { labels_of[subject_of(choice)] = Set() }
+    if choice_has(choice, value, grammar) { labels_of[choice.subject()] = Set() }
   }
 
   for choice in source_choices {
-    edit labels = labels_of.get(subject_of(choice)) else continue
+    edit labels = labels_of.get(choice.subject()) else continue
     for branch in choice.branches {
       if branch.label is :exact(_) | :selected(_) { labels.add(branch.label) }
     }
@@ -92,9 +81,9 @@ pub fn givens(source_choices: [read Choice], value: Placeholder, grammar: Gramma
 
 fn Given.allows(self, choice: Choice, branch: Branch) -> Bool {
   match self {
-    :label(subject, label) if subject.decides(choice) => branch.label == label
+    :label(subject, label) if subject == choice.subject() => branch.label == label
       or (is_default(branch.label) and not choice.branches.any(each => each.label == label))
-    :other_number(subject, labels) if subject.decides(choice) => not labels.has(branch.label)
+    :other_number(subject, labels) if subject == choice.subject() => not labels.has(branch.label)
     else => true
   }
 }
