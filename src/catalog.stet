@@ -2,6 +2,7 @@
 import ./fit { Fault }
 import ./message { Message }
 import ./plural_rules { Grammar }
+import ./shown { View }
 
 // Messages that have the same `group` always come from the same locale. `note` is for translators.
 // A verbatim message is one that's marked as not to be translated.
@@ -72,7 +73,7 @@ pub spec fn does_fit(
   source: Source,
 ) -> Bool {
   translation.wording is :parsed(parsed)
-    and fit.fits(parsed, source.message, locale.grammar, catalog.grammar)
+    and fit.fits(View(parsed, locale.grammar), View(source.message, catalog.grammar))
 }
 
 // Whether the translation was made from the source as it's worded now.
@@ -103,7 +104,7 @@ pub fn Catalog.faults(
   claim result.is_empty() == does_fit(self, locale, translation, source)
 
   match translation.wording {
-    :parsed(parsed) => fit.faults(parsed, source.message, locale.grammar, @grammar)
+    :parsed(parsed) => fit.faults(View(parsed, locale.grammar), View(source.message, @grammar))
     :malformed(_, reason) => [:malformed(reason)]
   }
 }

@@ -1,10 +1,10 @@
 // Decides whether a translation can stand in for its source message.
 import printf
 import ./message {
-  Branch, Choice, Counting, Form, Message, Placeholder, Subject, placeholders_in, plurals_in,
+  Choice, Counting, Form, Message, Placeholder, Subject, placeholders_in, plurals_in,
 }
 import ./plural_rules { Grammar, Rules }
-import ./shown
+import ./shown { View }
 
 pub type Fault =
   | malformed(reason: Text)
@@ -30,34 +30,25 @@ spec fn has_forms_of(rules: Rules, forms: [Form]) -> Bool {
 }
 
 // Whether each `=N` of the source is in one of the translation's choices of that name and type.
-spec fn has_exact_branches(translation: Message, source: Message) -> Bool {
-  every plural in source.plurals {
+spec fn has_exact_branches(translation: View, source: View) -> Bool {
+  every plural in source.message.plurals {
     every number in plural.exact {
-      any other in translation.plurals {
+      any other in translation.message.plurals {
         other.name == plural.name and other.counting == plural.counting and other.exact.has(number)
       }
     }
   }
 }
 
-fn shows_blank(branch: Branch, grammar: Grammar) -> Bool {
-  branch.content.is_blank() and shown.can_take(branch, grammar)
-}
-
 // Whether a reader can meet a blank branch only where the source has one in a choice of that
 // subject.
-spec fn has_only_source_blanks(
-  choices: [read Choice],
-  source_choices: [read Choice],
-  grammar: Grammar,
-  source_grammar: Grammar,
-) -> Bool {
-  every choice in choices {
+spec fn has_only_source_blanks(translation: View, source: View) -> Bool {
+  every choice in translation.choices {
     every branch in choice.branches {
-      if shows_blank(branch, grammar) {
-        any other in source_choices {
+      if translation.shows_blank(branch) {
+        any other in source.choices {
           other.subject() == choice.subject()
-            and any each in other.branches { shows_blank(each, source_grammar) }
+            and any each in other.branches { source.shows_blank(each) }
         }
       }
     }
@@ -65,15 +56,15 @@ spec fn has_only_source_blanks(
 }
 
 // Whether each of the choices with this subject has the branch `=number`.
-fn all_have_exact(choices: [read Choice], subject: Subject, number: Int) -> Bool {
-  choices.all(
+fn all_have_exact(view: View, subject: Subject, number: Int) -> Bool {
+  view.choices.all(
     other => other.subject() != subject
       or other.branches.any(branch => branch.label == :exact(number))
   )
 }
 
-fn any_has_exact(choices: [read Choice], subject: Subject, number: Int) -> Bool {
-  choices.any(
+fn any_has_exact(view: View, subject: Subject, number: Int) -> Bool {
+  view.choices.any(
     other => other.subject() == subject
       and other.branches.any(branch => branch.label == :exact(number))
   )
@@ -81,111 +72,79 @@ fn any_has_exact(choices: [read Choice], subject: Subject, number: Int) -> Bool 
 
 // Whether an `=N` that's in one of the source's choices of a name and type is in one of these, and
 // one that's in all of them is in all of these.
-spec fn keeps_exact_branches(choices: [read Choice], source_choices: [read Choice]) -> Bool {
-  every choice in source_choices {
+spec fn keeps_exact_branches(translation: View, source: View) -> Bool {
+  every choice in source.choices {
     every branch in choice.branches {
       if branch.label is :exact(number) {
-        any_has_exact(choices, choice.subject(), number)
-          and if all_have_exact(source_choices, choice.subject(), number) {
-            all_have_exact(choices, choice.subject(), number)
+        any_has_exact(translation, choice.subject(), number)
+          and if all_have_exact(source, choice.subject(), number) {
+            all_have_exact(translation, choice.subject(), number)
           }
       }
     }
   }
 }
 
-fn is_count(value: Placeholder, choices: [read Choice]) -> Bool {
+fn is_count(value: Placeholder, view: View) -> Bool {
   not value.is_plural()
-    and choices.any(choice => choice.name == value.name and choice.counting() is not none)
+    and view.choices.any(choice => choice.name == value.name and choice.counting() is not none)
 }
 
 // A branch may put a count in words, as in "un fichier", and may have no need of a select.
-fn may_leave_out(
-  value: Placeholder,
-  choices: [read Choice],
-  source_choices: [read Choice],
-) -> Bool {
-  value.is_select() or is_count(value, source_choices) or is_count(value, choices)
+fn may_leave_out(value: Placeholder, translation: View, source: View) -> Bool {
+  value.is_select() or is_count(value, source) or is_count(value, translation)
 }
 
 // Whether the translation always comes to each value and plural that the source always comes to.
 // That goes for each label and number that the app may pass, too.
-spec fn keeps_values(
-  translation: Message,
-  source: Message,
-  choices: [read Choice],
-  source_choices: [read Choice],
-  grammar: Grammar,
-  source_grammar: Grammar,
-) -> Bool {
-  every value in source.placeholders {
-    shown.always_has(translation.content, value, grammar, :nothing)
-      or may_leave_out(value, choices, source_choices)
-      or every given in shown.givens(source_choices, value, source_grammar) {
-        if shown.always_has(source.content, value, source_grammar, given) {
-          shown.always_has(translation.content, value, grammar, given)
-        }
+spec fn keeps_values(translation: View, source: View) -> Bool {
+  every value in source.message.placeholders {
+    translation.always_has(value, :nothing)
+      or may_leave_out(value, translation, source)
+      or every given in source.givens(value) {
+        if source.always_has(value, given) { translation.always_has(value, given) }
       }
   }
 }
 
 // Whether a reader can come to each placeholder that a reader of the source can.
-spec fn hides_no_placeholder(
-  translation: Message,
-  source: Message,
-  grammar: Grammar,
-  source_grammar: Grammar,
-) -> Bool {
-  every value in source.placeholders {
-    if shown.has(source.content, value, source_grammar) {
-      shown.has(translation.content, value, grammar)
-    }
+spec fn hides_no_placeholder(translation: View, source: View) -> Bool {
+  every value in source.message.placeholders {
+    if source.has(value) { translation.has(value) }
   }
 }
 
-pub spec fn fits(
-  translation: Message,
-  source: Message,
-  grammar: Grammar,
-  source_grammar: Grammar,
-) -> Bool {
+pub spec fn fits(translation: View, source: View) -> Bool {
   opaque
 
-  choices = shown.choices(translation.content, grammar)
-  source_choices = shown.choices(source.content, source_grammar)
-  translation.placeholders == source.placeholders
-    and has_all_forms(translation, grammar)
+  translation.message.placeholders == source.message.placeholders
+    and has_all_forms(translation.message, translation.grammar)
     and has_exact_branches(translation, source)
-    and keeps_exact_branches(choices, source_choices)
-    and has_only_source_blanks(choices, source_choices, grammar, source_grammar)
-    and (shown.can_be_blank(source.content, source_grammar)
-      or not shown.can_be_blank(translation.content, grammar))
-    and keeps_values(translation, source, choices, source_choices, grammar, source_grammar)
-    and hides_no_placeholder(translation, source, grammar, source_grammar)
-    and (source.has_quotation or not translation.has_quotation)
+    and keeps_exact_branches(translation, source)
+    and has_only_source_blanks(translation, source)
+    and (source.can_be_blank() or not translation.can_be_blank())
+    and keeps_values(translation, source)
+    and hides_no_placeholder(translation, source)
+    and (source.message.has_quotation or not translation.message.has_quotation)
 }
 
 // Some checks read a message's lists, but what they find is true of its tree. So no branch, however
 // deep, can hide a placeholder that the app won't supply, or a plural with no words for a number.
-pub proof fn no_branch_escapes_the_checks(
-  translation: Message,
-  source: Message,
-  grammar: Grammar,
-  source_grammar: Grammar,
-) {
-  require fits(translation, source, grammar, source_grammar)
+pub proof fn no_branch_escapes_the_checks(translation: View, source: View) {
+  require fits(translation, source)
 
   claim every each: Placeholder {
-    placeholders_in(translation.content).has(each) == placeholders_in(source.content).has(each)
+    placeholders_in(translation.message.content).has(each)
+      == placeholders_in(source.message.content).has(each)
   }
 
-  claim every plural in plurals_in(translation.content) {
-    has_forms_of(grammar.rules(plural.counting), plural.forms)
+  claim every plural in plurals_in(translation.message.content) {
+    has_forms_of(translation.grammar.rules(plural.counting), plural.forms)
   }
 
-  claim every plural in plurals_in(source.content) {
+  claim every plural in plurals_in(source.message.content) {
     every number in plural.exact {
-      any other in plurals_in(translation.content) {
+      any other in plurals_in(translation.message.content) {
         other.name == plural.name and other.counting == plural.counting and other.exact.has(number)
       }
     }
@@ -193,50 +152,44 @@ pub proof fn no_branch_escapes_the_checks(
 }
 
 // All that's wrong with a translation, so that its translator can mend it in one go.
-pub fn faults(
-  translation: Message,
-  source: Message,
-  grammar: Grammar,
-  source_grammar: Grammar,
-) -> List<Fault> {
-  claim result.is_empty() == fits(translation, source, grammar, source_grammar)
-
-  choices = shown.choices(translation.content, grammar)
-  source_choices = shown.choices(source.content, source_grammar)
+pub fn faults(translation: View, source: View) -> List<Fault> {
+  claim result.is_empty() == fits(translation, source)
 
   // An `=N` that's absent altogether is found by both checks, and is listed once.
   absent = exact_branch_faults(translation, source)
-  dropped = dropped_exact_faults(choices, source_choices).filter(fault => not absent.has(fault))
+  dropped = dropped_exact_faults(translation, source).filter(fault => not absent.has(fault))
 
   // If a blank branch is listed, that already tells the translator where to look.
-  var blanks = blank_faults(choices, source_choices, grammar, source_grammar)
-  if blanks.is_empty()
-      and shown.can_be_blank(translation.content, grammar)
-      and not shown.can_be_blank(source.content, source_grammar) {
+  var blanks = blank_faults(translation, source)
+  if blanks.is_empty() and translation.can_be_blank() and not source.can_be_blank() {
     blanks.push(:can_show_nothing)
   }
 
   placeholder_faults(translation, source)
-    + form_faults(translation, grammar)
+    + form_faults(translation.message, translation.grammar)
     + absent
     + dropped
     + blanks
-    + value_faults(translation, source, choices, source_choices, grammar, source_grammar)
+    + value_faults(translation, source)
     + quotation_faults(translation, source)
 }
 
 // Where the source has no need of a quotation, one is most likely a slip, as in `l'{a} d'hier`.
-fn quotation_faults(translation: Message, source: Message) -> List<Fault> {
-  if translation.has_quotation and not source.has_quotation { [:adds_quotation] } else { [] }
+fn quotation_faults(translation: View, source: View) -> List<Fault> {
+  if translation.message.has_quotation and not source.message.has_quotation {
+    [:adds_quotation]
+  } else {
+    []
+  }
 }
 
-fn placeholder_faults(translation: Message, source: Message) -> List<Fault> {
-  claim result.is_empty() == (translation.placeholders == source.placeholders)
+fn placeholder_faults(translation: View, source: View) -> List<Fault> {
+  claim result.is_empty() == (translation.message.placeholders == source.message.placeholders)
 
-  if translation.placeholders == source.placeholders { return [] }
+  if translation.message.placeholders == source.message.placeholders { return [] }
 
-  lacked = source.placeholders.difference(translation.placeholders).keys()
-  added = translation.placeholders.difference(source.placeholders).keys()
+  lacked = source.message.placeholders.difference(translation.message.placeholders).keys()
+  added = translation.message.placeholders.difference(source.message.placeholders).keys()
   lacked.map(each => Fault.lacks_placeholder(each))
     + added.map(each => Fault.adds_placeholder(each))
 }
@@ -260,13 +213,13 @@ pub fn form_faults(message: Message, grammar: Grammar) -> List<Fault> {
   found
 }
 
-fn exact_branch_faults(translation: Message, source: Message) -> List<Fault> {
+fn exact_branch_faults(translation: View, source: View) -> List<Fault> {
   claim result.is_empty() == has_exact_branches(translation, source)
 
   var found = List<Fault>()
-  for plural in source.plurals {
+  for plural in source.message.plurals {
     for number in plural.exact {
-      if not translation.plurals.any(
+      if not translation.message.plurals.any(
         other => other.subject() == plural.subject() and other.exact.has(number)
       ) {
         found.push_unique(:lacks_exact_branch(plural.name, number))
@@ -277,16 +230,16 @@ fn exact_branch_faults(translation: Message, source: Message) -> List<Fault> {
   found
 }
 
-fn dropped_exact_faults(choices: [read Choice], source_choices: [read Choice]) -> List<Fault> {
-  claim result.is_empty() == keeps_exact_branches(choices, source_choices)
+fn dropped_exact_faults(translation: View, source: View) -> List<Fault> {
+  claim result.is_empty() == keeps_exact_branches(translation, source)
 
   var found = List<Fault>()
-  for choice in source_choices {
+  for choice in source.choices {
     for branch in choice.branches {
       if branch.label is :exact(number)
-          and (not any_has_exact(choices, choice.subject(), number)
-            or (all_have_exact(source_choices, choice.subject(), number)
-              and not all_have_exact(choices, choice.subject(), number))) {
+          and (not any_has_exact(translation, choice.subject(), number)
+            or (all_have_exact(source, choice.subject(), number)
+              and not all_have_exact(translation, choice.subject(), number))) {
         found.push_unique(:lacks_exact_branch(choice.name, number))
       }
     }
@@ -295,22 +248,16 @@ fn dropped_exact_faults(choices: [read Choice], source_choices: [read Choice]) -
   found
 }
 
-fn blank_faults(
-  choices: [read Choice],
-  source_choices: [read Choice],
-  grammar: Grammar,
-  source_grammar: Grammar,
-) -> List<Fault> {
-  claim result.is_empty()
-    == has_only_source_blanks(choices, source_choices, grammar, source_grammar)
+fn blank_faults(translation: View, source: View) -> List<Fault> {
+  claim result.is_empty() == has_only_source_blanks(translation, source)
 
   var found = List<Fault>()
-  for choice in choices {
+  for choice in translation.choices {
     for branch in choice.branches {
-      if shows_blank(branch, grammar)
-          and not source_choices.any(
+      if translation.shows_blank(branch)
+          and not source.choices.any(
             other => other.subject() == choice.subject()
-              and other.branches.any(each => shows_blank(each, source_grammar))
+              and other.branches.any(each => source.shows_blank(each))
           ) {
         found.push_unique(:has_blank_branch(choice.name, branch.label.written()))
       }
@@ -321,32 +268,22 @@ fn blank_faults(
 }
 
 // A value that the translation lacks altogether is left to `placeholder_faults`.
-fn value_faults(
-  translation: Message,
-  source: Message,
-  choices: [read Choice],
-  source_choices: [read Choice],
-  grammar: Grammar,
-  source_grammar: Grammar,
-) -> List<Fault> {
-  claim if translation.placeholders == source.placeholders {
+fn value_faults(translation: View, source: View) -> List<Fault> {
+  claim if translation.message.placeholders == source.message.placeholders {
     result.is_empty()
-      == (keeps_values(translation, source, choices, source_choices, grammar, source_grammar)
-        and hides_no_placeholder(translation, source, grammar, source_grammar))
+      == (keeps_values(translation, source) and hides_no_placeholder(translation, source))
   }
 
   var found = List<Fault>()
-  for value in source.placeholders {
-    if not translation.placeholders.has(value) { continue }
+  for value in source.message.placeholders {
+    if not translation.message.placeholders.has(value) { continue }
 
-    if not shown.has(translation.content, value, grammar)
-        and shown.has(source.content, value, source_grammar) {
+    if not translation.has(value) and source.has(value) {
       found.push(:never_shows_placeholder(value))
-    } else if not shown.always_has(translation.content, value, grammar, :nothing)
-        and not may_leave_out(value, choices, source_choices)
-        and shown.givens(source_choices, value, source_grammar).any(
-          given => shown.always_has(source.content, value, source_grammar, given)
-            and not shown.always_has(translation.content, value, grammar, given)
+    } else if not translation.always_has(value, :nothing)
+        and not may_leave_out(value, translation, source)
+        and source.givens(value).any(
+          given => source.always_has(value, given) and not translation.always_has(value, given)
         ) {
       found.push(:sometimes_lacks_placeholder(value))
     }

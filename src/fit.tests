@@ -1,8 +1,9 @@
 import ./samples { czech, french, japanese }
 
 fn verdict(source: Str, translation: Str, grammar: Grammar = french()) -> Text {
-  found =
-    faults(message.parse(translation), message.parse(source), grammar, source_grammar: french())
+  (translated, original) = (message.parse(translation), message.parse(source))
+  source_grammar = french()
+  found = faults(View(translated, grammar), View(original, source_grammar))
   found.map(fault => fault.explain(grammar)).join("; ")
 }
 

@@ -5,6 +5,7 @@ import scan { Scanner }
 import ./drafts { Language, draw_parts, icu_spaces, text_of }
 import ./fit
 import ./message
+import ./shown { View }
 
 const spaces = icu_spaces.char_list()
 const digits = ascii_set("0123456789")
@@ -193,7 +194,8 @@ test "wherever its apostrophes are, a translation quotes only if its source does
     if not is_accepted(typed) { continue }
 
     is_garbled = quotations_in(typed) != 0 and quotations_in(original) == 0
-    problems = fit.faults(message.parse(typed), source, grammar, source_grammar: grammar)
+    translation = message.parse(typed)
+    problems = fit.faults(View(translation, grammar), View(source, grammar))
       .map(fault => fault.explain(grammar))
     expect problems.find("has an apostrophe that hides a brace or # (write '')")
       == if is_garbled { problems.size - 1 } else { none }
