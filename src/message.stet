@@ -19,13 +19,14 @@ pub type ValueType = number | date | time
 
 // What a choice goes by. A plural's `counting` says whether it's written `plural` or
 // `selectordinal`. A select's labels are sorted, since their order means nothing.
-pub type ChoiceKind = plural(counting: Counting, offset: Int) | select(labels: List<Text>)
+pub type ChoiceKind = plural(counting: Counting, offset: Int) | select(labels: Frozen<List<Text>>)
 
-// All that follows a placeholder's name, apart from spaces and the words of its branches.
+// All that follows a placeholder's name, apart from spaces and the words of its branches. A large
+// project holds a million of these, so labels and styles are Frozen to keep each one small.
 pub type Format =
-  | plain                           // `{n}`, or the `#` of a plural with no offset
-  | offset_count                    // the `#` of a plural with an offset
-  | typed(ValueType, style: Text?)  // `{n, number}` or `{d, date, short}`
+  | plain                                   // `{n}`, or the `#` of a plural with no offset
+  | offset_count                            // the `#` of a plural with an offset
+  | typed(ValueType, style: Frozen<Text>?)  // `{n, number}` or `{d, date, short}`
   | choice(ChoiceKind)
 
 // One way in which a message uses a value.

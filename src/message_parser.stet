@@ -160,7 +160,7 @@ fn Parser.read_format(edit self, name: Str, edit start: Size) -> Argument {
 
   value_type = ValueType.from_name(keyword)
     else fail @error("expected number, date, time, plural, selectordinal or select before this")
-  style = if @eat_token(",") { @read_style() } else { none }
+  style = if @eat_token(",") { Frozen.of(@read_style()) } else { none }
   :value(Placeholder { name, format: :typed(value_type, style) })
 }
 
@@ -254,7 +254,7 @@ fn Parser.read_select(edit self, name: Str, edit start: Size) -> Choice {
 
   if not labels.has("other") { fail @error("a select needs the branch other") }
 
-  Choice { name, kind: :select(labels.keys().sorted()), branches }
+  Choice { name, kind: :select(Frozen.of(labels.keys().sorted())), branches }
 }
 
 fn Parser.has_another_branch(edit self) -> Bool {
