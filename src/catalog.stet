@@ -2,7 +2,7 @@
 import ./fit { Fault }
 import ./message { Message }
 import ./plural_rules { Grammar }
-import ./shown { View }
+import ./shown { View, view_of }
 
 // Messages that have the same `group` always come from the same locale. `note` is for translators.
 // A verbatim message is one that's marked as not to be translated.
@@ -73,7 +73,7 @@ pub spec fn does_fit(
   source: Source,
 ) -> Bool {
   translation.wording is :parsed(parsed)
-    and fit.fits(View(parsed, locale.grammar), View(source.message, catalog.grammar))
+    and fit.fits(view_of(parsed, locale.grammar), view_of(source.message, catalog.grammar))
 }
 
 // Whether the translation was made from the source as it's worded now.

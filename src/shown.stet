@@ -13,6 +13,13 @@ pub type View {
 
 // `grammar` is that of the message's own language.
 pub fn View.new(message: Message, grammar: Grammar) -> View {
+  claim identical(result, view_of(message, grammar))
+
+  View { message, grammar, choices: choices_in(message.content, grammar) }
+}
+
+// Claims use this, since a proof knows nothing of what `View.new` returns until it has been called.
+pub spec fn view_of(message: Message, grammar: Grammar) -> View {
   View { message, grammar, choices: choices_in(message.content, grammar) }
 }
 
