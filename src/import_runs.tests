@@ -1,4 +1,5 @@
 // Whole runs of --import.
+import csv
 import file_details
 import io
 import json
@@ -9,7 +10,7 @@ import ./runs {
   ProjectFiles, expect_rows, expect_summary, import_rows, import_sheet, lines, sheet_header,
   short_header, translations_of, with_project,
 }
-import ./sample_projects { Phrase, half_polish, project_of, untranslated }
+import ./sample_projects { Phrase, example, example_file, half_polish, project_of, untranslated }
 
 test "the rows that fit are saved, and the next build ships them" with scenarios {
   sheet = lines([
@@ -47,6 +48,22 @@ test "the rows that fit are saved, and the next build ships them" with scenarios
       `}`,
     ])
     expect_summary(["pl: 7 of 8 from its own translations, 1 missing"])
+  })
+}
+
+test "the example's sheet is its export, filled in, and imports as README.md shows" with scenarios {
+  filled = example_file("pl_filled.csv")
+  with_project(example, () => {
+    exported = run_command("--export pl app").stdout
+    expect csv.rows(filled, ',').map(row => copy row[..row.size - 1])
+      == csv.rows(exported, ',').map(row => copy row[..row.size - 1])
+    expect import_sheet(filled) == CommandResult {
+      exit_code: 4,
+      stdout: lines([
+        `"inbox.count": refused: lacks the plural form "many" for {count}, as for 0, 5, 6, 7, 8`,
+        "3 saved, 1 refused, 0 unchanged",
+      ]),
+    }
   })
 }
 

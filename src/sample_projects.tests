@@ -4,7 +4,7 @@ import ./runs { ProjectFiles }
 
 const example_folder = embed "../example/"
 
-fn example_file(name: Str) -> Text {
+pub fn example_file(name: Str) -> Text {
   file = example_folder.first_where(each => each.0 == name) else panic("example/ lacks it")
   file.1.utf8_lossy()
 }
